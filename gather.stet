@@ -1,0 +1,3 @@
+// Plans which sources to ask, and in what order, to fill the fields of a record.
+
+pub module
