@@ -1,0 +1,73 @@
+// The sources that a program has declared, checked once and indexed by field.
+
+// Something that can be asked for fields, such as one endpoint of a service.
+pub data Source {
+  name: Text,
+  // It can be asked once all of these fields are known.
+  needs: List<Text> = [],
+  gives: List<Text>,
+  // The price of one lookup, in any unit that all of the sources share.
+  cost: Int = 1,
+}
+
+pub type CatalogError = repeated_name(Text) | negative_cost(Text) | costs_overflow
+
+pub CatalogError is Shown {
+  fn text(self) -> Text {
+    match self {
+      :repeated_name(name) => "two sources are named {name}"
+      :negative_cost(name) => "source {name} has a negative cost"
+      :costs_overflow => "the sources' costs add up to more than an Int can hold"
+    }
+  }
+}
+
+// The names of some sources for each field, in the order that they were declared.
+type Index = Map<Text, List<Text>>
+
+// A catalog never changes, and its copies share their memory, so one can serve many requests.
+pub type Catalog {
+  pub readonly sources: Frozen<Map<Text, Source>>,
+  by_given: Frozen<Index>,
+  by_needed: Frozen<Index>,
+}
+
+pub fn Catalog.new(sources: [Source]) -> Catalog fails CatalogError {
+  var by_name = Map<Text, Source>(), total_cost = 0
+  for source in sources {
+    if by_name.has(source.name) { fail :repeated_name(source.name) }
+    if source.cost < 0 { fail :negative_cost(source.name) }
+
+    // No plan costs more than this total, so the planner's sums can't overflow.
+    total_cost = total_cost.checked_add(source.cost) else fail :costs_overflow
+    by_name[source.name] = source
+  }
+
+  Catalog {
+    by_given: Frozen.of(index_by(by_name, source => source.gives)),
+    by_needed: Frozen.of(index_by(by_name, source => source.needs)),
+    sources: Frozen.of(by_name),
+  }
+}
+
+// The names of the sources that give a field.
+pub fn Catalog.givers(self, field: Str) -> [Text] {
+  if @by_given.get(field) is some(names) { names } else { [] }
+}
+
+// The names of the sources that need a field as a key.
+pub fn Catalog.users(self, field: Str) -> [Text] {
+  if @by_needed.get(field) is some(names) { names } else { [] }
+}
+
+fn index_by(sources: Map<Text, Source>, fields_of: fn(Source) -> List<Text>) -> Index {
+  var index = Index()
+  for name, source in sources {
+    for field in fields_of(source) {
+      edit names = index.get_or_insert(field, [])
+      if names.last() != name { names.push(name) }  // A source may list a field twice.
+    }
+  }
+
+  index
+}
