@@ -31,6 +31,9 @@ pub type Catalog {
   by_given: Frozen<Index>,
   by_needed: Frozen<Index>,
 }
+  claim every name, source in @sources.value {
+    every key in source.needs { listed(@by_needed.value, key).has(name) }
+  }
 
 pub fn Catalog.new(sources: [Source]) -> Catalog fails CatalogError {
   var by_name = Map<Text, Source>(), total_cost = 0
@@ -51,23 +54,35 @@ pub fn Catalog.new(sources: [Source]) -> Catalog fails CatalogError {
 }
 
 // The names of the sources that give a field.
-pub fn Catalog.givers(self, field: Str) -> [Text] {
-  if @by_given.get(field) is some(names) { names } else { [] }
-}
+pub fn Catalog.givers(self, field: Str) -> [Text] { listed(@by_given.value, field) }
 
 // The names of the sources that need a field as a key.
-pub fn Catalog.users(self, field: Str) -> [Text] {
-  if @by_needed.get(field) is some(names) { names } else { [] }
+pub fn Catalog.users(self, field: Str) -> [Text] { listed(@by_needed.value, field) }
+
+fn listed(index: Index, field: Str) -> [Text] {
+  if index.get(field) is some(names) { names } else { [] }
 }
 
 fn index_by(sources: Map<Text, Source>, fields_of: fn(Source) -> List<Text>) -> Index {
+  claim every name, source in sources {
+    every field in fields_of(source) { listed(result, field).has(name) }
+  }
+
   var index = Index()
-  for name, source in sources {
-    for field in fields_of(source) {
-      edit names = index.get_or_insert(field, [])
-      if names.last() != name { names.push(name) }  // A source may list a field twice.
+  for name, source in sources { list_under(edit index, fields_of(source), name) }
+  index
+}
+
+fn list_under(edit index: Index, fields: [Text], name: Str) {
+  claim every field: Text {
+    every other: Text {
+      listed(index, field).has(other)
+        == (listed(old index, field).has(other) or (other == name and fields.has(field)))
     }
   }
 
-  index
+  for field in fields {
+    edit names = index.get_or_insert(field, [])
+    if names.last() != name { names.push(name) }  // A source may list a field twice.
+  }
 }

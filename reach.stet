@@ -1,0 +1,120 @@
+// Finds the fields that some chain of sources could still supply.
+
+import ./catalog { Catalog, Source }
+
+// The names of some sources, in the order that they would be asked.
+pub spec data Chain { names: List<Text> }
+
+// Whether a chain could be followed to its end: none of its sources is spent, and each one's keys
+// are known or are given by an earlier one.
+pub spec fn can_follow(
+  catalog: Catalog,
+  known: Set<Text>,
+  spent: Set<Text>,
+  names: [Text],
+) -> Bool {
+  last = names.last() else return true
+  earlier = names[..names.size - 1]
+  can_follow(catalog, known, spent, earlier)
+    and not spent.has(last)
+    and catalog.sources.get(last) is some(source)
+    and every key in source.needs { known.has(key) or supplies(catalog, earlier, key) }
+}
+
+pub spec fn supplies(catalog: Catalog, names: [Text], field: Str) -> Bool {
+  any name in names {
+    catalog.sources.get(name) is some(source) and source.gives.has(field)
+  }
+}
+
+pub spec fn could_supply(catalog: Catalog, known: Set<Text>, spent: Set<Text>, field: Str) -> Bool {
+  any chain: Chain {
+    can_follow(catalog, known, spent, chain.names) and supplies(catalog, chain.names, field)
+  }
+}
+
+// Returns the known fields, and all that could be had from them without asking a spent source.
+pub fn reachable(catalog: Catalog, known: Set<Text>, spent: Set<Text>) -> Set<Text> {
+  claim every field: Text {
+    result.has(field) == (known.has(field) or could_supply(catalog, known, spent, field))
+  }
+
+  var reached = copy known, to_check = catalog.sources.keys()
+  spec var chain = Chain { names: [] }
+  while to_check.pop() is some(name) {
+    invariant reached.has_all(known)
+    invariant every other, source in catalog.sources.value {
+      spent.has(other) or to_check.has(other) or is_exhausted(source, reached)
+    }
+
+    invariant can_follow(catalog, known, spent, chain.names)
+    invariant every field in reached { known.has(field) or supplies(catalog, chain.names, field) }
+
+    source = catalog.sources[name]
+    if spent.has(name) or not source.needs.all(key => reached.has(key)) { continue }
+    add_fields(catalog, source.gives, edit reached, edit to_check)
+    spec chain = Chain { names: chain.names + [name] }
+  }
+
+  prove every other: Chain {
+    every field: Text {
+      if can_follow(catalog, known, spent, other.names) and supplies(catalog, other.names, field) {
+        reached.has(field)
+      }
+    }
+  } by {
+    no_chain_escapes(catalog, known, spent, reached, other.names)
+  }
+
+  reached
+}
+
+// Adds fields to those reached, and has the sources that need a new one checked again.
+fn add_fields(
+  catalog: Catalog,
+  fields: [Text],
+  edit reached: Set<Text>,
+  edit to_check: List<Text>,
+) {
+  claim every field: Text {
+    reached.has(field) == ((old reached).has(field) or fields.has(field))
+  }
+
+  claim every name in old to_check { to_check.has(name) }
+  claim every field in reached {
+    (old reached).has(field) or every name in catalog.users(field) { to_check.has(name) }
+  }
+
+  for field in fields {
+    if reached.add(field) { to_check.extend(catalog.users(field)) }
+  }
+}
+
+// Whether a source has nothing to add to the fields reached.
+spec fn is_exhausted(source: Source, reached: Set<Text>) -> Bool {
+  (any key in source.needs { not reached.has(key) })
+    or every field in source.gives { reached.has(field) }
+}
+
+proof fn no_chain_escapes(
+  catalog: Catalog,
+  known: Set<Text>,
+  spent: Set<Text>,
+  reached: Set<Text>,
+  names: [Text],
+) {
+  require reached.has_all(known)
+  require every name, source in catalog.sources.value {
+    spent.has(name) or is_exhausted(source, reached)
+  }
+
+  claim if can_follow(catalog, known, spent, names) {
+    every field: Text {
+      if supplies(catalog, names, field) { reached.has(field) }
+    }
+  }
+
+  if names.size > 0 {
+    no_chain_escapes(catalog, known, spent, reached, names[..names.size - 1])
+  }
+}
