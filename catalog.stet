@@ -53,6 +53,11 @@ pub fn Catalog.new(sources: [Source]) -> Catalog fails CatalogError {
   }
 }
 
+// Where a source stands in the order that they were declared.
+pub fn Catalog.position(self, name: Str) -> Int {
+  @sources.position(name) else panic("the name came from this catalog")
+}
+
 // The names of the sources that give a field.
 pub fn Catalog.givers(self, field: Str) -> [Text] { listed(@by_given.value, field) }
 

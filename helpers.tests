@@ -1,0 +1,12 @@
+// Shorthand for tests, in which a list of names is written as words.
+
+import ./catalog { Source }
+
+pub fn names(words: Str) -> List<Text> { words.words().map(word => "{word}") }
+
+pub fn source(name: Str, needs: Str, gives: Str, cost: Int = 1) -> Source {
+  Source { name, needs: names(needs), gives: names(gives), cost }
+}
+
+// Writes rounds as in "a b, c".
+pub fn shown(rounds: [List<Text>]) -> Text { rounds.map(round => round.join(" ")).join(", ") }

@@ -1,0 +1,50 @@
+import ./helpers { names, shown, source }
+
+fn plan_for(sources: [Source], wanted: Str, known: Str = "id", spent: Str = "") -> Plan {
+  plan(Catalog.new(sources), names(wanted), Set.of(names(known)), Set.of(names(spent)))
+}
+
+fn rounds_for(sources: [Source], wanted: Str, known: Str = "id", spent: Str = "") -> Text {
+  shown(plan_for(sources, wanted, known, spent).rounds)
+}
+
+test "a plan fetches keys that nobody asked for, and asks each source as early as it can" {
+  sources = [
+    source("loyalty", "member region", "tier", 4),
+    source("members", "email", "member", 2),
+    source("geo", "id", "region"),
+    source("crm", "id", "email name"),
+    source("unrelated", "id", "shoe_size"),
+  ]
+
+  expect rounds_for(sources, "tier name") == "geo crm, members, loyalty"
+  expect plan_for(sources, "tier name").cost == 8
+  expect rounds_for(sources, "tier", known: "member region") == "loyalty"
+}
+
+test "nothing is planned for a field that's known or can't be reached" {
+  sources = [source("crm", "id", "email"), source("vault", "email password", "secret")]
+  expect rounds_for(sources, "id secret other") == ""
+  expect rounds_for(sources, "") == "" and rounds_for([], "email") == ""
+}
+
+test "a plan goes around a spent source" {
+  sources = [source("crm", "id", "email"), source("billing", "id", "email")]
+  expect rounds_for(sources, "email") == "crm"
+  expect rounds_for(sources, "email", spent: "crm") == "billing"
+}
+
+test "a source is left out if others cover for it, even if it's free" {
+  sources = [source("names", "id", "name", 0), source("crm", "id", "name email")]
+  expect rounds_for(sources, "name email") == "crm"
+}
+
+test "sources that need each other are entered from outside" {
+  sources = [source("p", "a", "b", 0), source("q", "b", "a", 0), source("door", "id", "b", 9)]
+  expect rounds_for(sources, "a b") == "door, q"
+}
+
+test "a field may be listed twice, or be both needed and given" {
+  sources = [source("crm", "id id", "email email id"), source("mail", "email email", "email opens")]
+  expect rounds_for(sources, "opens opens") == "crm, mail"
+}
