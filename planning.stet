@@ -1,17 +1,26 @@
 // Plans the lookups that would fill some fields, if every source answered in full.
 
 import ./catalog { Catalog, Source }
-import ./problem { Offer, Problem, Supply }
+import ./cheapest
+import ./problem { Offer, Problem }
 import ./reach
 
 pub data Plan {
   // The names of the sources to ask. Those in one round can be asked at the same time.
   rounds: List<List<Text>>,
   cost: Int,
+  // This is false if the search reached its limit before it could rule out a cheaper plan.
+  is_cheapest: Bool,
 }
 
 // Plans for each wanted field that isn't known and that can be reached without a spent source.
-pub fn plan(catalog: Catalog, wanted: [Text], known: Set<Text>, spent: Set<Text>) -> Plan {
+pub fn plan(
+  catalog: Catalog,
+  wanted: [Text],
+  known: Set<Text>,
+  spent: Set<Text>,
+  search_limit: Size,
+) -> Plan {
   reachable = reach.reachable(catalog, known, spent)
   goals = wanted.filter(field => reachable.has(field) and not known.has(field))
   useful = find_useful(catalog, goals, known, source => {
@@ -20,10 +29,11 @@ pub fn plan(catalog: Catalog, wanted: [Text], known: Set<Text>, spent: Set<Text>
 
   offers = useful.sources.map(name => offer_of(catalog.sources[name], useful.fields))
   problem = Problem.new(useful.fields.size, offers, numbers_of(goals, useful.fields))
-  chosen = problem.solution_in(Supply.of(problem, List.filled_by(offers.size, at => at)))
+  solution = cheapest.solve(problem, search_limit)
   Plan {
-    rounds: problem.rounds(chosen).map(round => round.map(offer => useful.sources[offer])),
-    cost: problem.cost_of(chosen),
+    rounds: problem.rounds(solution.chosen).map(round => round.map(offer => useful.sources[offer])),
+    cost: problem.cost_of(solution.chosen),
+    is_cheapest: solution.is_cheapest,
   }
 }
 

@@ -1,7 +1,7 @@
 import ./helpers { names, shown, source }
 
 fn plan_for(sources: [Source], wanted: Str, known: Str = "id", spent: Str = "") -> Plan {
-  plan(Catalog.new(sources), names(wanted), Set.of(names(known)), Set.of(names(spent)))
+  plan(Catalog.new(sources), names(wanted), Set.of(names(known)), Set.of(names(spent)), 1_000_000)
 }
 
 fn rounds_for(sources: [Source], wanted: Str, known: Str = "id", spent: Str = "") -> Text {
@@ -47,4 +47,28 @@ test "sources that need each other are entered from outside" {
 test "a field may be listed twice, or be both needed and given" {
   sources = [source("crm", "id id", "email email id"), source("mail", "email email", "email opens")]
   expect rounds_for(sources, "opens opens") == "crm, mail"
+}
+
+test "one source that gives two fields beats two that are each cheaper" {
+  sources = [
+    source("names", "id", "name", 2),
+    source("mail", "id", "email", 2),
+    source("crm", "id", "name email", 3),
+  ]
+  expect rounds_for(sources, "name") == "names"
+  expect rounds_for(sources, "name email") == "crm"
+}
+
+test "a key is paid for once, however many sources use it" {
+  sources = [
+    source("a_direct", "id", "a", 5),
+    source("b_direct", "id", "b", 5),
+    source("login", "id", "token", 6),
+    source("a_by_token", "token", "a"),
+    source("b_by_token", "token", "b"),
+  ]
+
+  expect rounds_for(sources, "a") == "a_direct"
+  expect plan_for(sources, "a b")
+    == Plan { rounds: [["login"], ["a_by_token", "b_by_token"]], cost: 8, is_cheapest: true }
 }

@@ -1,0 +1,95 @@
+import random
+import ./problem { Offer }
+
+const no_limit = 1 << 56
+
+// Each offer gives two of three goals, so the first bound is below what any solution costs.
+fn triangle() -> Problem {
+  Problem.new(
+    3,
+    [
+      Offer { needs: [], gives: [0, 1], cost: 2 },
+      Offer { needs: [], gives: [1, 2], cost: 2 },
+      Offer { needs: [], gives: [0, 2], cost: 2 },
+    ],
+    [0, 1, 2],
+  )
+}
+
+test "a search that's cut short still has a solution, and doesn't call it the cheapest" {
+  hurried = solve(triangle(), 0)
+  expect hurried.chosen.size == 2 and not hurried.is_cheapest
+  patient = solve(triangle(), no_limit)
+  expect patient.chosen.size == 2 and patient.is_cheapest
+}
+
+test "the largest costs don't overflow" {
+  third = Int.max_value() / 3
+  problem =
+    Problem.new(3, triangle().offers.map(offer => Offer { ..offer, cost: third }), [0, 1, 2])
+  expect problem.cost_of(solve(problem, no_limit).chosen) == 2 * third
+}
+
+// The model: asks any chosen offer that it can, over and over.
+fn supplied_by(offers: [Offer], chosen: [Int]) -> Set<Int> {
+  var fields = Set<Int>()
+  for _ in chosen {
+    for at in chosen {
+      if offers[at].needs.all(key => fields.has(key)) { fields.extend(offers[at].gives) }
+    }
+  }
+
+  fields
+}
+
+fn is_solution(problem: Problem, chosen: [Int]) -> Bool {
+  supplied_by(problem.offers, chosen).has_all(Set.of(problem.goals))
+}
+
+fn lowest_cost_of_any_subset(problem: Problem) -> Int {
+  all = List.filled_by(problem.offers.size, at => at)
+  var lowest = Int.max_value()
+  for bits in 0..(1 << all.size) {
+    subset = all.filter(at => ((bits >> at) & 1) == 1)
+    cost = subset.sum(at => problem.offers[at].cost)
+    if cost < lowest and is_solution(problem, subset) { lowest = cost }
+  }
+
+  lowest
+}
+
+fn random_problem(seed: u64) -> Problem {
+  var rng = random.new(seed)
+  field_count = 4 + rng.below(6)
+  cost_limit = if rng.below(2) == 0 { 3 } else { 20 }
+  offers = List.filled_by(6 + rng.below(5), _ => Offer {
+    needs: Set.of(List.filled_by(rng.below(3), _ => rng.below(field_count))).into_list(),
+    gives: Set.of(List.filled_by(1 + rng.below(4), _ => rng.below(field_count))).into_list(),
+    cost: rng.below(cost_limit),
+  })
+
+  reachable = supplied_by(offers, List.filled_by(offers.size, at => at))
+  Problem.new(field_count, offers, reachable.keys().filter(_ => rng.below(4) > 0))
+}
+
+test "the search agrees with trying every subset, at any limit" {
+  set_time_limit(120s)
+  var improved = 0
+  for seed in 0..2000 {
+    problem = random_problem(u64(seed))
+    lowest = lowest_cost_of_any_subset(problem)
+    for limit in [0, 100, no_limit] {
+      Solution { chosen, is_cheapest } = solve(problem, limit)
+      expect is_solution(problem, chosen)
+      expect not chosen.any(spare => is_solution(problem, chosen.filter(at => at != spare)))
+      expect is_cheapest or limit != no_limit
+      if problem.cost_of(chosen) != lowest {
+        expect not is_cheapest
+        improved += 1
+      }
+    }
+  }
+
+  // The problems have to be hard enough that the first solution is sometimes not the best.
+  expect improved >= 50
+}
