@@ -54,15 +54,15 @@ pub fn Catalog.new(sources: [Source]) -> Catalog fails CatalogError {
 }
 
 // Where a source stands in the order that they were declared.
-pub fn Catalog.position(self, name: Str) -> Int {
+internal fn Catalog.position(self, name: Str) -> Int {
   @sources.position(name) else panic("the name came from this catalog")
 }
 
 // The names of the sources that give a field.
-pub fn Catalog.givers(self, field: Str) -> [Text] { listed(@by_given.value, field) }
+internal fn Catalog.givers(self, field: Str) -> [Text] { listed(@by_given.value, field) }
 
 // The names of the sources that need a field as a key.
-pub fn Catalog.users(self, field: Str) -> [Text] { listed(@by_needed.value, field) }
+internal fn Catalog.users(self, field: Str) -> [Text] { listed(@by_needed.value, field) }
 
 fn listed(index: Index, field: Str) -> [Text] {
   if index.get(field) is some(names) { names } else { [] }

@@ -1,0 +1,78 @@
+import ./helpers { names, shown, source }
+
+fn customers() -> Catalog {
+  Catalog.new([
+    source("crm", "id", "name email"),
+    source("billing", "id", "email balance", 5),
+    source("members", "email", "member"),
+    source("loyalty", "member", "tier"),
+    source("geo", "id", "region"),
+  ])
+}
+
+fn start(wanted: Str) -> Gathering<Int> {
+  Gathering.new(customers(), names(wanted), Map.of_pairs([("id", 7)]))
+}
+
+fn Gathering.ask(edit self) -> Text {
+  (@next_round() else []).map(lookup => lookup.source).join(" ")
+}
+
+fn found(take pairs: List<(Text, Int)>) -> Answer<Int> { :found(Map.of_pairs(pairs)) }
+
+test "each round gets its keys from the one before, and the record leaves them out" {
+  var gathering = start("tier name")
+  expect shown(gathering.plan().rounds) == "crm, members, loyalty"
+  expect gathering.next_round() == [Lookup { source: "crm", keys: Map.of_pairs([("id", 7)]) }]
+  gathering.answer("crm", found([("name", 1), ("email", 2)]))
+  expect gathering.plan() == Plan { rounds: [["members"], ["loyalty"]], cost: 2, is_cheapest: true }
+  expect gathering.next_round()
+    == [Lookup { source: "members", keys: Map.of_pairs([("email", 2)]) }]
+  gathering.answer("members", found([("member", 3)]))
+  expect gathering.ask() == "loyalty"
+  gathering.answer("loyalty", found([("tier", 4)]))
+  expect gathering.next_round() is none
+  expect gathering.record().into_list() == [("tier", 4), ("name", 1)]
+}
+
+test "it plans around a source that fails, finds nothing or leaves out a key" {
+  var gathering = start("tier")
+  expect gathering.ask() == "crm"
+  gathering.answer("crm", each(:failed("timeout"), :not_found, found([("name", 1)])))
+  expect shown(gathering.plan().rounds) == "billing, members, loyalty"
+  expect gathering.ask() == "billing"
+}
+
+test "a slow lookup holds up only what depends on it, and isn't duplicated" {
+  var gathering = start("region member")
+  expect gathering.ask() == "crm geo"
+  expect gathering.ask() == ""
+  gathering.answer("geo", :not_found)
+  expect gathering.ask() == ""
+  gathering.answer("crm", found([("email", 2)]))
+  expect gathering.ask() == "members"
+}
+
+test "a wanted field that the caller already has needs no lookup" {
+  var gathering = start("id id")
+  expect gathering.next_round() is none
+  expect gathering.record().into_list() == [("id", 7)]
+}
+
+test "an answer can't replace a value, or add a field that its source wasn't declared to give" {
+  var gathering = start("name balance email tier id")
+  expect gathering.ask() == "crm billing"
+  gathering.answer("billing", found([("email", 1), ("tier", 2), ("id", 3)]))
+  gathering.answer("crm", found([("email", 4)]))
+  expect gathering.record().into_list() == [("email", 1), ("id", 7)]
+}
+
+test "only a lookup that's out can be answered" {
+  var gathering = start("email")
+  expect gathering.answer("crm", found([("email", 1)])) fails :not_asked("crm")
+  expect gathering.answer("nobody", :not_found) fails :not_asked("nobody")
+  expect gathering.ask() == "crm"
+  gathering.answer("crm", :failed("timeout"))
+  expect gathering.answer("crm", found([("email", 1)])) fails :already_answered("crm")
+  expect gathering.record().is_empty()
+}
