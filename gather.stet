@@ -6,12 +6,16 @@
 pub module
 
 import ./catalog as catalogs
+import ./gaps { Ending }
 import ./planning
+import ./reach
 
 pub type Source = catalogs.Source
 pub type Catalog = catalogs.Catalog
 pub type CatalogError = catalogs.CatalogError
 pub type Plan = planning.Plan
+pub type Gap = gaps.Gap
+pub type Cause = gaps.Cause
 
 // The steps that one search for the cheapest plan may take before it settles for the best so far.
 pub const default_search_limit = 5_000_000
@@ -33,7 +37,15 @@ pub AnswerError is Shown {
   }
 }
 
-type Ending = found | not_found | failed(Text)
+// Each wanted field is in exactly one of these, in the order that they were asked for.
+pub data Outcome<V: Owned> { record: Map<Text, V>, unreachable: List<Gap> }
+
+// These wanted fields aren't known yet, and could still be supplied.
+pub data Unfinished { fields: List<Text> }
+
+pub Unfinished is Shown {
+  fn text(self) -> Text { "still gathering {@fields.join(", ")}" }
+}
 
 // The work of filling one record, whose values have type V.
 pub type Gathering<V: Owned + Copy> {
@@ -123,6 +135,23 @@ pub fn Gathering.answer(edit self, source: Str, take answer: Answer<V>) fails An
 
 // Returns the wanted fields that are known so far, in the order that they were asked for.
 pub fn Gathering.record(self) -> Map<Text, V> { pick(@values, @wanted) }
+
+// Explains each wanted field that no remaining chain of sources could supply. A lookup that's still
+// out counts as one that may succeed, so a field that's listed here stays unreachable.
+pub fn Gathering.unreachable(self) -> List<Gap> {
+  reachable = reach.reachable(@catalog, Set.of(@values.keys()), Set.of(@endings.keys()))
+  lost = @wanted.filter(field => not reachable.has(field))
+  lost.map(field => gaps.explain(@catalog, @endings, reachable, field))
+}
+
+// Returns the finished record. It fails while a wanted field is neither known nor unreachable.
+pub fn Gathering.finish(self) -> Outcome<V> fails Unfinished {
+  unreachable = @unreachable()
+  lost = Set.of(unreachable.map(gap => gap.field))
+  fields = @wanted.filter(field => not @values.has(field) and not lost.has(field))
+  if not fields.is_empty() { fail Unfinished { fields } }
+  Outcome { record: @record(), unreachable }
+}
 
 fn pick<V: Owned + Copy>(values: Map<Text, V>, fields: [Text]) -> Map<Text, V> {
   var picked = Map<Text, V>()

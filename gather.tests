@@ -76,3 +76,57 @@ test "only a lookup that's out can be answered" {
   expect gathering.answer("crm", found([("email", 1)])) fails :already_answered("crm")
   expect gathering.record().is_empty()
 }
+
+fn Gathering.explanations(self) -> Text { @unreachable().map(gap => "{gap}").join("\n") }
+
+test "a field is unreachable only once its last chain is broken, and is traced to the breaks" {
+  var gathering = start("name tier")
+  expect gathering.ask() == "crm"
+  gathering.answer("crm", found([("name", 1)]))
+  expect gathering.ask() == "billing"
+  expect gathering.unreachable().is_empty()
+  expect gathering.finish() fails Unfinished { fields: ["tier"] }
+
+  gathering.answer("billing", :failed("timeout"))
+  expect gathering.next_round() is none
+  outcome = gathering.finish()
+  expect outcome.record.into_list() == [("name", 1)]
+  expect outcome.unreachable == [
+    Gap {
+      field: "tier",
+      causes: [
+        :lacks_keys("tier", "loyalty", ["member"]),
+        :lacks_keys("member", "members", ["email"]),
+        :left_out("email", "crm"),
+        :failed("email", "billing", "timeout"),
+      ],
+    },
+  ]
+
+  expect gathering.explanations()
+    == "tier is unreachable: loyalty needs member to give tier; "
+      + "members needs email to give member; crm answered without email; "
+      + "billing failed to give email (timeout)"
+}
+
+test "a field that no source gives is explained from the start, and doesn't hold up the rest" {
+  var gathering = start("shoe_size region")
+  expect gathering.explanations() == "shoe_size is unreachable: no source gives shoe_size"
+  expect gathering.ask() == "geo"
+  gathering.answer("geo", :not_found)
+  expect "{gathering.finish().unreachable[1]}"
+    == "region is unreachable: geo found nothing for region"
+}
+
+test "an explanation goes around a cycle once, and blames only the keys that can't be had" {
+  catalog =
+    Catalog.new([source("p", "a c key", "b"), source("q", "b", "a"), source("r", "", "key")])
+  var gathering = Gathering<Int>.new(catalog, names("b"), Map())
+  expect gathering.next_round() is none
+  expect gathering.explanations()
+    == "b is unreachable: p needs a and c to give b; q needs b to give a; no source gives c"
+}
+
+test "a request for nothing is finished at once" {
+  expect start("").finish() == Outcome { record: Map(), unreachable: [] }
+}
