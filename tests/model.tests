@@ -1,0 +1,229 @@
+// Runs whole gatherings through the public interface, against a slow model written from the spec.
+
+import gather { Answer, Catalog, Cause, Gathering, Lookup, Plan, Source }
+import random { Rng }
+import tasks
+
+type Status = unasked | out | found | not_found | failed
+
+type Model {
+  sources: List<Source>,
+  statuses: List<Status>,
+  wanted: List<Text>,
+  values: Map<Text, Int>,
+}
+
+fn Model.at(self, name: Str) -> Int {
+  @sources.find_where(source => source.name == name) else panic("no such source")
+}
+
+fn Model.having(self, status: Status) -> List<Int> {
+  List.filled_by(@sources.size, at => at).filter(at => @statuses[at] == status)
+}
+
+// The fields that would be known if these sources, and those that are out, all answered in full.
+fn Model.known_after(self, chosen: [Int]) -> Set<Text> {
+  var fields = Set.of(@values.keys())
+  for at in @having(:out) { fields.extend(@sources[at].gives) }
+  for _ in chosen {
+    for at in chosen {
+      if @sources[at].needs.all(key => fields.has(key)) { fields.extend(@sources[at].gives) }
+    }
+  }
+
+  fields
+}
+
+fn Model.missing_after(self, chosen: [Int]) -> List<Text> {
+  fields = @known_after(chosen)
+  @wanted.filter(field => not fields.has(field))
+}
+
+fn Model.unreachable(self) -> List<Text> { @missing_after(@having(:unasked)) }
+
+fn Model.lowest_cost(self) -> Int {
+  unasked = @having(:unasked)
+  unreachable = @unreachable()
+  var lowest = Int.max_value()
+  for bits in 0..(1 << @sources.size) {
+    subset = unasked.filter(at => ((bits >> at) & 1) == 1)
+    cost = subset.sum(at => @sources[at].cost)
+    if cost < lowest and @missing_after(subset) == unreachable { lowest = cost }
+  }
+
+  lowest
+}
+
+fn Model.check_plan(self, plan: Plan) {
+  var chosen = List<Int>()
+  for round in plan.rounds {
+    fields = @known_after(chosen)
+    expect not round.is_empty()
+    for name in round {
+      at = @at(name)
+      expect @statuses[at] == :unasked and not chosen.has(at)
+      expect @sources[at].needs.all(key => fields.has(key))
+      chosen.push(at)
+    }
+  }
+
+  expect @missing_after(chosen) == @unreachable()
+  expect chosen.all(spare => @missing_after(chosen.filter(at => at != spare)) != @unreachable())
+  expect plan.cost == chosen.sum(at => @sources[at].cost)
+  if plan.is_cheapest { expect plan.cost == @lowest_cost() }
+}
+
+// Every true cause for a field, and for the keys that its sources lack.
+fn Model.causes(self, field: Str) -> Set<Cause> {
+  reachable = @known_after(@having(:unasked))
+  var causes = Set<Cause>(), to_explain: List<Text> = [field]
+  while to_explain.pop() is some(missing) {
+    if not @sources.any(source => source.gives.has(missing)) { causes.add(:no_source(missing)) }
+    for at, source in @sources {
+      if not source.gives.has(missing) { continue }
+      keys = Set.of(source.needs).into_list().filter(key => not reachable.has(key))
+      is_new = causes.put(match @statuses[at] {
+        :unasked | :out => :lacks_keys(missing, source.name, keys)
+        :found => :left_out(missing, source.name)
+        :not_found => :not_found(missing, source.name)
+        :failed => :failed(missing, source.name, "{source.name} is down")
+      })
+
+      if is_new { to_explain.extend(keys) }
+    }
+  }
+
+  causes
+}
+
+fn Model.check_state(self, gathering: Gathering<Int>) {
+  @check_plan(gathering.plan())
+  record = @values.filter((field, _) => @wanted.has(field))
+  expect gathering.record() == record
+
+  gaps = gathering.unreachable()
+  expect gaps.map(gap => gap.field) == @unreachable()
+  for gap in gaps {
+    causes = @causes(gap.field)
+    expect Set.of(gap.causes) == causes and gap.causes.size == causes.size
+  }
+
+  if record.size + gaps.size == @wanted.size {
+    expect gathering.finish().record == record and gathering.finish().unreachable == gaps
+  } else {
+    expect gathering.finish() fails _
+  }
+}
+
+// The round has to be just the planned lookups whose keys are known.
+fn Model.take_round(edit self, edit gathering: Gathering<Int>) {
+  planned = gathering.plan().rounds.flat_map(round => round)
+  lookups = gathering.next_round() else []
+  ready = planned.filter(name => @sources[@at(name)].needs.all(key => @values.has(key)))
+  expect lookups.map(lookup => lookup.source) == ready
+  for lookup in lookups {
+    at = @at(lookup.source)
+    expect @statuses[at] == :unasked
+    expect lookup.keys == @values.filter((field, _) => @sources[at].needs.has(field))
+    @statuses[at] = :out
+  }
+}
+
+fn Model.answer_one(edit self, edit gathering: Gathering<Int>, edit rng: Rng) {
+  at = rng.choice(@having(:out)) else return
+  source = @sources[at]
+  match rng.below(8) {
+    0 => {
+      gathering.answer(source.name, :failed("{source.name} is down"))
+      @statuses[at] = :failed
+    }
+    1 => {
+      gathering.answer(source.name, :not_found)
+      @statuses[at] = :not_found
+    }
+    else => {
+      given = source.gives.filter(_ => rng.below(6) > 0) + some_fields(edit rng, 0, 1)
+      fields = Map.of(given, field => (field, rng.below(1000)))
+      for field, value in fields {
+        if source.gives.has(field) and not @values.has(field) { @values[field] = value }
+      }
+
+      gathering.answer(source.name, :found(fields))
+      @statuses[at] = :found
+    }
+  }
+}
+
+fn some_fields(edit rng: Rng, least: Size, most: Size) -> List<Text> {
+  List.filled_by(least + rng.below(most - least + 1), _ => "f{rng.below(9)}")
+}
+
+fn run_world(seed: u64, search_limit: Size) {
+  var rng = random.new(seed)
+  sources = List.filled_by(rng.below(10), at => Source {
+    name: "s{at}",
+    needs: some_fields(edit rng, 0, 2),
+    gives: some_fields(edit rng, 0, 4),
+    cost: rng.below(6),
+  })
+
+  wanted = some_fields(edit rng, 1, 6)
+  known = Map.of(some_fields(edit rng, 0, 2), field => (field, rng.below(1000)))
+  var gathering = Gathering.new(Catalog.new(sources), wanted, known, search_limit)
+  var model = Model {
+    sources,
+    statuses: sources.map(_ => Status.unasked),
+    wanted: Set.of(wanted).into_list(),
+    values: known,
+  }
+
+  // Some lookups stay out while later rounds are taken.
+  loop {
+    model.check_state(gathering)
+    model.take_round(edit gathering)
+    if model.having(:out).is_empty() { break }
+    for _ in 0..rng.below(4) {
+      model.check_state(gathering)
+      model.answer_one(edit gathering, edit rng)
+    }
+  }
+
+  // With nothing left to ask, every wanted field is accounted for.
+  outcome = gathering.finish()
+  expect outcome.record.size + outcome.unreachable.size == model.wanted.size
+}
+
+test "gatherings agree with the model, whatever is answered and in whatever order" {
+  set_time_limit(120s)
+  for seed in 0..2000 {
+    run_world(u64(seed), gather.default_search_limit)
+    run_world(u64(seed), 0)
+  }
+}
+
+test "gatherings that share a catalog don't affect each other" {
+  catalog = Catalog.new([
+    Source { name: "cache", needs: ["id"], gives: ["score"] },
+    Source { name: "database", needs: ["id"], gives: ["score"], cost: 9 },
+  ])
+
+  scores = tasks.map([1, 2, 3, 4], id => {
+    var gathering = Gathering<Int>.new(catalog, ["score"], Map.of_pairs([("id", id)]))
+    while gathering.next_round() is some(round) {
+      answers = tasks.map(round, lookup => ask_slowly(lookup))
+      for at, lookup in round { gathering.answer(lookup.source, answers[at]) }
+    }
+
+    gathering.finish().record["score"]
+  })
+
+  expect scores == [100, 2, 300, 4]
+}
+
+// The cache has only the even ids.
+fn ask_slowly(lookup: Lookup<Int>) -> Answer<Int> {
+  id = lookup.keys["id"]
+  _ = tasks.sleep(10ms * id)
+  if lookup.source == "database" { return :found(Map.of_pairs([("score", id * 100)])) }
+  if id % 2 == 0 { :found(Map.of_pairs([("score", id)])) } else { :not_found }
+}
