@@ -36,6 +36,11 @@ pub type Catalog {
   }
 
 pub fn Catalog.new(sources: [Source]) -> Catalog fails CatalogError {
+  claim if succeeds {
+    (every source in sources { result.sources.get(source.name) == source })
+      and every name, source in result.sources.value { source.name == name and sources.has(source) }
+  }
+
   var by_name = Map<Text, Source>(), total_cost = 0
   for source in sources {
     if by_name.has(source.name) { fail :repeated_name(source.name) }

@@ -42,6 +42,8 @@ pub fn explain(
   reachable: Set<Text>,
   field: Str,
 ) -> Gap {
+  claim result.field == field
+
   var causes = List<Cause>(), missing = Set<Text>(), next = 0
   missing.add(field)
   while next < missing.size {

@@ -60,6 +60,13 @@ pub type Gathering<V: Owned + Copy> {
   // short.
   current_plan: Plan? = none,
 }
+  // A lookup is never forgotten, a value is never replaced, and the request never changes.
+  claim every pub method {
+    @asked.has_all(old @asked)
+      and (every field, value in old @values { identical(@values.get(field), some(value)) })
+      and @wanted == old @wanted
+      and identical(@catalog, old @catalog)
+  }
 
 // Starts on the wanted fields, from the values that the caller already has.
 pub fn Gathering.new(
@@ -68,6 +75,10 @@ pub fn Gathering.new(
   take known: Map<Text, V>,
   search_limit: Size = default_search_limit,
 ) -> Gathering<V> {
+  claim every field: Text { result.wanted.has(field) == wanted.has(field) }
+  claim identical(result.values, old known) and identical(result.catalog, old catalog)
+  claim result.asked.is_empty() and result.endings.is_empty()
+
   Gathering { catalog, wanted: Set.of(wanted).into_list(), search_limit, values: known }
 }
 
@@ -95,6 +106,20 @@ fn Gathering.make_plan(self) -> Plan {
 // Hands out the planned lookups whose keys are known, or returns none if there aren't any. They can
 // be made at the same time, and this can be called again before they've all been answered.
 pub fn Gathering.next_round(edit self) -> List<Lookup<V>>? {
+  claim if result is some(round) {
+    every lookup in round { has_its_keys(@catalog, @values, lookup) }
+  }
+
+  claim if result is some(round) {
+    every at, lookup in round {
+      not (old @asked).has(lookup.source)
+        and @asked.has(lookup.source)
+        and every earlier in round[..at] { earlier.source != lookup.source }
+    }
+  }
+
+  claim identical(@values, old @values) and identical(@endings, old @endings)
+
   if @current_plan is none { @current_plan = @make_plan() }
 
   var lookups = List<Lookup<V>>()
@@ -114,6 +139,26 @@ pub fn Gathering.next_round(edit self) -> List<Lookup<V>>? {
 // Records what came of a lookup. It ignores fields that the source wasn't declared to give, and
 // those that already have a value.
 pub fn Gathering.answer(edit self, source: Str, take answer: Answer<V>) fails AnswerError {
+  claim succeeds == ((old @asked).has(source) and not (old @endings).has(source))
+  claim if fails { identical(self, old self) }
+  claim if succeeds {
+    every name: Text {
+      @endings.has(name) == ((old @endings).has(name) or name == source)
+    }
+  }
+
+  claim if succeeds {
+    every field: Text {
+      if old answer is :found(fields)
+          and @catalog.sources[source].gives.has(field)
+          and not (old @values).has(field) {
+        identical(@values.get(field), fields.get(field))
+      } else {
+        identical(@values.get(field), (old @values).get(field))
+      }
+    }
+  }
+
   if not @asked.has(source) { fail :not_asked(source) }
   if @endings.has(source) { fail :already_answered(source) }
 
@@ -134,18 +179,47 @@ pub fn Gathering.answer(edit self, source: Str, take answer: Answer<V>) fails An
 }
 
 // Returns the wanted fields that are known so far, in the order that they were asked for.
-pub fn Gathering.record(self) -> Map<Text, V> { pick(@values, @wanted) }
+pub fn Gathering.record(self) -> Map<Text, V> {
+  claim is_part_of(result, @values, @wanted)
+
+  pick(@values, @wanted)
+}
 
 // Explains each wanted field that no remaining chain of sources could supply. A lookup that's still
 // out counts as one that may succeed, so a field that's listed here stays unreachable.
 pub fn Gathering.unreachable(self) -> List<Gap> {
+  claim every field: Text {
+    result.any(gap => gap.field == field)
+      == (@wanted.has(field) and not @values.has(field) and not @could_supply(field))
+  }
+
   reachable = reach.reachable(@catalog, Set.of(@values.keys()), Set.of(@endings.keys()))
   lost = @wanted.filter(field => not reachable.has(field))
-  lost.map(field => gaps.explain(@catalog, @endings, reachable, field))
+  prove every field: Text {
+    lost.has(field) == (@wanted.has(field) and not @values.has(field) and not @could_supply(field))
+  }
+
+  explained = lost.map(field => gaps.explain(@catalog, @endings, reachable, field))
+  prove explained.size == lost.size and every at, gap in explained { gap.field == lost[at] }
+  prove every field: Text { explained.any(gap => gap.field == field) == lost.has(field) }
+  explained
 }
 
 // Returns the finished record. It fails while a wanted field is neither known nor unreachable.
 pub fn Gathering.finish(self) -> Outcome<V> fails Unfinished {
+  claim fails == any field in @wanted { not @values.has(field) and @could_supply(field) }
+  claim if succeeds { is_part_of(result.record, @values, @wanted) }
+  claim if succeeds {
+    every gap in result.unreachable { not @could_supply(gap.field) }
+  }
+
+  claim if succeeds {
+    every field: Text {
+      result.unreachable.any(gap => gap.field == field)
+        == (@wanted.has(field) and not result.record.has(field))
+    }
+  }
+
   unreachable = @unreachable()
   lost = Set.of(unreachable.map(gap => gap.field))
   fields = @wanted.filter(field => not @values.has(field) and not lost.has(field))
@@ -154,10 +228,42 @@ pub fn Gathering.finish(self) -> Outcome<V> fails Unfinished {
 }
 
 fn pick<V: Owned + Copy>(values: Map<Text, V>, fields: [Text]) -> Map<Text, V> {
+  claim is_part_of(result, values, fields)
+
   var picked = Map<Text, V>()
   for field in fields {
     if values.get(field) is some(value) { picked[field] = value }
   }
 
   picked
+}
+
+// The claims above are written in these terms.
+
+internal spec fn Gathering.has_asked(self, source: Str) -> Bool { @asked.has(source) }
+
+internal spec fn Gathering.wants(self, field: Str) -> Bool { @wanted.has(field) }
+
+// Whether some chain of sources, none of which has answered yet, leads from the known fields to
+// this one.
+spec fn Gathering.could_supply(self, field: Str) -> Bool {
+  reach.could_supply(@catalog, Set.of(@values.keys()), Set.of(@endings.keys()), field)
+}
+
+// Whether a lookup carries the known value of every key that its source needs, and nothing else.
+spec fn has_its_keys<V: Owned>(catalog: Catalog, values: Map<Text, V>, lookup: Lookup<V>) -> Bool {
+  catalog.sources.get(lookup.source) is some(source)
+    and is_part_of(lookup.keys, values, source.needs)
+    and every key in source.needs { lookup.keys.has(key) }
+}
+
+// Whether `part` has just those entries of `whole` that are for one of these fields.
+spec fn is_part_of<V: Owned>(part: Map<Text, V>, whole: Map<Text, V>, fields: [Text]) -> Bool {
+  every field: Text {
+    if fields.has(field) {
+      identical(part.get(field), whole.get(field))
+    } else {
+      not part.has(field)
+    }
+  }
 }

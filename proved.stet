@@ -1,0 +1,50 @@
+// Laws about a whole gathering. This file is only here for its proofs, and users can't import it.
+
+import ./gather { Answer, Catalog, Gathering, Outcome }
+
+pub type Call = next_round | answer(Text, Answer<Text>)
+
+// Whatever a caller does, and whatever the sources answer, no source is asked twice.
+pub fn sources_asked(edit gathering: Gathering<Text>, calls: [Call]) -> List<Text> {
+  claim every at, source in result { not result[..at].has(source) }
+  claim every field: Text { gathering.wants(field) == (old gathering).wants(field) }
+
+  var sources = List<Text>()
+  for call in calls {
+    invariant every field: Text { gathering.wants(field) == (old gathering).wants(field) }
+    invariant every source in sources { gathering.has_asked(source) }
+    invariant every at, source in sources { not sources[..at].has(source) }
+
+    match call {
+      :next_round => if gathering.next_round() is some(round) {
+        sources.append(round.map(lookup => lookup.source))
+      }
+      :answer(source, answer) => gathering.answer(source, answer) catch _ { continue }
+    }
+  }
+
+  sources
+}
+
+// Whatever happens on the way, a finished record has only fields that were asked for, and every
+// other field that was asked for is reported as unreachable.
+pub fn outcome_after(
+  catalog: Catalog,
+  wanted: [Text],
+  known: Map<Text, Text>,
+  calls: [Call],
+) -> Outcome<Text> {
+  claim if succeeds {
+    every field, _ in result.record { wanted.has(field) }
+  }
+
+  claim if succeeds {
+    every field in wanted {
+      result.record.has(field) != result.unreachable.any(gap => gap.field == field)
+    }
+  }
+
+  var gathering = Gathering.new(catalog, wanted, known)
+  _ = sources_asked(edit gathering, calls)
+  gathering.finish()
+}
