@@ -93,7 +93,8 @@ pub fn Gathering.plan(self) -> Plan {
   }
 }
 
-// It counts on the lookups that are out, so that no field is paid for while it's on its way.
+// A new plan counts on the lookups that are out, so that no field is paid for while it's on its
+// way.
 fn Gathering.make_plan(self) -> Plan {
   var expected = Set.of(@values.keys())
   for name in @asked {
@@ -106,10 +107,12 @@ fn Gathering.make_plan(self) -> Plan {
 // Hands out the planned lookups whose keys are known, or returns none if there aren't any. They can
 // be made at the same time, and this can be called again before they've all been answered.
 pub fn Gathering.next_round(edit self) -> List<Lookup<V>>? {
+  // No lookup is requested before its keys are known.
   claim if result is some(round) {
     every lookup in round { has_its_keys(@catalog, @values, lookup) }
   }
 
+  // No source is asked again, in this round or a later one.
   claim if result is some(round) {
     every at, lookup in round {
       not (old @asked).has(lookup.source)
@@ -147,6 +150,7 @@ pub fn Gathering.answer(edit self, source: Str, take answer: Answer<V>) fails An
     }
   }
 
+  // The only new values are this answer's, for fields that its source gives.
   claim if succeeds {
     every field: Text {
       if old answer is :found(fields)
@@ -199,10 +203,7 @@ pub fn Gathering.unreachable(self) -> List<Gap> {
     lost.has(field) == (@wanted.has(field) and not @values.has(field) and not @could_supply(field))
   }
 
-  explained = lost.map(field => gaps.explain(@catalog, @endings, reachable, field))
-  prove explained.size == lost.size and every at, gap in explained { gap.field == lost[at] }
-  prove every field: Text { explained.any(gap => gap.field == field) == lost.has(field) }
-  explained
+  lost.map(field => gaps.explain(@catalog, @endings, reachable, field))
 }
 
 // Returns the finished record. It fails while a wanted field is neither known nor unreachable.

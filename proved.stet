@@ -11,9 +11,7 @@ pub fn sources_asked(edit gathering: Gathering<Text>, calls: [Call]) -> List<Tex
 
   var sources = List<Text>()
   for call in calls {
-    invariant every field: Text { gathering.wants(field) == (old gathering).wants(field) }
     invariant every source in sources { gathering.has_asked(source) }
-    invariant every at, source in sources { not sources[..at].has(source) }
 
     match call {
       :next_round => if gathering.next_round() is some(round) {

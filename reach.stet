@@ -96,6 +96,7 @@ spec fn is_exhausted(source: Source, reached: Set<Text>) -> Bool {
     or every field in source.gives { reached.has(field) }
 }
 
+// Once every source is spent or exhausted, no chain leads outside the fields reached.
 proof fn no_chain_escapes(
   catalog: Catalog,
   known: Set<Text>,
