@@ -12,3 +12,12 @@
 4. Every field that I asked for ends up in the record, or is explained as unreachable.
 5. The record has only the fields that I asked for, with the values that I or the sources gave.
 6. No plan has a lookup that it could do without, and a plan that's called the cheapest is.
+
+## Other rules
+- The same catalog, request and answers, in the same order, always give the same lookups. Which of several equally cheap plans is chosen isn't promised, so give a preferred source a lower cost.
+- A planned lookup is handed out as soon as its keys are known, even if a later failure may make it useless.
+- A lookup that's out is expected to succeed: no backup is asked until it has been answered, and its fields aren't unreachable. To give up on one, answer `:failed`.
+- A source gives only what it was declared to, so a field that's unreachable stays so.
+- A wanted field that no source gives isn't an error. It's reported as unreachable, unless the caller already has it.
+- The record and the gaps are in the order of the request, and a field that's wanted twice counts once.
+- Names are compared exactly, including their case.

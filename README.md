@@ -1,3 +1,81 @@
 # gather
 
-Plans which sources to ask, and in what order, to fill requested fields when each source needs keys that others provide.
+Plans which sources to ask, and in what order, to fill requested fields when each source needs keys that others provide. You declare the sources and their costs. The package hands out rounds of lookups, takes in the answers that you bring back, plans around those that fail, and explains any field that's out of reach. It does no input or output itself.
+
+Add it to a program with `stet add PATH/TO/THIS/FOLDER local/gather`.
+
+```stet
+import local/gather { Answer, Catalog, Gathering, Lookup, Source }
+
+// Your own code, which calls lookup.source with lookup.keys.
+fn ask(lookup: Lookup<Text>) -> Answer<Text> {
+  match lookup.source {
+    "crm" => :failed("timed out")
+    "billing" => :found(Map.of_pairs([("email", "ada@example.com")]))
+    "loyalty" => :found(Map.of_pairs([("tier", "gold")]))
+    else => :not_found
+  }
+}
+
+fn main() {
+  catalog = Catalog.new([
+    Source { name: "crm", needs: ["id"], gives: ["email", "phone"] },
+    Source { name: "billing", needs: ["id"], gives: ["email"], cost: 5 },
+    Source { name: "loyalty", needs: ["email"], gives: ["tier"] },
+  ])
+
+  var gathering = Gathering<Text>.new(catalog, ["tier", "phone"], Map.of_pairs([("id", "42")]))
+  while gathering.next_round() is some(round) {
+    for lookup in round { gathering.answer(lookup.source, ask(lookup)) }
+  }
+
+  outcome = gathering.finish()
+  for field, value in outcome.record { Console.print("{field} = {value}") }
+  for gap in outcome.unreachable { Console.print("{gap}") }
+}
+```
+```text
+tier = gold
+phone is unreachable: crm failed to give phone (timed out)
+```
+
+The email was fetched as a key, so it isn't in the record. Values can be of any type that can be copied, in place of Text. demo/main.stet is a longer example.
+
+## Calls
+
+| Call | What it does |
+|-|-|
+| `Catalog.new(sources)` | Checks the sources. A source needs all of its `needs`, and its `cost` is 1 unless you say otherwise. It fails on a repeated name, a negative cost, or costs whose total overflows an Int. One catalog can serve many gatherings. |
+| `Gathering<V>.new(catalog, wanted, known)` | Starts on one record, from the values that you already have. |
+| `plan()` | Shows the `rounds` that are still to come and their `cost`, if every source answers in full. |
+| `next_round()` | Hands out the lookups that can be made now, or none. You can make them at the same time, and call it again before they've all been answered. |
+| `answer(source, answer)` | Takes `:found(fields)`, `:not_found` or `:failed(reason)`. Some fields may be missing, and those that the source wasn't declared to give are ignored. It fails unless that lookup is out. If you want to retry a call, do so before you answer. |
+| `record()`, `unreachable()` | Return the wanted fields that are known so far, and a `Gap` for each that's lost. A gap's `causes` trace it through the missing keys to the sources at fault. |
+| `finish()` | Returns both, or fails with `Unfinished` while a wanted field could still be supplied. |
+
+## Costs
+
+A plan has the lowest total cost that the search finds, counting a source once however many fields or keys it gives. Finding the lowest is NP-hard, so the search stops after about `search_limit` steps, an optional last argument of `Gathering.new`. If it stopped early, `plan().is_cheapest` is false, and the plan still covers every field that can be reached. A new search is made only after an answer falls short.
+
+These are the times for a whole gathering in bench/main.stet, with sources that overlap at random and no failures:
+
+| Sources | Time | Plan |
+|-:|-:|-|
+| 30 | 0.1 ms | cheapest |
+| 100 | 2 ms | cheapest |
+| 1,000 | 50 ms | best found |
+| 10,000 | 0.3 s | best found |
+
+Time grows with the square of a plan's length, so a single chain of 10,000 sources takes 6 s.
+
+## What's proved
+
+- A lookup is never requested before its keys are known, and it carries just those keys' values.
+- No source is asked twice in one gathering, whatever it answered.
+- A wanted field is reported as unreachable exactly when it isn't known and no chain of sources that haven't yet answered could supply it.
+- `finish` succeeds exactly when every wanted field is known or unreachable. Its record then has the known wanted fields and no others, and the rest are reported.
+- A value comes from you or from a source that was declared to give it, and is never replaced.
+
+The proofs are checked for values of type Text and Int, and cover calls that return.
+
+The rest is only tested, against slow models on thousands of random catalogs: that the rounds go on until `finish` succeeds, that a plan has no lookup to spare, that one called the cheapest is, and that a gap's causes are true and complete.

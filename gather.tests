@@ -130,3 +130,12 @@ test "an explanation goes around a cycle once, and blames only the keys that can
 test "a request for nothing is finished at once" {
   expect start("").finish() == Outcome { record: Map(), unreachable: [] }
 }
+
+type Value = number(Int) | words(List<Text>)
+
+test "values can be of the caller's own type" {
+  var gathering = Gathering<Value>.new(customers(), ["name"], Map.of_pairs([("id", :number(7))]))
+  expect gathering.next_round() is some([lookup]) and lookup.keys["id"] == :number(7)
+  gathering.answer("crm", :found(Map.of_pairs([("name", :words(["Ada", "Lovelace"]))])))
+  expect gathering.finish().record["name"] == :words(["Ada", "Lovelace"])
+}

@@ -38,7 +38,7 @@ pub fn plan(
 }
 
 // The unknown fields and the sources that could play a part in a plan. The sources are in the order
-// that they were declared, which settles ties.
+// that they were declared, which each round of a plan keeps.
 data Useful { fields: Set<Text>, sources: List<Text> }
 
 fn find_useful(
