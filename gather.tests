@@ -139,3 +139,12 @@ test "values can be of the caller's own type" {
   gathering.answer("crm", :found(Map.of_pairs([("name", :words(["Ada", "Lovelace"]))])))
   expect gathering.finish().record["name"] == :words(["Ada", "Lovelace"])
 }
+
+test "each refusal says what was wrong" {
+  expect "{CatalogError.repeated_name("crm")}" == "two sources are named crm"
+  expect "{CatalogError.negative_cost("crm")}" == "source crm has a negative cost"
+  expect "{CatalogError.costs_overflow}" == "the sources' costs add up to more than an Int can hold"
+  expect "{AnswerError.not_asked("crm")}" == "no lookup was requested from crm"
+  expect "{AnswerError.already_answered("crm")}" == "the lookup from crm has already been answered"
+  expect "{Unfinished { fields: ["name", "tier"] }}" == "still gathering name, tier"
+}

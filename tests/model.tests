@@ -1,6 +1,6 @@
 // Runs whole gatherings through the public interface, against a slow model written from the spec.
 
-import gather { Answer, Catalog, Cause, Gathering, Lookup, Plan, Source }
+import gather { Answer, Catalog, Cause, Gathering, Lookup, Plan, Source, Unfinished }
 import random { Rng }
 import tasks
 
@@ -73,45 +73,64 @@ fn Model.check_plan(self, plan: Plan) {
   if plan.is_cheapest { expect plan.cost == @lowest_cost() }
 }
 
-// Every true cause for a field, and for the keys that its sources lack.
-fn Model.causes(self, field: Str) -> Set<Cause> {
-  reachable = @known_after(@having(:unasked))
-  var causes = Set<Cause>(), to_explain: List<Text> = [field]
-  while to_explain.pop() is some(missing) {
-    if not @sources.any(source => source.gives.has(missing)) { causes.add(:no_source(missing)) }
-    for at, source in @sources {
-      if not source.gives.has(missing) { continue }
-      keys = Set.of(source.needs).into_list().filter(key => not reachable.has(key))
-      is_new = causes.put(match @statuses[at] {
-        :unasked | :out => :lacks_keys(missing, source.name, keys)
-        :found => :left_out(missing, source.name)
-        :not_found => :not_found(missing, source.name)
-        :failed => :failed(missing, source.name, "{source.name} is down")
-      })
+// Why each source of a missing field can't give it, in the order that they were declared.
+fn Model.direct_causes(self, field: Str, reachable: Set<Text>) -> List<Cause> {
+  var causes = List<Cause>()
+  for at, source in @sources {
+    if not source.gives.has(field) { continue }
+    keys = without_repeats(source.needs).filter(key => not reachable.has(key))
+    causes.push(match @statuses[at] {
+      :unasked | :out => :lacks_keys(field, source.name, keys)
+      :found => :left_out(field, source.name)
+      :not_found => :not_found(field, source.name)
+      :failed => :failed(field, source.name, "{source.name} is down")
+    })
+  }
 
-      if is_new { to_explain.extend(keys) }
-    }
+  if causes.is_empty() { [:no_source(field)] } else { causes }
+}
+
+// The causes for a field, then those for the keys that its sources lack, and so on.
+fn Model.causes(self, field: Str) -> List<Cause> {
+  reachable = @known_after(@having(:unasked))
+  var causes = List<Cause>(), explained = List<Text>(), nearest: List<Text> = [field]
+  while not nearest.is_empty() {
+    level = nearest.flat_map(missing => @direct_causes(missing, reachable))
+    causes += level
+    explained += nearest
+    nearest = without_repeats(level.flat_map(lacking_keys)).filter(key => not explained.has(key))
   }
 
   causes
 }
 
+fn lacking_keys(cause: Cause) -> List<Text> {
+  if cause is :lacks_keys(_, _, keys) { keys } else { [] }
+}
+
+fn without_repeats(names: [Text]) -> List<Text> {
+  var kept = List<Text>()
+  for name in names { kept.push_unique(name) }
+  kept
+}
+
+// Records are compared as lists, since `==` ignores the order of a Map.
 fn Model.check_state(self, gathering: Gathering<Int>) {
   @check_plan(gathering.plan())
-  record = @values.filter((field, _) => @wanted.has(field))
-  expect gathering.record() == record
+  record = @wanted.filter(field => @values.has(field)).map(field => (field, @values[field]))
+  expect gathering.record().into_list() == record
 
+  lost = @unreachable()
   gaps = gathering.unreachable()
-  expect gaps.map(gap => gap.field) == @unreachable()
-  for gap in gaps {
-    causes = @causes(gap.field)
-    expect Set.of(gap.causes) == causes and gap.causes.size == causes.size
-  }
+  expect gaps.map(gap => gap.field) == lost
+  for gap in gaps { expect gap.causes == @causes(gap.field) }
 
-  if record.size + gaps.size == @wanted.size {
-    expect gathering.finish().record == record and gathering.finish().unreachable == gaps
+  awaited = @wanted.filter(field => not @values.has(field) and not lost.has(field))
+  if awaited.is_empty() {
+    outcome = gathering.finish()
+    expect outcome.record.into_list() == record and outcome.unreachable == gaps
   } else {
-    expect gathering.finish() fails _
+    expect gathering.finish() fails Unfinished { fields } and fields == awaited
   }
 }
 
@@ -173,7 +192,7 @@ fn run_world(seed: u64, search_limit: Size) {
   var model = Model {
     sources,
     statuses: sources.map(_ => Status.unasked),
-    wanted: Set.of(wanted).into_list(),
+    wanted: without_repeats(wanted),
     values: known,
   }
 
