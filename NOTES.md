@@ -15,6 +15,7 @@
 
 ## Other rules
 - The same catalog, request and answers, in the same order, always give the same lookups. Which of several equally cheap plans is chosen isn't promised, so give a preferred source a lower cost.
+- `plan()` shows each lookup in the earliest round that it could be made in, counting on those that are out. A round, planned or handed out, is in the order that the sources were declared.
 - A planned lookup is handed out as soon as its keys are known, even if a later failure may make it useless.
 - A lookup that's out is expected to succeed: no backup is asked until it has been answered, and its fields aren't unreachable. To give up on one, answer `:failed`.
 - A source gives only what it was declared to, so a field that's unreachable stays so.

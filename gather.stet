@@ -7,7 +7,7 @@ pub module
 
 import ./catalog as catalogs
 import ./gaps { Ending }
-import ./planning
+import ./planning { Choice }
 import ./reach
 
 pub type Source = catalogs.Source
@@ -56,9 +56,9 @@ pub type Gathering<V: Owned + Copy> {
   asked: Set<Text> = Set(),
   // How each answered lookup ended. The rest of those asked are still out.
   endings: Map<Text, Ending> = Map(),
-  // The plan being followed, including the part that's done. It's dropped when an answer falls
-  // short.
-  current_plan: Plan? = none,
+  // The sources of the plan being followed, including those already asked. It's dropped when an
+  // answer falls short.
+  choice: Choice? = none,
 }
   // A lookup is never forgotten, a value is never replaced, and the request never changes.
   claim every pub method {
@@ -84,24 +84,23 @@ pub fn Gathering.new(
 
 // Returns the lookups that are still to be requested, if every source from now on answers in full.
 pub fn Gathering.plan(self) -> Plan {
-  whole = @current_plan else return @make_plan()
-  rounds = whole.rounds.map(round => round.filter(name => not @asked.has(name)))
-  Plan {
-    rounds: rounds.filter(round => not round.is_empty()),
-    cost: rounds.sum(round => round.sum(name => @catalog.sources[name].cost)),
-    is_cheapest: whole.is_cheapest,
-  }
+  expected = @expected()
+  planning.schedule(@catalog, @choice else @choose(expected), expected, @asked)
 }
 
-// A new plan counts on the lookups that are out, so that no field is paid for while it's on its
-// way.
-fn Gathering.make_plan(self) -> Plan {
+// The fields that are known or on their way. A plan counts on the lookups that are out, so that no
+// field is paid for twice.
+fn Gathering.expected(self) -> Set<Text> {
   var expected = Set.of(@values.keys())
   for name in @asked {
     if not @endings.has(name) { expected.extend(@catalog.sources[name].gives) }
   }
 
-  planning.plan(@catalog, @wanted, expected, @asked, @search_limit)
+  expected
+}
+
+fn Gathering.choose(self, expected: Set<Text>) -> Choice {
+  planning.choose(@catalog, @wanted, expected, @asked, @search_limit)
 }
 
 // Hands out the planned lookups whose keys are known, or returns none if there aren't any. They can
@@ -123,17 +122,15 @@ pub fn Gathering.next_round(edit self) -> List<Lookup<V>>? {
 
   claim identical(@values, old @values) and identical(@endings, old @endings)
 
-  if @current_plan is none { @current_plan = @make_plan() }
+  if @choice is none { @choice = @choose(@expected()) }
 
   var lookups = List<Lookup<V>>()
-  for round in @current_plan?.rounds else [] {
-    for name in round {
-      if @asked.has(name) { continue }
-      keys = @catalog.sources[name].needs
-      if not keys.all(key => @values.has(key)) { continue }
-      @asked.add(name)
-      lookups.push(Lookup { source: name, keys: pick(@values, keys) })
-    }
+  for name in @choice?.sources else [] {
+    if @asked.has(name) { continue }
+    keys = @catalog.sources[name].needs
+    if not keys.all(key => @values.has(key)) { continue }
+    @asked.add(name)
+    lookups.push(Lookup { source: name, keys: pick(@values, keys) })
   }
 
   if lookups.is_empty() { none } else { lookups }
@@ -179,7 +176,7 @@ pub fn Gathering.answer(edit self, source: Str, take answer: Answer<V>) fails An
     :failed(reason) => :failed(reason)
   }
 
-  if not promised.all(field => @values.has(field)) { @current_plan = none }
+  if not promised.all(field => @values.has(field)) { @choice = none }
 }
 
 // Returns the wanted fields that are known so far, in the order that they were asked for.

@@ -53,6 +53,26 @@ test "a slow lookup holds up only what depends on it, and isn't duplicated" {
   expect gathering.ask() == "members"
 }
 
+test "the plan moves a lookup forward when its keys come before those of the rest of its round" {
+  catalog = Catalog.new([
+    source("a1", "", "a"),
+    source("a2", "a", "aa"),
+    source("a3", "aa", "aaa"),
+    source("b1", "", "b"),
+    source("b2", "b", "bb"),
+    source("b3", "bb", "bbb"),
+  ])
+
+  var gathering = Gathering<Int>.new(catalog, names("aaa bbb"), Map())
+  expect gathering.ask() == "a1 b1"
+  gathering.answer("a1", found([("a", 1)]))
+  expect gathering.ask() == "a2"
+  gathering.answer("a2", found([("aa", 2)]))
+  expect shown(gathering.plan().rounds) == "a3 b2, b3"
+  gathering.answer("b1", found([("b", 3)]))
+  expect gathering.ask() == "a3 b2"
+}
+
 test "a wanted field that the caller already has needs no lookup" {
   var gathering = start("id id")
   expect gathering.next_round() is none

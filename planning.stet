@@ -6,34 +6,52 @@ import ./problem { Offer, Problem }
 import ./reach
 
 pub data Plan {
-  // The names of the sources to ask. Those in one round can be asked at the same time.
+  // The names of the sources to ask. Those in one round can be asked at the same time, and each is
+  // in the first round in which its keys would be known.
   rounds: List<List<Text>>,
   cost: Int,
   // This is false if the search reached its limit before it could rule out a cheaper plan.
   is_cheapest: Bool,
 }
 
-// Plans for each wanted field that isn't known and that can be reached without a spent source.
-pub fn plan(
+// The sources of a plan, in the order that they were declared. Their rounds aren't kept, since
+// those depend on the order in which the answers come.
+pub data Choice { sources: List<Text>, is_cheapest: Bool }
+
+// Chooses sources for each wanted field that isn't known and that can be reached without a spent
+// source.
+pub fn choose(
   catalog: Catalog,
   wanted: [Text],
   known: Set<Text>,
   spent: Set<Text>,
   search_limit: Size,
-) -> Plan {
+) -> Choice {
   reachable = reach.reachable(catalog, known, spent)
   goals = wanted.filter(field => reachable.has(field) and not known.has(field))
   useful = find_useful(catalog, goals, known, source => {
     not spent.has(source.name) and source.needs.all(key => reachable.has(key))
   })
 
-  offers = useful.sources.map(name => offer_of(catalog.sources[name], useful.fields))
-  problem = Problem.new(useful.fields.size, offers, numbers_of(goals, useful.fields))
-  solution = cheapest.solve(problem, search_limit)
-  Plan {
-    rounds: problem.rounds(solution.chosen).map(round => round.map(offer => useful.sources[offer])),
-    cost: problem.cost_of(solution.chosen),
+  solution = cheapest.solve(problem_of(catalog, useful, goals), search_limit)
+  Choice {
+    sources: solution.chosen.sorted().map(offer => useful.sources[offer]),
     is_cheapest: solution.is_cheapest,
+  }
+}
+
+// Splits the chosen sources that aren't spent into rounds, starting from the known fields.
+pub fn schedule(catalog: Catalog, choice: Choice, known: Set<Text>, spent: Set<Text>) -> Plan {
+  sources = choice.sources.filter(name => not spent.has(name))
+  var fields = Set<Text>()
+  for name in sources { add_unknown(edit fields, catalog.sources[name].needs, known) }
+
+  problem = problem_of(catalog, Useful { fields, sources }, [])
+  offers = List.filled_by(sources.size, offer => offer)
+  Plan {
+    rounds: problem.rounds(offers).map(round => round.map(offer => sources[offer])),
+    cost: problem.cost_of(offers),
+    is_cheapest: choice.is_cheapest,
   }
 }
 
@@ -53,15 +71,25 @@ fn find_useful(
       source = catalog.sources[name]
       if sources.has(name) or not can_ask(source) { continue }
       sources.add(name)
-      for key in source.needs {
-        if not known.has(key) { fields.add(key) }
-      }
+      add_unknown(edit fields, source.needs, known)
     }
 
     next += 1
   }
 
   Useful { fields, sources: sources.into_list().sorted_by(name => catalog.position(name)) }
+}
+
+fn add_unknown(edit fields: Set<Text>, keys: [Text], known: Set<Text>) {
+  for key in keys {
+    if not known.has(key) { fields.add(key) }
+  }
+}
+
+// Numbers the fields and the sources by their positions.
+fn problem_of(catalog: Catalog, useful: Useful, goals: [Text]) -> Problem {
+  offers = useful.sources.map(name => offer_of(catalog.sources[name], useful.fields))
+  Problem.new(useful.fields.size, offers, numbers_of(goals, useful.fields))
 }
 
 fn offer_of(source: Source, fields: Set<Text>) -> Offer {

@@ -1,7 +1,10 @@
 import ./helpers { names, shown, source }
 
 fn plan_for(sources: [Source], wanted: Str, known: Str = "id", spent: Str = "") -> Plan {
-  plan(Catalog.new(sources), names(wanted), Set.of(names(known)), Set.of(names(spent)), 1_000_000)
+  catalog = Catalog.new(sources)
+  fields = Set.of(names(known))
+  asked = Set.of(names(spent))
+  schedule(catalog, choose(catalog, names(wanted), fields, asked, 1_000_000), fields, asked)
 }
 
 fn rounds_for(sources: [Source], wanted: Str, known: Str = "id", spent: Str = "") -> Text {

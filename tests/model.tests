@@ -54,17 +54,20 @@ fn Model.lowest_cost(self) -> Int {
   lowest
 }
 
+// Each round has all of the planned lookups that could be made by then, in their declared order.
 fn Model.check_plan(self, plan: Plan) {
+  planned = plan.rounds.flat_map(round => round)
   var chosen = List<Int>()
   for round in plan.rounds {
     fields = @known_after(chosen)
-    expect not round.is_empty()
-    for name in round {
-      at = @at(name)
-      expect @statuses[at] == :unasked and not chosen.has(at)
-      expect @sources[at].needs.all(key => fields.has(key))
-      chosen.push(at)
-    }
+    ready = @having(:unasked).filter(at => {
+      planned.has(@sources[at].name)
+        and not chosen.has(at)
+        and @sources[at].needs.all(key => fields.has(key))
+    })
+
+    expect not round.is_empty() and round == ready.map(at => @sources[at].name)
+    chosen += ready
   }
 
   expect @missing_after(chosen) == @unreachable()
@@ -134,7 +137,7 @@ fn Model.check_state(self, gathering: Gathering<Int>) {
   }
 }
 
-// The round has to be just the planned lookups whose keys are known.
+// The round has to be just the planned lookups whose keys are known, in the plan's order.
 fn Model.take_round(edit self, edit gathering: Gathering<Int>) {
   planned = gathering.plan().rounds.flat_map(round => round)
   lookups = gathering.next_round() else []
