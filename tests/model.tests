@@ -6,11 +6,16 @@ import tasks
 
 type Status = unasked | out | found | not_found | failed
 
+// Only a catalog this small can have every subset of its sources tried.
+const small = 9
+
 type Model {
   sources: List<Source>,
   statuses: List<Status>,
   wanted: List<Text>,
   values: Map<Text, Int>,
+  // The rest of the plan that's being followed, until an answer falls short.
+  following: Set<Text>? = none,
 }
 
 fn Model.at(self, name: Str) -> Int {
@@ -25,13 +30,14 @@ fn Model.having(self, status: Status) -> List<Int> {
 fn Model.known_after(self, chosen: [Int]) -> Set<Text> {
   var fields = Set.of(@values.keys())
   for at in @having(:out) { fields.extend(@sources[at].gives) }
-  for _ in chosen {
+  loop {
+    before = fields.size
     for at in chosen {
       if @sources[at].needs.all(key => fields.has(key)) { fields.extend(@sources[at].gives) }
     }
-  }
 
-  fields
+    if fields.size == before { return fields }
+  }
 }
 
 fn Model.missing_after(self, chosen: [Int]) -> List<Text> {
@@ -70,10 +76,12 @@ fn Model.check_plan(self, plan: Plan) {
     chosen += ready
   }
 
-  expect @missing_after(chosen) == @unreachable()
-  expect chosen.all(spare => @missing_after(chosen.filter(at => at != spare)) != @unreachable())
+  lost = @unreachable()
+  expect @missing_after(chosen) == lost
+  expect chosen.all(spare => @missing_after(chosen.filter(at => at != spare)) != lost)
   expect plan.cost == chosen.sum(at => @sources[at].cost)
-  if plan.is_cheapest { expect plan.cost == @lowest_cost() }
+  if plan.is_cheapest and @sources.size <= small { expect plan.cost == @lowest_cost() }
+  if @following is some(rest) { expect Set.of(planned) == rest }
 }
 
 // Why each source of a missing field can't give it, in the order that they were declared.
@@ -149,6 +157,8 @@ fn Model.take_round(edit self, edit gathering: Gathering<Int>) {
     expect lookup.keys == @values.filter((field, _) => @sources[at].needs.has(field))
     @statuses[at] = :out
   }
+
+  @following = Set.of(planned).difference(Set.of(ready))
 }
 
 fn Model.answer_one(edit self, edit gathering: Gathering<Int>, edit rng: Rng) {
@@ -164,7 +174,7 @@ fn Model.answer_one(edit self, edit gathering: Gathering<Int>, edit rng: Rng) {
       @statuses[at] = :not_found
     }
     else => {
-      given = source.gives.filter(_ => rng.below(6) > 0) + some_fields(edit rng, 0, 1)
+      given = source.gives.filter(_ => rng.below(6) > 0) + some_fields(edit rng, 9, 0, 1)
       fields = Map.of(given, field => (field, rng.below(1000)))
       for field, value in fields {
         if source.gives.has(field) and not @values.has(field) { @values[field] = value }
@@ -174,53 +184,109 @@ fn Model.answer_one(edit self, edit gathering: Gathering<Int>, edit rng: Rng) {
       @statuses[at] = :found
     }
   }
+
+  if not source.gives.all(field => @values.has(field)) { @following = none }
 }
 
-fn some_fields(edit rng: Rng, least: Size, most: Size) -> List<Text> {
-  List.filled_by(least + rng.below(most - least + 1), _ => "f{rng.below(9)}")
+fn some_fields(edit rng: Rng, field_count: Size, least: Size, most: Size) -> List<Text> {
+  List.filled_by(least + rng.below(most - least + 1), _ => "f{rng.below(field_count)}")
 }
 
-fn run_world(seed: u64, search_limit: Size) {
-  var rng = random.new(seed)
-  sources = List.filled_by(rng.below(10), at => Source {
-    name: "s{at}",
-    needs: some_fields(edit rng, 0, 2),
-    gives: some_fields(edit rng, 0, 4),
-    cost: rng.below(6),
-  })
-
-  wanted = some_fields(edit rng, 1, 6)
-  known = Map.of(some_fields(edit rng, 0, 2), field => (field, rng.below(1000)))
-  var gathering = Gathering.new(Catalog.new(sources), wanted, known, search_limit)
-  var model = Model {
-    sources,
+fn model_of(take sources: List<Source>, wanted: [Text], take known: Map<Text, Int>) -> Model {
+  Model {
     statuses: sources.map(_ => Status.unasked),
+    sources,
     wanted: without_repeats(wanted),
     values: known,
   }
+}
 
-  // Some lookups stay out while later rounds are taken.
+// Some lookups stay out while later rounds are taken.
+fn Model.run(edit self, edit gathering: Gathering<Int>, edit rng: Rng) {
   loop {
-    model.check_state(gathering)
-    model.take_round(edit gathering)
-    if model.having(:out).is_empty() { break }
+    @check_state(gathering)
+    @take_round(edit gathering)
+    if @having(:out).is_empty() { break }
     for _ in 0..rng.below(4) {
-      model.check_state(gathering)
-      model.answer_one(edit gathering, edit rng)
+      @check_state(gathering)
+      @answer_one(edit gathering, edit rng)
     }
   }
 
   // With nothing left to ask, every wanted field is accounted for.
   outcome = gathering.finish()
-  expect outcome.record.size + outcome.unreachable.size == model.wanted.size
+  expect outcome.record.size + outcome.unreachable.size == @wanted.size
+}
+
+fn run_small_world(seed: u64, search_limit: Size) {
+  var rng = random.new(seed)
+  sources = List.filled_by(rng.below(small + 1), at => Source {
+    name: "s{at}",
+    needs: some_fields(edit rng, 9, 0, 2),
+    gives: some_fields(edit rng, 9, 0, 4),
+    cost: rng.below(6),
+  })
+
+  wanted = some_fields(edit rng, 9, 1, 6)
+  known = Map.of(some_fields(edit rng, 9, 0, 2), field => (field, rng.below(1000)))
+  var gathering = Gathering.new(Catalog.new(sources), wanted, known, search_limit)
+  expect gathering.plan().is_cheapest or search_limit == 0
+
+  var model = model_of(sources, wanted, known)
+  model.run(edit gathering, edit rng)
 }
 
 test "gatherings agree with the model, whatever is answered and in whatever order" {
   set_time_limit(120s)
   for seed in 0..2000 {
-    run_world(u64(seed), gather.default_search_limit)
-    run_world(u64(seed), 0)
+    run_small_world(u64(seed), gather.default_search_limit)
+    run_small_world(u64(seed), 0)
   }
+}
+
+// Sources that overlap at random, which makes the cheapest plan hard to find.
+fn tangle(edit rng: Rng, size: Size, field_count: Size) -> List<Source> {
+  List.filled_by(size, at => Source {
+    name: "s{at}",
+    needs: some_fields(edit rng, field_count, 0, 2),
+    gives: some_fields(edit rng, field_count, 1, 5),
+    cost: 1 + rng.below(20),
+  })
+}
+
+test "a search that stops at the default limit is followed through failures to the end" {
+  set_time_limit(120s)
+  var rng = random.new(1)
+  sources = tangle(edit rng, 400, 200)
+  wanted = List.filled_by(80, at => "f{at}")
+  catalog = Catalog.new(sources)
+  var gathering = Gathering<Int>.new(catalog, wanted, Map())
+
+  // The search stopped early, but it had got somewhere.
+  plan = gathering.plan()
+  expect not plan.is_cheapest
+  expect plan.cost < Gathering<Int>.new(catalog, wanted, Map(), search_limit: 0).plan().cost
+
+  var model = model_of(sources, wanted, Map())
+  model.run(edit gathering, edit rng)
+  expect model.having(:failed).size >= 5 and model.having(:not_found).size >= 5
+}
+
+test "large catalogs with few ways to each field agree with the model as their chains break" {
+  set_time_limit(120s)
+  var most_causes = 0
+  for seed in 0..10 {
+    var rng = random.new(u64(seed))
+    sources = tangle(edit rng, 200, 250)
+    wanted = some_fields(edit rng, 250, 30, 60)
+    var gathering = Gathering<Int>.new(Catalog.new(sources), wanted, Map(), search_limit: 20_000)
+    var model = model_of(sources, wanted, Map())
+    model.run(edit gathering, edit rng)
+    for gap in gathering.unreachable() { most_causes = max(most_causes, gap.causes.size) }
+  }
+
+  // Some explanations have to be long enough for their order to be tested.
+  expect most_causes >= 20
 }
 
 test "gatherings that share a catalog don't affect each other" {
