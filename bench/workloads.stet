@@ -1,0 +1,37 @@
+// Catalogs of several shapes, at any size.
+
+import gather { Source }
+import random
+
+pub data Workload { title: Text, sources: List<Source>, wanted: List<Text> }
+
+// Each source needs the field that the one after it gives, so a plan has a round for each.
+pub fn chain(size: Size) -> Workload {
+  sources = List.filled_by(size, at => Source {
+    name: "s{at}",
+    needs: if at == size - 1 { [] } else { ["f{at + 1}"] },
+    gives: ["f{at}"],
+  })
+
+  Workload { title: "chain", sources, wanted: ["f0"] }
+}
+
+// Each field has two sources of its own.
+pub fn wide(size: Size) -> Workload {
+  sources =
+    List.filled_by(size, at => Source { name: "s{at}", gives: ["f{at / 2}"], cost: 1 + at % 2 })
+  Workload { title: "wide", sources, wanted: List.filled_by(size / 2, at => "f{at}") }
+}
+
+// Sources overlap at random, which is what makes the cheapest plan hard to find.
+pub fn tangle(size: Size) -> Workload {
+  var rng = random.new(1)
+  sources = List.filled_by(size, at => Source {
+    name: "s{at}",
+    needs: List.filled_by(rng.below(3), _ => "f{rng.below(size / 2)}"),
+    gives: List.filled_by(1 + rng.below(5), _ => "f{rng.below(size / 2)}"),
+    cost: 1 + rng.below(20),
+  })
+
+  Workload { title: "tangle", sources, wanted: List.filled_by(size / 5, at => "f{at}") }
+}
