@@ -1,5 +1,7 @@
 // The sources that a program has declared, checked once and indexed by field.
 
+must not panic
+
 // Something that can be asked for fields, such as one endpoint of a service.
 pub data Source {
   name: Text,
@@ -31,9 +33,21 @@ pub type Catalog {
   by_given: Frozen<Index>,
   by_needed: Frozen<Index>,
 }
-  claim every name, source in @sources.value {
-    every key in source.needs { listed(@by_needed.value, key).has(name) }
+  // Each index lists just the sources that it should.
+  claim every field: Text {
+    every name: Text {
+      listed(@by_given.value, field).has(name)
+        == (@sources.get(name) is some(source) and source.gives.has(field))
+    }
   }
+  claim every field: Text {
+    every name: Text {
+      listed(@by_needed.value, field).has(name)
+        == (@sources.get(name) is some(source) and source.needs.has(field))
+    }
+  }
+  claim every name, source in @sources.value { source.name == name and source.cost >= 0 }
+  claim @sources.values().sum(source => source.cost) <= Int.max_value()
 
 pub fn Catalog.new(sources: [Source]) -> Catalog fails CatalogError {
   claim if succeeds {
@@ -43,6 +57,8 @@ pub fn Catalog.new(sources: [Source]) -> Catalog fails CatalogError {
 
   var by_name = Map<Text, Source>(), total_cost = 0
   for source in sources {
+    invariant total_cost == by_name.values().sum(each => each.cost)
+
     if by_name.has(source.name) { fail :repeated_name(source.name) }
     if source.cost < 0 { fail :negative_cost(source.name) }
 
@@ -60,6 +76,8 @@ pub fn Catalog.new(sources: [Source]) -> Catalog fails CatalogError {
 
 // Where a source stands in the order that they were declared.
 internal fn Catalog.position(self, name: Str) -> Int {
+  proved require @sources.has(name)
+
   @sources.position(name) else panic("the name came from this catalog")
 }
 
@@ -69,17 +87,41 @@ internal fn Catalog.givers(self, field: Str) -> [Text] { listed(@by_given.value,
 // The names of the sources that need a field as a key.
 internal fn Catalog.users(self, field: Str) -> [Text] { listed(@by_needed.value, field) }
 
+// Every field that a source needs or gives. A search that visits each once has to end.
+internal spec fn Catalog.fields(self) -> [Text] {
+  claim every _, source in @sources.value {
+    (every key in source.needs { result.has(key) })
+      and every field in source.gives { result.has(field) }
+  }
+
+  @sources.values().flat_map(source => source.needs + source.gives)
+}
+
 fn listed(index: Index, field: Str) -> [Text] {
   if index.get(field) is some(names) { names } else { [] }
 }
 
 fn index_by(sources: Map<Text, Source>, fields_of: fn(Source) -> List<Text>) -> Index {
-  claim every name, source in sources {
-    every field in fields_of(source) { listed(result, field).has(name) }
+  claim every field: Text {
+    every name: Text {
+      listed(result, field).has(name)
+        == (sources.get(name) is some(source) and fields_of(source).has(field))
+    }
   }
 
   var index = Index()
-  for name, source in sources { list_under(edit index, fields_of(source), name) }
+  for name, source in sources {
+    invariant every field: Text {
+      every other: Text {
+        if listed(index, field).has(other) {
+          sources.get(other) is some(each) and fields_of(each).has(field)
+        }
+      }
+    }
+
+    list_under(edit index, fields_of(source), name)
+  }
+
   index
 }
 
