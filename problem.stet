@@ -1,6 +1,12 @@
 // The choice of sources as a problem on numbers, with the known fields left out.
 
-// A source that could be asked. Neither list has a field twice.
+must not panic
+
+import ./proofs/lists { are_positions, has_no_repeats, some_positions_cost_less }
+
+part proofs/problem
+
+// A source that could be asked.
 pub data Offer { needs: List<Int>, gives: List<Int>, cost: Int }
 
 // A solution is a set of offers that can be asked in some order, and that supplies every goal.
@@ -11,23 +17,82 @@ pub type Problem {
   pub readonly givers: List<List<Int>>,
   users: List<List<Int>>,
 }
+  claim @users.size == @givers.size and is_well_posed(@givers.size, @offers, @goals)
+  claim every field, givers in @givers {
+    are_positions(givers, @offers.size)
+      and every at, offer in @offers { givers.has(at) == offer.gives.has(field) }
+  }
+  claim every field, users in @users {
+    are_positions(users, @offers.size)
+      and every at, offer in @offers { users.has(at) == offer.needs.has(field) }
+  }
+
+// Whether every field exists, no offer lists one twice, and no sum of costs can overflow.
+pub spec fn is_well_posed(field_count: Int, offers: [Offer], goals: [Int]) -> Bool {
+  (every goal in goals { 0 <= goal < field_count })
+    and (every offer in offers {
+      are_positions(offer.needs, field_count)
+        and are_positions(offer.gives, field_count)
+        and offer.cost >= 0
+    })
+    and offers.sum(offer => offer.cost) <= Int.max_value()
+}
 
 pub fn Problem.new(field_count: Size, take offers: List<Offer>, take goals: List<Int>) -> Problem {
+  proved require is_well_posed(field_count, offers, goals)
+  claim result.offers == old offers and result.goals == old goals
+  claim result.givers.size == field_count
+
   var givers = List.filled(field_count, List<Int>()), users = List.filled(field_count, List<Int>())
   for at, offer in offers {
-    for field in offer.gives { givers[field].push(at) }
-    for field in offer.needs { users[field].push(at) }
+    invariant givers.size == field_count and users.size == field_count
+    invariant every field, listed in givers {
+      are_positions(listed, at)
+        and every other in 0..at { listed.has(other) == offers[other].gives.has(field) }
+    }
+
+    invariant every field, listed in users {
+      are_positions(listed, at)
+        and every other in 0..at { listed.has(other) == offers[other].needs.has(field) }
+    }
+
+    list_under(edit givers, offer.gives, at)
+    list_under(edit users, offer.needs, at)
   }
 
   Problem { offers, goals, givers, users }
 }
 
-pub fn Problem.cost_of(self, chosen: [Int]) -> Int { chosen.sum(offer => @offers[offer].cost) }
+fn list_under(edit index: List<List<Int>>, fields: [Int], offer: Int) {
+  proved require are_positions(fields, index.size)
+  claim index.size == old index.size
+  claim every field, listed in old index {
+    index[field] == if fields.has(field) { listed + [offer] } else { listed }
+  }
+
+  for field in fields { index[field].push(offer) }
+}
+
+pub fn Problem.cost_of(self, chosen: [Int]) -> Int {
+  proved require are_positions(chosen, @offers.size)
+  claim result == chosen.sum(offer => @price(offer)) and result >= 0
+
+  proof some_positions_cost_less(chosen, @offers.size, offer => @price(offer))
+  proof prices_add_up(self, @offers.size)
+  chosen.sum(offer => @offers[offer].cost)
+}
 
 // Returns a solution from within a supply that has every goal. It has no offer to spare.
 pub fn Problem.solution_in(self, supply: Supply) -> List<Int> {
+  proved require supply.is_complete(self) and every goal in @goals { supply.gave(goal) }
+  claim are_positions(result, @offers.size) and @is_solution(result)
+  claim every offer in result { supply.allowed.has(offer) }
+
   var chosen = @trace_back(supply)
   for offer in chosen.sorted_by(each => -@offers[each].cost) {
+    invariant are_positions(chosen, @offers.size) and @is_solution(chosen)
+    invariant every each in chosen { supply.allowed.has(each) }
+
     others = chosen.filter(other => other != offer)
     if @is_solved_by(others) { chosen = others }
   }
@@ -36,29 +101,69 @@ pub fn Problem.solution_in(self, supply: Supply) -> List<Int> {
 }
 
 fn Problem.is_solved_by(self, chosen: [Int]) -> Bool {
+  proved require are_positions(chosen, @offers.size)
+  claim if result { @is_solution(chosen) }
+
   supply = Supply.of(self, chosen)
+  proof suppliers_solve(self, supply, chosen)
   @goals.all(goal => supply.has(goal))
 }
 
 // Returns the offers that supplied the goals, those that supplied their keys, and so on.
 fn Problem.trace_back(self, supply: Supply) -> List<Int> {
+  proved require supply.is_complete(self) and every goal in @goals { supply.gave(goal) }
+  claim are_positions(result, @offers.size) and @is_solution(result)
+  claim every offer in result { supply.allowed.has(offer) }
+
   var is_needed = List.filled(@givers.size, false), chosen = List<Int>()
-  for goal in @goals { is_needed[goal] = true }
-  for offer in reverse supply.asked {
+  mark(edit is_needed, @goals)
+  for at, offer in reverse supply.asked {
+    invariant is_needed.size == @givers.size and every goal in @goals { is_needed[goal] }
+    invariant has_no_repeats(chosen) and every each in chosen { supply.asked[at..].has(each) }
+    invariant every each in chosen {
+      every key in @offers[each].needs { is_needed[key] }
+    }
+
+    invariant every field, supplier in supply.suppliers {
+      if is_needed[field] {
+        supplier is some(each) and (chosen.has(each) or supply.asked[..at].has(each))
+      }
+    }
+
     if @offers[offer].gives.any(field => is_needed[field] and supply.suppliers[field] == offer) {
       chosen.push(offer)
-      for key in @offers[offer].needs { is_needed[key] = true }
+      mark(edit is_needed, @offers[offer].needs)
     }
   }
 
+  proof suppliers_solve(self, supply, chosen)
   chosen
+}
+
+fn mark(edit is_needed: List<Bool>, fields: [Int]) {
+  proved require every field in fields { 0 <= field < is_needed.size }
+  claim is_needed.size == old is_needed.size
+  claim every field, was in old is_needed { is_needed[field] == (was or fields.has(field)) }
+
+  for field in fields { is_needed[field] = true }
 }
 
 // Splits a solution into rounds, with each offer in the first round in which its keys are known.
 pub fn Problem.rounds(self, chosen: [Int]) -> List<List<Int>> {
+  proved require are_positions(chosen, @offers.size)
+  claim every round in result {
+    every offer in round { 0 <= offer < @offers.size }
+  }
+
   supply = Supply.of(self, chosen)
   var rounds = List<List<Int>>(), known_from = List.filled(@givers.size, 0)
   for offer in supply.asked {
+    invariant known_from.size == @givers.size
+    invariant every first in known_from { 0 <= first <= rounds.size }
+    invariant every listed in rounds {
+      every each in listed { 0 <= each < @offers.size }
+    }
+
     round = @offers[offer].needs.map(key => known_from[key]).max() else 0
     if round == rounds.size { rounds.push([]) }
     rounds[round].push(offer)
@@ -75,11 +180,17 @@ pub type Supply {
   // For each offer, the number of keys that it lacks, plus one until it's allowed.
   waits: List<Int>,
   // For each field, the first offer that gave it.
-  suppliers: List<Int?>,
+  pub readonly suppliers: List<Int?>,
   asked: List<Int>,
+  pub readonly allowed: ProofOnly<List<Int>> = proof_only([]),
 }
+  claim are_positions(@asked, @waits.size)
+  claim every offer, count in @waits { count >= 0 and @asked.has(offer) == (count == 0) }
 
 pub fn Supply.of(problem: Problem, allowed: [Int]) -> Supply {
+  proved require are_positions(allowed, problem.offers.size)
+  claim result.is_complete(problem) and result.allowed == allowed
+
   var supply = Supply {
     waits: problem.offers.map(offer => offer.needs.size + 1),
     suppliers: List<Int?>.filled(problem.givers.size, none),
@@ -90,24 +201,108 @@ pub fn Supply.of(problem: Problem, allowed: [Int]) -> Supply {
   supply
 }
 
-pub fn Supply.has(self, field: Int) -> Bool { @suppliers[field] is not none }
+pub fn Supply.has(self, field: Int) -> Bool {
+  proved require 0 <= field < @suppliers.size
+  claim result == @gave(field)
+
+  @suppliers[field] is not none
+}
 
 // Allows offers that weren't allowed before. It works breadth first, which `rounds` relies on.
 pub fn Supply.allow(edit self, problem: Problem, offers: [Int]) {
+  proved require @is_complete(problem) and are_positions(offers, problem.offers.size)
+  proved require every offer in offers { not @allowed.has(offer) }
+  claim terminates
+  claim @is_complete(problem) and @allowed == old @allowed + offers
+  claim every field in 0..problem.givers.size { @gave(field) or not (old self).gave(field) }
+
   var next = @asked.size
-  for offer in offers { @end_a_wait(offer) }
+  @allowed = proof_only(@allowed + offers)
+  @end_waits(offers)
   while next < @asked.size {
-    offer = @asked[next]
+    invariant 0 <= next <= @asked.size and @is_sound(problem) and @has_given(problem, next)
+    invariant @allowed == old @allowed + offers
+    invariant every field in 0..problem.givers.size { @gave(field) or not (old self).gave(field) }
+    decreases problem.offers.size - next
+
+    proof pigeonhole_in_range(@asked, offer => offer, 0, problem.offers.size)
+    @receive(problem, @asked[next])
     next += 1
-    for field in problem.offers[offer].gives {
-      if @has(field) { continue }
-      @suppliers[field] = offer
-      for user in problem.users[field] { @end_a_wait(user) }
+  }
+}
+
+// Takes in the fields of an offer that has been asked.
+fn Supply.receive(edit self, problem: Problem, offer: Int) {
+  proved require @is_sound(problem) and @asked.has(offer)
+  claim @is_sound(problem) and @allowed == old @allowed and (old @asked).is_prefix_of(@asked)
+  claim every field in 0..problem.givers.size { @gave(field) or not (old self).gave(field) }
+  claim every field in problem.offers[offer].gives { @gave(field) }
+
+  for at, field in problem.offers[offer].gives {
+    invariant @is_sound(problem) and @allowed == old @allowed and (old @asked).is_prefix_of(@asked)
+    invariant every each in 0..problem.givers.size { @gave(each) or not (old self).gave(each) }
+    invariant every each in problem.offers[offer].gives[..at] { @gave(each) }
+
+    if @has(field) { continue }
+    spec before = @suppliers
+    @suppliers[field] = offer
+    prove every each in problem.offers {
+      lacking(each.needs, @suppliers) == lacking(each.needs, before) - Int(each.needs.has(field))
+    } by {
+      one_less_is_lacking(each.needs, before, field, offer)
+    }
+
+    @end_waits(problem.users[field])
+  }
+}
+
+fn Supply.end_waits(edit self, offers: [Int]) {
+  proved require are_positions(offers, @waits.size) and every offer in offers { @waits[offer] > 0 }
+  claim @waits.size == old @waits.size and (old @asked).is_prefix_of(@asked)
+  claim every offer, count in old @waits { @waits[offer] == count - Int(offers.has(offer)) }
+  claim @suppliers == old @suppliers and @allowed == old @allowed
+
+  for at, offer in offers {
+    invariant @waits.size == old @waits.size and (old @asked).is_prefix_of(@asked)
+    invariant every each, count in old @waits {
+      @waits[each] == count - Int(offers[..at].has(each))
+    }
+
+    invariant are_positions(@asked, @waits.size)
+    invariant every each, count in @waits { count >= 0 and @asked.has(each) == (count == 0) }
+
+    @waits[offer] -= 1
+    if @waits[offer] == 0 { @asked.push(offer) }
+  }
+}
+
+// The claims above are written in these terms.
+
+pub spec fn Problem.price(self, offer: Int) -> Int { @offers.get(offer)?.cost else 0 }
+
+pub spec data Fields { numbers: List<Int> }
+
+// Whether asking these offers could add nothing to these fields.
+pub spec fn Problem.is_stuck(self, offers: [Int], fields: Fields) -> Bool {
+  every at, offer in @offers {
+    if offers.has(at) and every key in offer.needs { fields.numbers.has(key) } {
+      every field in offer.gives { fields.numbers.has(field) }
     }
   }
 }
 
-fn Supply.end_a_wait(edit self, offer: Int) {
-  @waits[offer] -= 1
-  if @waits[offer] == 0 { @asked.push(offer) }
+// Whether asking these offers can't get stuck before it has every goal.
+pub spec fn Problem.is_solution(self, offers: [Int]) -> Bool {
+  every fields: Fields {
+    if @is_stuck(offers, fields) {
+      every goal in @goals { fields.numbers.has(goal) }
+    }
+  }
+}
+
+pub spec fn Supply.gave(self, field: Int) -> Bool { @suppliers.get(field) is some(some(_)) }
+
+// Whether every offer that could be asked has been, and has given its fields.
+pub spec fn Supply.is_complete(self, problem: Problem) -> Bool {
+  @is_sound(problem) and @has_given(problem, @asked.size)
 }

@@ -1,0 +1,106 @@
+// Why a supply's counts are right, and why its suppliers are a solution.
+
+part of problem
+
+proof fn prices_add_up(problem: Problem, count: Int) {
+  require 0 <= count <= problem.offers.size
+  claim range_list(0, count).sum(offer => problem.price(offer))
+    == problem.offers[..count].sum(offer => offer.cost)
+
+  if count > 0 { prices_add_up(problem, count - 1) }
+}
+
+spec fn lacking(keys: [Int], suppliers: [Int?]) -> Int {
+  keys.count(key => suppliers.get(key) is not some(some(_)))
+}
+
+proof fn one_less_is_lacking(keys: [Int], suppliers: [Int?], field: Int, offer: Int) {
+  require has_no_repeats(keys), 0 <= field < suppliers.size, suppliers[field] is none
+  claim lacking(keys, suppliers.with_item_at(field, offer))
+    == lacking(keys, suppliers) - Int(keys.has(field))
+
+  if keys.size > 0 {
+    one_less_is_lacking(keys[..keys.size - 1], suppliers, field, offer)
+  }
+}
+
+// Whether the counts are right, each field came from an asked offer that gives it, and each offer
+// was asked after those that supplied its keys.
+spec fn Supply.is_sound(self, problem: Problem) -> Bool {
+  @waits.size == problem.offers.size
+    and @suppliers.size == problem.givers.size
+    and (every at, offer in problem.offers {
+      @waits[at] == lacking(offer.needs, @suppliers) + Int(not @allowed.has(at))
+    })
+    and (every field, supplier in @suppliers {
+      if supplier is some(offer) { @asked.has(offer) and problem.offers[offer].gives.has(field) }
+    })
+    and every at, offer in @asked {
+      every key in problem.offers[offer].needs {
+        @suppliers[key] is some(supplier) and @asked[..at].has(supplier)
+      }
+    }
+}
+
+// Whether the first offers that were asked have given all of their fields.
+spec fn Supply.has_given(self, problem: Problem, count: Int) -> Bool {
+  every at, offer in @asked {
+    if at < count and problem.offers.get(offer) is some(asked) {
+      every field in asked.gives { @gave(field) }
+    }
+  }
+}
+
+// Whether these offers include the supplier of each key that one of them was asked with.
+spec fn Supply.is_traced(self, problem: Problem, chosen: [Int]) -> Bool {
+  every at, offer in problem.offers {
+    if chosen.has(at) and @asked.has(at) {
+      every key in offer.needs { @is_from(chosen, key) }
+    }
+  }
+}
+
+spec fn Supply.is_from(self, chosen: [Int], field: Int) -> Bool {
+  @suppliers.get(field) is some(some(offer)) and chosen.has(offer)
+}
+
+// Offers are a solution if they include the goals' suppliers, their keys' suppliers, and so on.
+proof fn suppliers_solve(problem: Problem, supply: Supply, chosen: [Int]) {
+  require supply.is_sound(problem), supply.is_traced(problem, chosen)
+  claim if every goal in problem.goals { supply.is_from(chosen, goal) } {
+    problem.is_solution(chosen)
+  }
+
+  prove every fields: Fields {
+    if problem.is_stuck(chosen, fields) {
+      every field in 0..problem.givers.size {
+        if supply.is_from(chosen, field) { fields.numbers.has(field) }
+      }
+    }
+  } by {
+    if problem.is_stuck(chosen, fields) {
+      all_give_before_stuck(problem, supply, chosen, fields, supply.asked.size)
+    }
+  }
+}
+
+// Wherever such offers get stuck, each has given its fields, by induction on the order of asking.
+proof fn all_give_before_stuck(
+  problem: Problem,
+  supply: Supply,
+  chosen: [Int],
+  fields: Fields,
+  count: Int,
+) {
+  require supply.is_sound(problem), supply.is_traced(problem, chosen)
+  require problem.is_stuck(chosen, fields), 0 <= count <= supply.asked.size
+  claim every offer in supply.asked[..count] {
+    if chosen.has(offer) {
+      every field in problem.offers[offer].gives { fields.numbers.has(field) }
+    }
+  }
+
+  if count > 0 {
+    all_give_before_stuck(problem, supply, chosen, fields, count - 1)
+  }
+}
