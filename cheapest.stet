@@ -3,18 +3,31 @@
 // Picking the cheapest route to each field by itself would miss a source that serves several. The
 // whole problem includes set cover, so it's NP-hard, and the search has a limit.
 
-import ./problem { Problem, Supply }
+must not panic
+
+import ./problem { Fields, Problem, Supply }
+import ./proofs/lists { are_positions, some_positions_cost_less }
+
+part proofs/cheapest
 
 pub data Solution { chosen: List<Int>, is_cheapest: Bool }
 
 // What one branch of the search has decided about an offer.
 type Decision = open | taken | refused
 
-// Returns the best solution found in about `limit` steps. The problem has to have one, and the
-// first is found whatever the limit.
+// Returns the best solution found in about `limit` steps. The first is found whatever the limit.
 pub fn solve(problem: Problem, limit: Size) -> Solution {
+  proved require problem.is_solution(range_list(0, problem.offers.size))
+  claim terminates
+  claim are_positions(result.chosen, problem.offers.size) and problem.is_solution(result.chosen)
+
   var search = Search { branches: [List.filled(problem.offers.size, Decision.open)] }
   while search.branches.pop() is some(decisions) {
+    invariant search.is_sound(problem)
+    invariant search.best is not none
+      or (search.branches is [first] and every decision in first { decision == :open })
+    decreases (max(limit - search.steps, 0), search.branches.size)
+
     search.explore(problem, decisions)
     if search.steps >= limit { break }
   }
@@ -29,23 +42,38 @@ type Search {
   // The branches that may still hold a better solution.
   branches: List<List<Decision>>,
   best: List<Int>? = none,
-  // Roughly, the number of times that an offer has been looked at.
+  // Roughly, the number of times that an offer has been looked at. It's only compared with a
+  // limit, so it may stop at the largest Int.
   steps: Int = 0,
 }
 
 // Tries one solution from a branch, and splits the branch in two if it may hold a better one.
 fn Search.explore(edit self, problem: Problem, take decisions: List<Decision>) {
+  proved require @is_sound(problem) and decisions.size == problem.offers.size
+  claim @is_sound(problem) and @steps >= old @steps
+  claim @steps > old @steps or @steps == Int.max_value() or @branches == old @branches
+  claim if old @best is not none
+      or allows(old decisions, problem, range_list(0, problem.offers.size)) {
+    @best is not none
+  }
+
   bound = lower_bound(problem, decisions, edit @steps) else return
   if not @could_beat_best(problem, bound.cost) { return }
 
   chosen = problem.solution_in(bound.supply)
-  @steps += chosen.size * problem.offers.size
+  @steps = @steps.saturating_add(chosen.size.saturating_mul(problem.offers.size))
   if @could_beat_best(problem, problem.cost_of(chosen)) { @best = chosen }
   if not @could_beat_best(problem, bound.cost) { return }
+
+  proof some_is_not_taken(problem, decisions, chosen)
+  spec before = decisions
 
   // A solution that uses an offer costs at least the bound plus what's unpaid of that offer.
   room = problem.cost_of(@best else chosen) - bound.cost
   for offer, unpaid in bound.unpaid {
+    invariant decisions.size == before.size
+    invariant every each in chosen { decisions[each] == before[each] }
+
     if unpaid >= room { decisions[offer] = :refused }
   }
 
@@ -60,6 +88,11 @@ fn Search.explore(edit self, problem: Problem, take decisions: List<Decision>) {
 }
 
 fn Search.could_beat_best(self, problem: Problem, cost: Int) -> Bool {
+  proved require @is_sound(problem)
+  claim result
+    == (@best is not some(_)
+      or (@best is some(best) and cost < best.sum(offer => problem.price(offer))))
+
   if @best is some(best) { cost < problem.cost_of(best) } else { true }
 }
 
@@ -76,25 +109,82 @@ data Bound {
 // which is a set of offers that every solution uses one of, and pays off the cheapest of them. That
 // payment is taken off all of the cut's offers, so no part of a cost is counted twice.
 fn lower_bound(problem: Problem, decisions: [Decision], edit steps: Int) -> Bound? {
-  var cost = 0, unpaid = problem.offers.map(offer => offer.cost), paid_for = List<Int>()
-  for offer, decision in decisions {
-    if decision == :taken { cost += replace(edit unpaid[offer], 0) }
-    if decision != :refused and unpaid[offer] == 0 { paid_for.push(offer) }
+  proved require decisions.size == problem.offers.size
+  claim terminates
+  claim steps >= min(old steps + decisions.size, Int.max_value())
+  claim if result is some(bound) {
+    bound.is_sound(problem, decisions) and every goal in problem.goals { bound.supply.gave(goal) }
   }
 
-  steps += decisions.size
-  var bound = Bound { cost, unpaid, supply: Supply.of(problem, paid_for) }
-  for goal in problem.goals {
+  claim if allows(decisions, problem, range_list(0, problem.offers.size)) { result is not none }
+
+  steps = steps.saturating_add(decisions.size)
+  var bound = first_bound(problem, decisions)
+  for at, goal in problem.goals {
+    invariant bound.is_sound(problem, decisions)
+    invariant steps >= min(old steps + decisions.size, Int.max_value())
+    invariant every earlier in problem.goals[..at] { bound.supply.gave(earlier) }
+
     while not bound.supply.has(goal) {
+      invariant bound.is_sound(problem, decisions)
+      invariant steps >= min(old steps + decisions.size, Int.max_value())
+      invariant every earlier in problem.goals[..at] { bound.supply.gave(earlier) }
+      decreases bound.unpaid.sum()
+
       cut = find_cut(problem, decisions, bound, goal, edit steps)
-      payment = try cut.map(offer => bound.unpaid[offer]).min()
-      bound.cost += payment
-      for offer in cut { bound.unpaid[offer] -= payment }
-      bound.supply.allow(problem, cut.filter(offer => bound.unpaid[offer] == 0))
+      if cut.is_empty() { return none }
+      bound.pay_off(problem, proof_only(decisions), cut)
     }
   }
 
   bound
+}
+
+// Counts just the offers that the branch has taken.
+fn first_bound(problem: Problem, decisions: [Decision]) -> Bound {
+  proved require decisions.size == problem.offers.size
+  claim result.is_sound(problem, decisions)
+
+  var cost = 0, unpaid = problem.offers.map(offer => offer.cost), paid_for = List<Int>()
+  for offer, decision in decisions {
+    invariant unpaid.size == decisions.size and every amount in unpaid { amount >= 0 }
+    invariant every later in offer..decisions.size { unpaid[later] == problem.price(later) }
+    invariant cost == range_list(0, offer).sum(each => taken_price(problem, decisions, each))
+    invariant cost >= 0 and cost + unpaid.sum() <= Int.max_value()
+    invariant are_positions(paid_for, offer)
+    invariant every each in 0..offer {
+      paid_for.has(each) == (decisions[each] != :refused and unpaid[each] == 0)
+    }
+
+    if decision == :taken { cost += replace(edit unpaid[offer], 0) }
+    if decision != :refused and unpaid[offer] == 0 { paid_for.push(offer) }
+  }
+
+  Bound { cost, unpaid, supply: Supply.of(problem, paid_for) }
+}
+
+// Pays off the cheapest offer of a cut, and takes the same amount off the others.
+fn Bound.pay_off(edit self, problem: Problem, decisions: ProofOnly<[Decision]>, cut: [Int]) {
+  proved require @is_sound(problem, decisions) and @are_unpaid(decisions, cut) and cut.size > 0
+  claim @is_sound(problem, decisions) and 0 <= @unpaid.sum() < (old @unpaid).sum()
+  claim every field in 0..problem.givers.size {
+    @supply.gave(field) or not (old @supply).gave(field)
+  }
+
+  payment = cut.map(offer => @unpaid[offer]).min() else panic("the cut isn't empty")
+  @cost += payment
+  for at, offer in cut {
+    invariant @unpaid.size == old @unpaid.size
+    invariant every each, amount in old @unpaid {
+      @unpaid[each] == if cut[..at].has(each) { amount - payment } else { amount }
+    }
+
+    invariant @unpaid.sum() <= (old @unpaid).sum() - if at > 0 { payment } else { 0 }
+
+    @unpaid[offer] -= payment
+  }
+
+  @supply.allow(problem, cut.filter(offer => @unpaid[offer] == 0))
 }
 
 // Returns offers that aren't paid for, one of which is in every solution of the branch.
@@ -109,12 +199,43 @@ fn find_cut(
   goal: Int,
   edit steps: Int,
 ) -> List<Int> {
+  proved require bound.is_sound(problem, decisions)
+  proved require problem.goals.has(goal) and not bound.supply.gave(goal)
+  claim terminates
+  claim bound.are_unpaid(decisions, result) and steps >= old steps
+  claim if allows(decisions, problem, range_list(0, problem.offers.size)) { result.size > 0 }
+
   var zone = Set.of([goal]), entries = Set<Int>(), next = 0
   while next < zone.size {
+    invariant 0 <= next <= zone.size and zone.has(goal) and steps >= old steps
+    invariant every field in zone {
+      0 <= field < problem.givers.size and not bound.supply.gave(field)
+    }
+
+    invariant every offer in entries { bound.is_unpaid(decisions, offer) }
+    invariant every field in zone.keys()[..next] {
+      every offer in problem.givers[field] { is_fenced(problem, decisions, zone, entries, offer) }
+    }
+
+    decreases problem.givers.size - next
+
+    proof pigeonhole_in_range(zone.keys(), field => field, 0, problem.givers.size)
+    spec start = zone.keys()
     givers = problem.givers[zone.key_at(next)]
-    next += 1
-    steps += givers.size
-    for offer in givers {
+    steps = steps.saturating_add(givers.size)
+    for at, offer in givers {
+      invariant start.is_prefix_of(zone.keys()) and zone.has(goal)
+      invariant every field in zone {
+        0 <= field < problem.givers.size and not bound.supply.gave(field)
+      }
+
+      invariant every each in entries { bound.is_unpaid(decisions, each) }
+      invariant every field in start[..next] {
+        every each in problem.givers[field] { is_fenced(problem, decisions, zone, entries, each) }
+      }
+
+      invariant every each in givers[..at] { is_fenced(problem, decisions, zone, entries, each) }
+
       needs = problem.offers[offer].needs
       if decisions[offer] == :refused or needs.any(key => zone.has(key)) { continue }
       if bound.unpaid[offer] > 0 {
@@ -124,7 +245,21 @@ fn find_cut(
         zone.add(missing else panic("a paid offer with all of its keys has supplied its fields"))
       }
     }
+
+    next += 1
   }
 
-  entries.into_list().filter(offer => not problem.offers[offer].needs.any(key => zone.has(key)))
+  cut = entries.keys().filter(offer => not problem.offers[offer].needs.any(key => zone.has(key)))
+  prove every at, offer in problem.offers {
+    every field in offer.gives {
+      if zone.has(field) { is_fenced(problem, decisions, zone, entries, at) }
+    }
+  }
+
+  prove every at, offer in problem.offers {
+    if entries.has(at) and every key in offer.needs { not zone.has(key) } { cut.has(at) }
+  }
+
+  proof solution_enters_zone(problem, range_list(0, problem.offers.size), zone, goal)
+  cut
 }
