@@ -2,6 +2,8 @@
 
 must not panic
 
+import ./proofs/lists { has_no_repeats, part_costs_less }
+
 // Something that can be asked for fields, such as one endpoint of a service.
 pub data Source {
   name: Text,
@@ -95,6 +97,23 @@ internal spec fn Catalog.fields(self) -> [Text] {
   }
 
   @sources.values().flat_map(source => source.needs + source.gives)
+}
+
+// Whether each of these is the name of a source, and none is there twice.
+internal spec fn Catalog.has_each_once(self, names: [Text]) -> Bool {
+  has_no_repeats(names) and every name in names { @sources.has(name) }
+}
+
+internal spec fn Catalog.price(self, name: Text) -> Int { @sources.get(name)?.cost else 0 }
+
+internal proof fn prices_fit(catalog: Catalog, names: [Text]) {
+  require catalog.has_each_once(names)
+  claim names.sum(name => catalog.price(name)) <= Int.max_value()
+
+  prove catalog.sources.keys().map(name => catalog.price(name))
+    == catalog.sources.values().map(source => source.cost)
+
+  part_costs_less(names, catalog.sources.keys(), name => catalog.price(name))
 }
 
 fn listed(index: Index, field: Str) -> [Text] {

@@ -245,7 +245,7 @@ internal spec fn Gathering.wants(self, field: Str) -> Bool { @wanted.has(field) 
 // Whether some chain of sources, none of which has answered yet, leads from the known fields to
 // this one.
 spec fn Gathering.could_supply(self, field: Str) -> Bool {
-  reach.could_supply(@catalog, Set.of(@values.keys()), Set.of(@endings.keys()), field)
+  reach.could_supply(@catalog, @values.keys(), @endings.keys(), field)
 }
 
 // Whether a lookup carries the known value of every key that its source needs, and nothing else.

@@ -1,9 +1,14 @@
 // Plans the lookups that would fill some fields, if every source answered in full.
 
-import ./catalog { Catalog, Source }
+must not panic
+
+import ./catalog { Catalog, Source, prices_fit }
 import ./cheapest
-import ./problem { Offer, Problem }
-import ./reach
+import ./problem { Fields, Offer, Problem }
+import ./proofs/lists { are_positions, keys_of_set }
+import ./reach { could_supply, is_exhausted }
+
+part proofs/planning
 
 pub data Plan {
   // The names of the sources to ask. Those in one round can be asked at the same time, and each is
@@ -27,21 +32,49 @@ pub fn choose(
   spent: Set<Text>,
   search_limit: Size,
 ) -> Choice {
+  claim terminates
+  claim catalog.has_each_once(result.sources)
+    and every name in result.sources { not spent.has(name) }
+  claim every field in wanted {
+    if could_supply(catalog, known.keys(), spent.keys(), field) {
+      leads_to(catalog, known.keys(), result.sources, field)
+    }
+  }
+
   reachable = reach.reachable(catalog, known, spent)
+  proof keys_of_set(known)
+  proof keys_of_set(spent)
+  proof keys_of_set(reachable)
   goals = wanted.filter(field => reachable.has(field) and not known.has(field))
   useful = find_useful(catalog, goals, known, source => {
     not spent.has(source.name) and source.needs.all(key => reachable.has(key))
   })
 
-  solution = cheapest.solve(problem_of(catalog, useful, goals), search_limit)
-  Choice {
-    sources: solution.chosen.sorted().map(offer => useful.sources[offer]),
-    is_cheapest: solution.is_cheapest,
-  }
+  problem = problem_of(catalog, useful, goals)
+  proof has_a_solution(
+    catalog,
+    known.keys(),
+    spent.keys(),
+    reachable.keys(),
+    useful,
+    goals,
+    problem,
+  )
+  solution = cheapest.solve(problem, search_limit)
+  spec chosen = solution.chosen
+  in_order = solution.chosen.sorted()
+  prove are_positions(in_order, useful.sources.size)
+  sources = in_order.map(offer => useful.sources[offer])
+  prove every offer in chosen { sources.has(useful.sources[offer]) }
+  proof solution_leads_to_goals(catalog, known.keys(), useful, goals, problem, chosen, sources)
+  Choice { sources, is_cheapest: solution.is_cheapest }
 }
 
 // Splits the chosen sources that aren't spent into rounds, starting from the known fields.
 pub fn schedule(catalog: Catalog, choice: Choice, known: Set<Text>, spent: Set<Text>) -> Plan {
+  proved require catalog.has_each_once(choice.sources)
+  claim terminates
+
   sources = choice.sources.filter(name => not spent.has(name))
   var fields = Set<Text>()
   for name in sources { add_unknown(edit fields, catalog.sources[name].needs, known) }
@@ -65,9 +98,42 @@ fn find_useful(
   known: Set<Text>,
   can_ask: fn(Source) -> Bool,
 ) -> Useful {
+  proved require every goal in goals { not known.has(goal) }
+  claim catalog.has_each_once(result.sources) and result.has_keys(catalog, known.keys())
+  claim every goal in goals { result.fields.has(goal) }
+  claim every field in result.fields { not known.has(field) }
+  claim every name in result.sources { can_ask(catalog.sources[name]) }
+  claim every name, source in catalog.sources.value {
+    if can_ask(source) and any field in source.gives { result.fields.has(field) } {
+      result.sources.has(name)
+    }
+  }
+
   var fields = Set.of(goals), sources = Set<Text>(), next = 0
   while next < fields.size {
-    for name in catalog.givers(copy fields.key_at(next)) {
+    invariant 0 <= next <= fields.size and every goal in goals { fields.has(goal) }
+    invariant is_growing(catalog, goals, known, fields, sources)
+    invariant every name in sources { can_ask(catalog.sources[name]) }
+    invariant every field in fields.keys()[..next] {
+      every name in catalog.givers(field) {
+        sources.has(name) or not can_ask(catalog.sources[name])
+      }
+    }
+
+    decreases goals.size + catalog.fields().size - next
+
+    proof pigeonhole(fields.keys(), field => field, goals + catalog.fields())
+    spec fields_before = fields.keys()
+    spec sources_before = sources
+    givers = catalog.givers(copy fields.key_at(next))
+    for at, name in givers {
+      invariant fields_before.is_prefix_of(fields.keys()) and sources.has_all(sources_before)
+      invariant is_growing(catalog, goals, known, fields, sources)
+      invariant every each in sources { can_ask(catalog.sources[each]) }
+      invariant every each in givers[..at] {
+        sources.has(each) or not can_ask(catalog.sources[each])
+      }
+
       source = catalog.sources[name]
       if sources.has(name) or not can_ask(source) { continue }
       sources.add(name)
@@ -77,10 +143,24 @@ fn find_useful(
     next += 1
   }
 
+  proof keys_of_set(fields)
+  prove every name, source in catalog.sources.value {
+    every field in source.gives {
+      if fields.has(field) and can_ask(source) {
+        catalog.givers(field).has(name) and sources.has(name)
+      }
+    }
+  }
+
   Useful { fields, sources: sources.into_list().sorted_by(name => catalog.position(name)) }
 }
 
 fn add_unknown(edit fields: Set<Text>, keys: [Text], known: Set<Text>) {
+  claim (old fields).keys().is_prefix_of(fields.keys())
+  claim every field: Text {
+    fields.has(field) == ((old fields).has(field) or (keys.has(field) and not known.has(field)))
+  }
+
   for key in keys {
     if not known.has(key) { fields.add(key) }
   }
@@ -88,11 +168,18 @@ fn add_unknown(edit fields: Set<Text>, keys: [Text], known: Set<Text>) {
 
 // Numbers the fields and the sources by their positions.
 fn problem_of(catalog: Catalog, useful: Useful, goals: [Text]) -> Problem {
+  proved require catalog.has_each_once(useful.sources)
+  claim useful.is_posed_as(catalog, goals, result)
+
   offers = useful.sources.map(name => offer_of(catalog.sources[name], useful.fields))
+  proof prices_fit(catalog, useful.sources)
+  prove offers.map(offer => offer.cost) == useful.sources.map(name => catalog.price(name))
   Problem.new(useful.fields.size, offers, numbers_of(goals, useful.fields))
 }
 
 fn offer_of(source: Source, fields: Set<Text>) -> Offer {
+  claim is_offer_of(source, fields.keys(), result)
+
   Offer {
     needs: numbers_of(source.needs, fields),
     gives: numbers_of(source.gives, fields),
@@ -102,8 +189,28 @@ fn offer_of(source: Source, fields: Set<Text>) -> Offer {
 
 // Returns the position in `fields` of each name that's there, without repeats.
 fn numbers_of(names: [Text], fields: Set<Text>) -> List<Int> {
+  claim are_numbers_of(names, fields.keys(), result)
+
   var numbers = names.filter_map(name => fields.position(name))
   numbers.sort()
   numbers.dedup()
   numbers
+}
+
+// The claims above are written in these terms.
+
+pub spec data Reached { fields: List<Text> }
+
+// Whether asking these sources, starting from the known fields, can't get stuck without this one.
+pub spec fn leads_to(catalog: Catalog, known: [Text], names: [Text], field: Str) -> Bool {
+  every reached: Reached {
+    if is_stuck(catalog, known, names, reached) { reached.fields.has(field) }
+  }
+}
+
+// Whether the fields reached include the known ones, and these sources could add nothing to them.
+pub spec fn is_stuck(catalog: Catalog, known: [Text], names: [Text], reached: Reached) -> Bool {
+  (every field in known { reached.fields.has(field) }) and every name in names {
+    if catalog.sources.get(name) is some(source) { is_exhausted(source, reached.fields) }
+  }
 }

@@ -3,18 +3,14 @@
 must not panic
 
 import ./catalog { Catalog, Source }
+import ./proofs/lists { keys_of_set }
 
 // The names of some sources, in the order that they would be asked.
 pub spec data Chain { names: List<Text> }
 
 // Whether a chain could be followed to its end: none of its sources is spent, and each one's keys
 // are known or are given by an earlier one.
-pub spec fn can_follow(
-  catalog: Catalog,
-  known: Set<Text>,
-  spent: Set<Text>,
-  names: [Text],
-) -> Bool {
+pub spec fn can_follow(catalog: Catalog, known: [Text], spent: [Text], names: [Text]) -> Bool {
   last = names.last() else return true
   earlier = names[..names.size - 1]
   can_follow(catalog, known, spent, earlier)
@@ -29,7 +25,7 @@ pub spec fn supplies(catalog: Catalog, names: [Text], field: Str) -> Bool {
   }
 }
 
-pub spec fn could_supply(catalog: Catalog, known: Set<Text>, spent: Set<Text>, field: Str) -> Bool {
+pub spec fn could_supply(catalog: Catalog, known: [Text], spent: [Text], field: Str) -> Bool {
   any chain: Chain {
     can_follow(catalog, known, spent, chain.names) and supplies(catalog, chain.names, field)
   }
@@ -39,9 +35,16 @@ pub spec fn could_supply(catalog: Catalog, known: Set<Text>, spent: Set<Text>, f
 pub fn reachable(catalog: Catalog, known: Set<Text>, spent: Set<Text>) -> Set<Text> {
   claim terminates
   claim every field: Text {
-    result.has(field) == (known.has(field) or could_supply(catalog, known, spent, field))
+    result.has(field)
+      == (known.has(field) or could_supply(catalog, known.keys(), spent.keys(), field))
   }
 
+  claim every name, source in catalog.sources.value {
+    spent.has(name) or is_exhausted(source, result.keys())
+  }
+
+  proof keys_of_set(known)
+  proof keys_of_set(spent)
   var reached = copy known, to_check = catalog.sources.keys()
   spec var chain = Chain { names: [] }
   while to_check.pop() is some(name) {
@@ -49,28 +52,33 @@ pub fn reachable(catalog: Catalog, known: Set<Text>, spent: Set<Text>) -> Set<Te
     invariant every other in to_check { catalog.sources.has(other) }
     invariant reached.has_all(known)
     invariant every other, source in catalog.sources.value {
-      spent.has(other) or to_check.has(other) or is_exhausted(source, reached)
+      spent.has(other) or to_check.has(other) or is_exhausted(source, reached.keys())
     }
 
-    invariant can_follow(catalog, known, spent, chain.names)
+    invariant can_follow(catalog, known.keys(), spent.keys(), chain.names)
     invariant every field in reached { known.has(field) or supplies(catalog, chain.names, field) }
 
     source = catalog.sources[name]
     if spent.has(name) or not source.needs.all(key => reached.has(key)) { continue }
     spec before = reached
+    proof keys_of_set(reached)
     add_fields(catalog, source.gives, edit reached, edit to_check)
+    proof keys_of_set(reached)
+    prove every other, each in catalog.sources.value {
+      every key in each.needs {
+        before.has(key) or not reached.has(key) or to_check.has(other)
+      }
+    }
+
     proof fewer_are_left(catalog.fields(), before, reached)
     spec chain = Chain { names: chain.names + [name] }
   }
 
-  prove every other: Chain {
-    every field: Text {
-      if can_follow(catalog, known, spent, other.names) and supplies(catalog, other.names, field) {
-        reached.has(field)
-      }
-    }
+  proof keys_of_set(reached)
+  prove every field: Text {
+    if could_supply(catalog, known.keys(), spent.keys(), field) { reached.has(field) }
   } by {
-    no_chain_escapes(catalog, known, spent, reached, other.names)
+    nothing_escapes(catalog, known.keys(), spent.keys(), reached.keys(), field)
   }
 
   reached
@@ -100,20 +108,43 @@ fn add_fields(
 }
 
 // Whether a source has nothing to add to the fields reached.
-spec fn is_exhausted(source: Source, reached: Set<Text>) -> Bool {
+pub spec fn is_exhausted(source: Source, reached: [Text]) -> Bool {
   (any key in source.needs { not reached.has(key) })
     or every field in source.gives { reached.has(field) }
 }
 
 // Once every source is spent or exhausted, no chain leads outside the fields reached.
+pub proof fn nothing_escapes(
+  catalog: Catalog,
+  known: [Text],
+  spent: [Text],
+  reached: [Text],
+  field: Text,
+) {
+  require every each in known { reached.has(each) }
+  require every name, source in catalog.sources.value {
+    spent.has(name) or is_exhausted(source, reached)
+  }
+
+  claim if could_supply(catalog, known, spent, field) { reached.has(field) }
+
+  prove every chain: Chain {
+    if can_follow(catalog, known, spent, chain.names) and supplies(catalog, chain.names, field) {
+      reached.has(field)
+    }
+  } by {
+    no_chain_escapes(catalog, known, spent, reached, chain.names)
+  }
+}
+
 proof fn no_chain_escapes(
   catalog: Catalog,
-  known: Set<Text>,
-  spent: Set<Text>,
-  reached: Set<Text>,
+  known: [Text],
+  spent: [Text],
+  reached: [Text],
   names: [Text],
 ) {
-  require reached.has_all(known)
+  require every field in known { reached.has(field) }
   require every name, source in catalog.sources.value {
     spent.has(name) or is_exhausted(source, reached)
   }

@@ -26,3 +26,7 @@ pub proof fn some_positions_cost_less(positions: [Int], size: Int, cost: fn(Int)
 
   part_costs_less(positions, range_list(0, size), cost)
 }
+
+pub proof fn keys_of_set(set: Set<Text>) {
+  claim every key: Text { set.keys().has(key) == set.has(key) }
+}
