@@ -1,7 +1,5 @@
 // The sources that a program has declared, checked once and indexed by field.
 
-must not panic
-
 import ./proofs/lists { has_no_repeats, part_costs_less }
 
 // Something that can be asked for fields, such as one endpoint of a service.
@@ -80,7 +78,7 @@ pub fn Catalog.new(sources: [Source]) -> Catalog fails CatalogError {
 internal fn Catalog.position(self, name: Str) -> Int {
   proved require @sources.has(name)
 
-  @sources.position(name) else panic("the name came from this catalog")
+  @sources.position(name) else never
 }
 
 // The names of the sources that give a field.
@@ -89,7 +87,7 @@ internal fn Catalog.givers(self, field: Str) -> [Text] { listed(@by_given.value,
 // The names of the sources that need a field as a key.
 internal fn Catalog.users(self, field: Str) -> [Text] { listed(@by_needed.value, field) }
 
-// Every field that a source needs or gives. A search that visits each once has to end.
+// Every field that a source needs or gives. A set of these can only grow so far.
 internal spec fn Catalog.fields(self) -> [Text] {
   claim every _, source in @sources.value {
     (every key in source.needs { result.has(key) })

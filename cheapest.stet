@@ -3,8 +3,6 @@
 // Picking the cheapest route to each field by itself would miss a source that serves several. The
 // whole problem includes set cover, so it's NP-hard, and the search has a limit.
 
-must not panic
-
 import ./problem { Fields, Problem, Supply }
 import ./proofs/lists { are_positions, some_positions_cost_less }
 
@@ -18,22 +16,23 @@ type Decision = open | taken | refused
 // Returns the best solution found in about `limit` steps. The first is found whatever the limit.
 pub fn solve(problem: Problem, limit: Size) -> Solution {
   proved require problem.is_solution(range_list(0, problem.offers.size))
-  claim terminates
   claim are_positions(result.chosen, problem.offers.size) and problem.is_solution(result.chosen)
 
   var search = Search { branches: [List.filled(problem.offers.size, Decision.open)] }
-  while search.branches.pop() is some(decisions) {
+
+  // Each branch takes at least a step.
+  for explored in 0..limit + 1 {
     invariant search.is_sound(problem)
     invariant search.best is not none
-      or (search.branches is [first] and every decision in first { decision == :open })
-    decreases (max(limit - search.steps, 0), search.branches.size)
+      or (explored == 0 and search.branches is [first] and every each in first { each == :open })
 
+    decisions = search.branches.pop() else break
     search.explore(problem, decisions)
     if search.steps >= limit { break }
   }
 
   Solution {
-    chosen: search.best else panic("only reachable fields are made goals"),
+    chosen: search.best else never,  // The first branch has every solution.
     is_cheapest: search.branches.is_empty(),
   }
 }
@@ -50,8 +49,7 @@ type Search {
 // Tries one solution from a branch, and splits the branch in two if it may hold a better one.
 fn Search.explore(edit self, problem: Problem, take decisions: List<Decision>) {
   proved require @is_sound(problem) and decisions.size == problem.offers.size
-  claim @is_sound(problem) and @steps >= old @steps
-  claim @steps > old @steps or @steps == Int.max_value() or @branches == old @branches
+  claim @is_sound(problem)
   claim if old @best is not none
       or allows(old decisions, problem, range_list(0, problem.offers.size)) {
     @best is not none
@@ -77,9 +75,9 @@ fn Search.explore(edit self, problem: Problem, take decisions: List<Decision>) {
     if unpaid >= room { decisions[offer] = :refused }
   }
 
+  // The bound covers the taken offers, and this solution costs more, so it has an open one.
   open = chosen.filter(offer => decisions[offer] == :open)
-  pivot = open.max_by(offer => problem.offers[offer].cost)
-    else panic("the bound covers the taken offers, and this solution costs more")
+  pivot = open.max_by(offer => problem.offers[offer].cost) else never
 
   for decision in [Decision.taken, Decision.refused] {
     decisions[pivot] = decision
@@ -110,8 +108,6 @@ data Bound {
 // payment is taken off all of the cut's offers, so no part of a cost is counted twice.
 fn lower_bound(problem: Problem, decisions: [Decision], edit steps: Int) -> Bound? {
   proved require decisions.size == problem.offers.size
-  claim terminates
-  claim steps >= min(old steps + decisions.size, Int.max_value())
   claim if result is some(bound) {
     bound.is_sound(problem, decisions) and every goal in problem.goals { bound.supply.gave(goal) }
   }
@@ -122,18 +118,16 @@ fn lower_bound(problem: Problem, decisions: [Decision], edit steps: Int) -> Boun
   var bound = first_bound(problem, decisions)
   for at, goal in problem.goals {
     invariant bound.is_sound(problem, decisions)
-    invariant steps >= min(old steps + decisions.size, Int.max_value())
     invariant every earlier in problem.goals[..at] { bound.supply.gave(earlier) }
 
     while not bound.supply.has(goal) {
       invariant bound.is_sound(problem, decisions)
-      invariant steps >= min(old steps + decisions.size, Int.max_value())
       invariant every earlier in problem.goals[..at] { bound.supply.gave(earlier) }
-      decreases bound.unpaid.sum()
+      decreases Int.max_value() - bound.cost
 
       cut = find_cut(problem, decisions, bound, goal, edit steps)
-      if cut.is_empty() { return none }
-      bound.pay_off(problem, proof_only(decisions), cut)
+      payment = try cut.map(offer => bound.unpaid[offer]).min()
+      bound.pay(problem, proof_only(decisions), cut, payment)
     }
   }
 
@@ -163,15 +157,23 @@ fn first_bound(problem: Problem, decisions: [Decision]) -> Bound {
   Bound { cost, unpaid, supply: Supply.of(problem, paid_for) }
 }
 
-// Pays off the cheapest offer of a cut, and takes the same amount off the others.
-fn Bound.pay_off(edit self, problem: Problem, decisions: ProofOnly<[Decision]>, cut: [Int]) {
+// Takes a payment off each offer of a cut, and counts it once.
+fn Bound.pay(
+  edit self,
+  problem: Problem,
+  decisions: ProofOnly<[Decision]>,
+  cut: [Int],
+  payment: Int,
+) {
+  require payment > 0
+  proved require every offer in cut { @unpaid.get(offer) is some(amount) and payment <= amount }
   proved require @is_sound(problem, decisions) and @are_unpaid(decisions, cut) and cut.size > 0
-  claim @is_sound(problem, decisions) and 0 <= @unpaid.sum() < (old @unpaid).sum()
+  claim @cost == old @cost + payment
+  claim @is_sound(problem, decisions)
   claim every field in 0..problem.givers.size {
     @supply.gave(field) or not (old @supply).gave(field)
   }
 
-  payment = cut.map(offer => @unpaid[offer]).min() else panic("the cut isn't empty")
   @cost += payment
   for at, offer in cut {
     invariant @unpaid.size == old @unpaid.size
@@ -201,13 +203,12 @@ fn find_cut(
 ) -> List<Int> {
   proved require bound.is_sound(problem, decisions)
   proved require problem.goals.has(goal) and not bound.supply.gave(goal)
-  claim terminates
-  claim bound.are_unpaid(decisions, result) and steps >= old steps
+  claim bound.are_unpaid(decisions, result)
   claim if allows(decisions, problem, range_list(0, problem.offers.size)) { result.size > 0 }
 
   var zone = Set.of([goal]), entries = Set<Int>(), next = 0
   while next < zone.size {
-    invariant 0 <= next <= zone.size and zone.has(goal) and steps >= old steps
+    invariant 0 <= next <= zone.size and zone.has(goal)
     invariant every field in zone {
       0 <= field < problem.givers.size and not bound.supply.gave(field)
     }
@@ -217,9 +218,8 @@ fn find_cut(
       every offer in problem.givers[field] { is_fenced(problem, decisions, zone, entries, offer) }
     }
 
-    decreases problem.givers.size - next
+    decreases Size.largest() - next
 
-    proof pigeonhole_in_range(zone.keys(), field => field, 0, problem.givers.size)
     spec start = zone.keys()
     givers = problem.givers[zone.key_at(next)]
     steps = steps.saturating_add(givers.size)
@@ -241,8 +241,9 @@ fn find_cut(
       if bound.unpaid[offer] > 0 {
         entries.add(offer)
       } else {
+        // A paid offer with all of its keys would have supplied its fields.
         missing = needs.first_where(key => not bound.supply.has(key))
-        zone.add(missing else panic("a paid offer with all of its keys has supplied its fields"))
+        zone.add(missing else never)
       }
     }
 

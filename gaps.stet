@@ -1,7 +1,5 @@
 // Explains why a field can't be reached.
 
-must not panic
-
 import ./catalog { Catalog }
 
 // How a lookup ended.
@@ -44,16 +42,15 @@ pub fn explain(
   reachable: Set<Text>,
   field: Str,
 ) -> Gap {
-  claim terminates
   claim result.field == field
 
   var causes = List<Cause>(), missing = Set<Text>(), next = 0
   missing.add(field)
   while next < missing.size {
+    // Only the catalog's fields are added.
     invariant every key in missing { key == field or catalog.fields().has(key) }
-    decreases catalog.fields().size + 1 - next
+    decreases Size.largest() - next
 
-    proof pigeonhole(missing.keys(), key => key, catalog.fields() + [field])
     current = copy missing.key_at(next)
     next += 1
     if catalog.givers(current).is_empty() { causes.push(:no_source(current)) }

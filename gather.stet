@@ -5,6 +5,12 @@
 
 pub module
 
+// These cover every module of the package. A loop over a growing set of fields counts down from
+// the largest size, and its invariants say why the set stops growing. A tighter measure can be
+// proved too, but not by the brief search that `stet add` reports to users.
+must not panic
+must terminate
+
 import ./catalog as catalogs
 import ./gaps { Ending }
 import ./planning { Choice }
@@ -60,6 +66,12 @@ pub type Gathering<V: Owned + Copy> {
   // answer falls short.
   choice: Choice? = none,
 }
+  // Only a declared source whose keys are known has been asked, and only those have answered.
+  claim every name in @asked {
+    @catalog.sources.get(name) is some(source) and every key in source.needs { @values.has(key) }
+  }
+  claim every name, _ in @endings { @asked.has(name) }
+  claim if @choice is some(choice) { @catalog.has_each_once(choice.sources) }
   // A lookup is never forgotten, a value is never replaced, and the request never changes.
   claim every pub method {
     @asked.has_all(old @asked)

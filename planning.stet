@@ -1,7 +1,5 @@
 // Plans the lookups that would fill some fields, if every source answered in full.
 
-must not panic
-
 import ./catalog { Catalog, Source, prices_fit }
 import ./cheapest
 import ./problem { Fields, Offer, Problem }
@@ -32,7 +30,6 @@ pub fn choose(
   spent: Set<Text>,
   search_limit: Size,
 ) -> Choice {
-  claim terminates
   claim catalog.has_each_once(result.sources)
     and every name in result.sources { not spent.has(name) }
   claim every field in wanted {
@@ -73,7 +70,6 @@ pub fn choose(
 // Splits the chosen sources that aren't spent into rounds, starting from the known fields.
 pub fn schedule(catalog: Catalog, choice: Choice, known: Set<Text>, spent: Set<Text>) -> Plan {
   proved require catalog.has_each_once(choice.sources)
-  claim terminates
 
   sources = choice.sources.filter(name => not spent.has(name))
   var fields = Set<Text>()
@@ -120,9 +116,8 @@ fn find_useful(
       }
     }
 
-    decreases goals.size + catalog.fields().size - next
+    decreases Size.largest() - next
 
-    proof pigeonhole(fields.keys(), field => field, goals + catalog.fields())
     spec fields_before = fields.keys()
     spec sources_before = sources
     givers = catalog.givers(copy fields.key_at(next))

@@ -1,7 +1,5 @@
 // The choice of sources as a problem on numbers, with the known fields left out.
 
-must not panic
-
 import ./proofs/lists { are_positions, has_no_repeats, some_positions_cost_less }
 
 part proofs/problem
@@ -178,7 +176,7 @@ pub fn Problem.rounds(self, chosen: [Int]) -> List<List<Int>> {
 // What comes of asking every allowed offer as soon as its keys are supplied.
 pub type Supply {
   // For each offer, the number of keys that it lacks, plus one until it's allowed.
-  waits: List<Int>,
+  waits: List<Size>,
   // For each field, the first offer that gave it.
   pub readonly suppliers: List<Int?>,
   asked: List<Int>,
@@ -212,7 +210,6 @@ pub fn Supply.has(self, field: Int) -> Bool {
 pub fn Supply.allow(edit self, problem: Problem, offers: [Int]) {
   proved require @is_complete(problem) and are_positions(offers, problem.offers.size)
   proved require every offer in offers { not @allowed.has(offer) }
-  claim terminates
   claim @is_complete(problem) and @allowed == old @allowed + offers
   claim every field in 0..problem.givers.size { @gave(field) or not (old self).gave(field) }
 
@@ -223,9 +220,8 @@ pub fn Supply.allow(edit self, problem: Problem, offers: [Int]) {
     invariant 0 <= next <= @asked.size and @is_sound(problem) and @has_given(problem, next)
     invariant @allowed == old @allowed + offers
     invariant every field in 0..problem.givers.size { @gave(field) or not (old self).gave(field) }
-    decreases problem.offers.size - next
+    decreases Size.largest() - next
 
-    proof pigeonhole_in_range(@asked, offer => offer, 0, problem.offers.size)
     @receive(problem, @asked[next])
     next += 1
   }

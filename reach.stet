@@ -1,7 +1,5 @@
 // Finds the fields that some chain of sources could still supply.
 
-must not panic
-
 import ./catalog { Catalog, Source }
 import ./proofs/lists { keys_of_set }
 
@@ -33,7 +31,6 @@ pub spec fn could_supply(catalog: Catalog, known: [Text], spent: [Text], field: 
 
 // Returns the known fields, and all that could be had from them without asking a spent source.
 pub fn reachable(catalog: Catalog, known: Set<Text>, spent: Set<Text>) -> Set<Text> {
-  claim terminates
   claim every field: Text {
     result.has(field)
       == (known.has(field) or could_supply(catalog, known.keys(), spent.keys(), field))
@@ -48,7 +45,7 @@ pub fn reachable(catalog: Catalog, known: Set<Text>, spent: Set<Text>) -> Set<Te
   var reached = copy known, to_check = catalog.sources.keys()
   spec var chain = Chain { names: [] }
   while to_check.pop() is some(name) {
-    decreases (catalog.fields().count(field => not reached.has(field)), to_check.size)
+    decreases (Size.largest() - reached.size, to_check.size)
     invariant every other in to_check { catalog.sources.has(other) }
     invariant reached.has_all(known)
     invariant every other, source in catalog.sources.value {
@@ -70,7 +67,6 @@ pub fn reachable(catalog: Catalog, known: Set<Text>, spent: Set<Text>) -> Set<Te
       }
     }
 
-    proof fewer_are_left(catalog.fields(), before, reached)
     spec chain = Chain { names: chain.names + [name] }
   }
 
@@ -97,7 +93,8 @@ fn add_fields(
 
   claim every name in old to_check { to_check.has(name) }
   claim every name in to_check { (old to_check).has(name) or catalog.sources.has(name) }
-  claim if every field in fields { (old reached).has(field) } { to_check == old to_check }
+  claim reached.size >= old reached.size
+  claim reached.size > old reached.size or to_check.size == old to_check.size
   claim every field in reached {
     (old reached).has(field) or every name in catalog.users(field) { to_check.has(name) }
   }
@@ -157,16 +154,5 @@ proof fn no_chain_escapes(
 
   if names.size > 0 {
     no_chain_escapes(catalog, known, spent, reached, names[..names.size - 1])
-  }
-}
-
-proof fn fewer_are_left(fields: [Text], before: Set<Text>, after: Set<Text>) {
-  require after.has_all(before)
-
-  spec left_before = fields.count(field => not before.has(field))
-  spec left_after = fields.count(field => not after.has(field))
-  claim left_after <= left_before
-  claim if any field in fields { after.has(field) and not before.has(field) } {
-    left_after < left_before
   }
 }
