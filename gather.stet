@@ -13,8 +13,11 @@ must terminate
 
 import ./catalog as catalogs
 import ./gaps { Ending }
-import ./planning { Choice }
+import ./planning { Choice, Reached }
+import ./proofs/lists { keys_of_map, keys_of_set }
 import ./reach
+
+part proofs/gather
 
 pub type Source = catalogs.Source
 pub type Catalog = catalogs.Catalog
@@ -71,7 +74,10 @@ pub type Gathering<V: Owned + Copy> {
     @catalog.sources.get(name) is some(source) and every key in source.needs { @values.has(key) }
   }
   claim every name, _ in @endings { @asked.has(name) }
-  claim if @choice is some(choice) { @catalog.has_each_once(choice.sources) }
+  // The plan being followed leads to every wanted field that can still be had.
+  claim if @choice is some(choice) {
+    @catalog.has_each_once(choice.sources) and @is_covered_by(choice.sources)
+  }
   // A lookup is never forgotten, a value is never replaced, and the request never changes.
   claim every pub method {
     @asked.has_all(old @asked)
@@ -103,8 +109,22 @@ pub fn Gathering.plan(self) -> Plan {
 // The fields that are known or on their way. A plan counts on the lookups that are out, so that no
 // field is paid for twice.
 fn Gathering.expected(self) -> Set<Text> {
+  claim @is_expected(result)
+
+  proof keys_of_map(@values)
   var expected = Set.of(@values.keys())
   for name in @asked {
+    invariant every field, _ in @values { expected.has(field) }
+    invariant every each in @asked {
+      every field: Text {
+        if @is_bringing(each, field) { _rest.has(each) or expected.has(field) }
+      }
+    }
+
+    invariant every field in expected {
+      @values.has(field) or any each in @asked { @is_bringing(each, field) }
+    }
+
     if not @endings.has(name) { expected.extend(@catalog.sources[name].gives) }
   }
 
@@ -112,7 +132,12 @@ fn Gathering.expected(self) -> Set<Text> {
 }
 
 fn Gathering.choose(self, expected: Set<Text>) -> Choice {
-  planning.choose(@catalog, @wanted, expected, @asked, @search_limit)
+  proved require @is_expected(expected)
+  claim @catalog.has_each_once(result.sources) and @is_covered_by(result.sources)
+
+  choice = planning.choose(@catalog, @wanted, expected, @asked, @search_limit)
+  proof new_choice_covers(self, expected, choice.sources)
+  choice
 }
 
 // Hands out the planned lookups whose keys are known, or returns none if there aren't any. They can
@@ -132,12 +157,40 @@ pub fn Gathering.next_round(edit self) -> List<Lookup<V>>? {
     }
   }
 
+  // The rounds go on until the record can be finished: there's none only if it can be now, or an
+  // answer is still to come.
+  claim if result is none {
+    @can_finish() or any source: Text { @is_out(source) }
+  }
+
+  claim if result is some(round) {
+    round.size > 0 and @asked.size == old @asked.size + round.size
+  }
+
+  // Nothing is marked as asked without being handed out.
+  claim every source in @asked {
+    (old @asked).has(source)
+      or (result is some(round) and any lookup in round { lookup.source == source })
+  }
+
   claim identical(@values, old @values) and identical(@endings, old @endings)
 
   if @choice is none { @choice = @choose(@expected()) }
 
+  spec before = self
   var lookups = List<Lookup<V>>()
-  for name in @choice?.sources else [] {
+  planned = @choice?.sources else []
+  for at, name in planned {
+    invariant every each in @asked {
+      before.asked.has(each) or any lookup in lookups { lookup.source == each }
+    }
+
+    invariant @asked.size == before.asked.size + lookups.size
+    invariant every each in @asked { before.asked.has(each) or planned.has(each) }
+    invariant every each in planned[..at] {
+      @asked.has(each) or any key in @catalog.sources[each].needs { not @values.has(key) }
+    }
+
     if @asked.has(name) { continue }
     keys = @catalog.sources[name].needs
     if not keys.all(key => @values.has(key)) { continue }
@@ -145,6 +198,8 @@ pub fn Gathering.next_round(edit self) -> List<Lookup<V>>? {
     lookups.push(Lookup { source: name, keys: pick(@values, keys) })
   }
 
+  proof asking_keeps_cover(before, @asked, planned)
+  proof stuck_is_finished(before, planned)
   if lookups.is_empty() { none } else { lookups }
 }
 
@@ -172,22 +227,24 @@ pub fn Gathering.answer(edit self, source: Str, take answer: Answer<V>) fails An
     }
   }
 
+  // A field that's unreachable stays so.
+  claim every field: Text { @is_lost(field) or not (old self).is_lost(field) }
+
+  spec before = self
   if not @asked.has(source) { fail :not_asked(source) }
   if @endings.has(source) { fail :already_answered(source) }
 
   promised = @catalog.sources[source].gives
   @endings[source] = match take answer {
     :found(fields) => {
-      for (field, value) in fields.into_list() {
-        if promised.has(field) and not @values.has(field) { @values[field] = value }
-      }
-
+      add_new(edit @values, fields, promised)
       :found
     }
     :not_found => :not_found
     :failed(reason) => :failed(reason)
   }
 
+  proof answering_keeps_cover(before, source, @values, @endings)
   if not promised.all(field => @values.has(field)) { @choice = none }
 }
 
@@ -217,7 +274,7 @@ pub fn Gathering.unreachable(self) -> List<Gap> {
 
 // Returns the finished record. It fails while a wanted field is neither known nor unreachable.
 pub fn Gathering.finish(self) -> Outcome<V> fails Unfinished {
-  claim fails == any field in @wanted { not @values.has(field) and @could_supply(field) }
+  claim succeeds == @can_finish()
   claim if succeeds { is_part_of(result.record, @values, @wanted) }
   claim if succeeds {
     every gap in result.unreachable { not @could_supply(gap.field) }
@@ -237,6 +294,24 @@ pub fn Gathering.finish(self) -> Outcome<V> fails Unfinished {
   Outcome { record: @record(), unreachable }
 }
 
+fn add_new<V: Owned + Copy>(
+  edit values: Map<Text, V>,
+  take fields: Map<Text, V>,
+  promised: [Text],
+) {
+  claim every field: Text {
+    if promised.has(field) and not (old values).has(field) {
+      identical(values.get(field), (old fields).get(field))
+    } else {
+      identical(values.get(field), (old values).get(field))
+    }
+  }
+
+  for (field, value) in fields.into_list() {
+    if promised.has(field) and not values.has(field) { values[field] = value }
+  }
+}
+
 fn pick<V: Owned + Copy>(values: Map<Text, V>, fields: [Text]) -> Map<Text, V> {
   claim is_part_of(result, values, fields)
 
@@ -253,6 +328,27 @@ fn pick<V: Owned + Copy>(values: Map<Text, V>, fields: [Text]) -> Map<Text, V> {
 internal spec fn Gathering.has_asked(self, source: Str) -> Bool { @asked.has(source) }
 
 internal spec fn Gathering.wants(self, field: Str) -> Bool { @wanted.has(field) }
+
+internal spec fn Gathering.is_out(self, source: Str) -> Bool {
+  @asked.has(source) and not @endings.has(source)
+}
+
+internal spec fn Gathering.unasked_count(self) -> Int {
+  claim result >= 0 by {
+    pigeonhole(@asked.keys(), name => name, @catalog.sources.keys())
+  }
+
+  @catalog.sources.size - @asked.size
+}
+
+// Whether every wanted field is known or unreachable.
+internal spec fn Gathering.can_finish(self) -> Bool {
+  every field in @wanted { @values.has(field) or not @could_supply(field) }
+}
+
+spec fn Gathering.is_lost(self, field: Str) -> Bool {
+  not @values.has(field) and not @could_supply(field)
+}
 
 // Whether some chain of sources, none of which has answered yet, leads from the known fields to
 // this one.

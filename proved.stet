@@ -1,5 +1,7 @@
 // Laws about a whole gathering. This file is only here for its proofs, and users can't import it.
 
+must not panic
+
 import ./gather { Answer, Catalog, Gathering, Outcome }
 
 pub type Call = next_round | answer(Text, Answer<Text>)
@@ -22,6 +24,34 @@ pub fn sources_asked(edit gathering: Gathering<Text>, calls: [Call]) -> List<Tex
   }
 
   sources
+}
+
+// The README's loop comes to an end, every answer is accepted, and then the record can be finished.
+// That's so whatever the sources answer, and from any point at which no lookup is out.
+pub fn run_to_the_end(
+  take gathering: Gathering<Text>,
+  answers: Map<Text, Answer<Text>>,
+) -> Outcome<Text> {
+  proved require every source: Text { not gathering.is_out(source) }
+  claim succeeds
+  claim terminates
+
+  while gathering.next_round() is some(round) {
+    invariant every source: Text { not gathering.is_out(source) }
+    decreases gathering.unasked_count()
+
+    spec left = gathering.unasked_count()
+    for at, lookup in round {
+      invariant gathering.unasked_count() == left
+      invariant every source: Text {
+        gathering.is_out(source) == any each in round[at..] { each.source == source }
+      }
+
+      gathering.answer(lookup.source, answers.get(lookup.source) else :not_found)
+    }
+  }
+
+  gathering.finish()
 }
 
 // Whatever happens on the way, a finished record has only fields that were asked for, and every

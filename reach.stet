@@ -3,6 +3,8 @@
 import ./catalog { Catalog, Source }
 import ./proofs/lists { keys_of_set }
 
+part proofs/reach
+
 // The names of some sources, in the order that they would be asked.
 pub spec data Chain { names: List<Text> }
 
@@ -108,51 +110,4 @@ fn add_fields(
 pub spec fn is_exhausted(source: Source, reached: [Text]) -> Bool {
   (any key in source.needs { not reached.has(key) })
     or every field in source.gives { reached.has(field) }
-}
-
-// Once every source is spent or exhausted, no chain leads outside the fields reached.
-pub proof fn nothing_escapes(
-  catalog: Catalog,
-  known: [Text],
-  spent: [Text],
-  reached: [Text],
-  field: Text,
-) {
-  require every each in known { reached.has(each) }
-  require every name, source in catalog.sources.value {
-    spent.has(name) or is_exhausted(source, reached)
-  }
-
-  claim if could_supply(catalog, known, spent, field) { reached.has(field) }
-
-  prove every chain: Chain {
-    if can_follow(catalog, known, spent, chain.names) and supplies(catalog, chain.names, field) {
-      reached.has(field)
-    }
-  } by {
-    no_chain_escapes(catalog, known, spent, reached, chain.names)
-  }
-}
-
-proof fn no_chain_escapes(
-  catalog: Catalog,
-  known: [Text],
-  spent: [Text],
-  reached: [Text],
-  names: [Text],
-) {
-  require every field in known { reached.has(field) }
-  require every name, source in catalog.sources.value {
-    spent.has(name) or is_exhausted(source, reached)
-  }
-
-  claim if can_follow(catalog, known, spent, names) {
-    every field: Text {
-      if supplies(catalog, names, field) { reached.has(field) }
-    }
-  }
-
-  if names.size > 0 {
-    no_chain_escapes(catalog, known, spent, reached, names[..names.size - 1])
-  }
 }

@@ -30,3 +30,7 @@ pub proof fn some_positions_cost_less(positions: [Int], size: Int, cost: fn(Int)
 pub proof fn keys_of_set(set: Set<Text>) {
   claim every key: Text { set.keys().has(key) == set.has(key) }
 }
+
+pub proof fn keys_of_map<V: Owned>(map: Map<Text, V>) {
+  claim every key: Text { map.keys().has(key) == map.has(key) }
+}
