@@ -272,6 +272,35 @@ test "a search that stops at the default limit is followed through failures to t
   expect model.having(:failed).size >= 5 and model.having(:not_found).size >= 5
 }
 
+// These catalogs have too many subsets to try, but each order takes the search down other branches.
+test "a plan that's called the cheapest isn't beaten when the sources are declared in another order" {
+  set_time_limit(120s)
+  var improved = 0
+  for seed in 0..40 {
+    var rng = random.new(u64(seed))
+    var sources = tangle(edit rng, 60, 30)
+    wanted = List.filled_by(15, at => "f{at}")
+    cheapest = Gathering<Int>.new(Catalog.new(sources), wanted, Map()).plan()
+    expect cheapest.is_cheapest
+    for _ in 0..3 {
+      rng.shuffle(edit sources)
+      catalog = Catalog.new(sources)
+      plan = Gathering<Int>.new(catalog, wanted, Map()).plan()
+      expect plan.is_cheapest and plan.cost == cheapest.cost
+
+      hurried = Gathering<Int>.new(catalog, wanted, Map(), search_limit: 0).plan()
+      expect hurried.cost >= cheapest.cost
+      if hurried.cost > cheapest.cost {
+        expect not hurried.is_cheapest
+        improved += 1
+      }
+    }
+  }
+
+  // The catalogs have to be hard enough that the first plan is often not the best.
+  expect improved >= 20
+}
+
 test "large catalogs with few ways to each field agree with the model as their chains break" {
   set_time_limit(120s)
   var most_causes = 0
