@@ -22,6 +22,7 @@ pub fn solve(problem: Problem, limit: Size) -> Solution {
 
   // Each branch takes at least a step.
   for explored in 0..limit + 1 {
+    // The best so far is always a solution, and the first branch finds one.
     invariant search.is_sound(problem)
     invariant search.best is not none
       or (explored == 0 and search.branches is [first] and every each in first { each == :open })
@@ -116,13 +117,10 @@ fn lower_bound(problem: Problem, decisions: [Decision], edit steps: Int) -> Boun
 
   steps = steps.saturating_add(decisions.size)
   var bound = first_bound(problem, decisions)
-  for at, goal in problem.goals {
-    invariant bound.is_sound(problem, decisions)
-    invariant every earlier in problem.goals[..at] { bound.supply.gave(earlier) }
-
+  for goal in problem.goals {
     while not bound.supply.has(goal) {
+      // Every payment raises the bound, which never passes the total of all the costs.
       invariant bound.is_sound(problem, decisions)
-      invariant every earlier in problem.goals[..at] { bound.supply.gave(earlier) }
       decreases Int.max_value() - bound.cost
 
       cut = find_cut(problem, decisions, bound, goal, edit steps)
@@ -141,14 +139,9 @@ fn first_bound(problem: Problem, decisions: [Decision]) -> Bound {
 
   var cost = 0, unpaid = problem.offers.map(offer => offer.cost), paid_for = List<Int>()
   for offer, decision in decisions {
-    invariant unpaid.size == decisions.size and every amount in unpaid { amount >= 0 }
-    invariant every later in offer..decisions.size { unpaid[later] == problem.price(later) }
     invariant cost == range_list(0, offer).sum(each => taken_price(problem, decisions, each))
     invariant cost >= 0 and cost + unpaid.sum() <= Int.max_value()
     invariant are_positions(paid_for, offer)
-    invariant every each in 0..offer {
-      paid_for.has(each) == (decisions[each] != :refused and unpaid[each] == 0)
-    }
 
     if decision == :taken { cost += replace(edit unpaid[offer], 0) }
     if decision != :refused and unpaid[offer] == 0 { paid_for.push(offer) }
@@ -176,7 +169,6 @@ fn Bound.pay(
 
   @cost += payment
   for at, offer in cut {
-    invariant @unpaid.size == old @unpaid.size
     invariant every each, amount in old @unpaid {
       @unpaid[each] == if cut[..at].has(each) { amount - payment } else { amount }
     }

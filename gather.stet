@@ -181,12 +181,6 @@ pub fn Gathering.next_round(edit self) -> List<Lookup<V>>? {
   var lookups = List<Lookup<V>>()
   planned = @choice?.sources else []
   for at, name in planned {
-    invariant every each in @asked {
-      before.asked.has(each) or any lookup in lookups { lookup.source == each }
-    }
-
-    invariant @asked.size == before.asked.size + lookups.size
-    invariant every each in @asked { before.asked.has(each) or planned.has(each) }
     invariant every each in planned[..at] {
       @asked.has(each) or any key in @catalog.sources[each].needs { not @values.has(key) }
     }
@@ -259,16 +253,13 @@ pub fn Gathering.record(self) -> Map<Text, V> {
 // out counts as one that may succeed, so a field that's listed here stays unreachable.
 pub fn Gathering.unreachable(self) -> List<Gap> {
   claim every field: Text {
-    result.any(gap => gap.field == field)
-      == (@wanted.has(field) and not @values.has(field) and not @could_supply(field))
+    result.any(gap => gap.field == field) == (@wanted.has(field) and @is_lost(field))
   }
 
+  proof keys_of_map(@values)
+  proof keys_of_map(@endings)
   reachable = reach.reachable(@catalog, Set.of(@values.keys()), Set.of(@endings.keys()))
   lost = @wanted.filter(field => not reachable.has(field))
-  prove every field: Text {
-    lost.has(field) == (@wanted.has(field) and not @values.has(field) and not @could_supply(field))
-  }
-
   lost.map(field => gaps.explain(@catalog, @endings, reachable, field))
 }
 

@@ -62,7 +62,6 @@ pub fn choose(
   in_order = solution.chosen.sorted()
   prove are_positions(in_order, useful.sources.size)
   sources = in_order.map(offer => useful.sources[offer])
-  prove every offer in chosen { sources.has(useful.sources[offer]) }
   proof solution_leads_to_goals(catalog, known.keys(), useful, goals, problem, chosen, sources)
   Choice { sources, is_cheapest: solution.is_cheapest }
 }

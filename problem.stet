@@ -43,12 +43,13 @@ pub fn Problem.new(field_count: Size, take offers: List<Offer>, take goals: List
 
   var givers = List.filled(field_count, List<Int>()), users = List.filled(field_count, List<Int>())
   for at, offer in offers {
-    invariant givers.size == field_count and users.size == field_count
+    // Each index lists just the earlier offers that it should.
     invariant every field, listed in givers {
       are_positions(listed, at)
         and every other in 0..at { listed.has(other) == offers[other].gives.has(field) }
     }
 
+    // The same goes for the keys.
     invariant every field, listed in users {
       are_positions(listed, at)
         and every other in 0..at { listed.has(other) == offers[other].needs.has(field) }
@@ -89,7 +90,6 @@ pub fn Problem.solution_in(self, supply: Supply) -> List<Int> {
   var chosen = @trace_back(supply)
   for offer in chosen.sorted_by(each => -@offers[each].cost) {
     invariant are_positions(chosen, @offers.size) and @is_solution(chosen)
-    invariant every each in chosen { supply.allowed.has(each) }
 
     others = chosen.filter(other => other != offer)
     if @is_solved_by(others) { chosen = others }
@@ -218,8 +218,6 @@ pub fn Supply.allow(edit self, problem: Problem, offers: [Int]) {
   @end_waits(offers)
   while next < @asked.size {
     invariant 0 <= next <= @asked.size and @is_sound(problem) and @has_given(problem, next)
-    invariant @allowed == old @allowed + offers
-    invariant every field in 0..problem.givers.size { @gave(field) or not (old self).gave(field) }
     decreases Size.largest() - next
 
     @receive(problem, @asked[next])
@@ -234,10 +232,8 @@ fn Supply.receive(edit self, problem: Problem, offer: Int) {
   claim every field in 0..problem.givers.size { @gave(field) or not (old self).gave(field) }
   claim every field in problem.offers[offer].gives { @gave(field) }
 
-  for at, field in problem.offers[offer].gives {
+  for field in problem.offers[offer].gives {
     invariant @is_sound(problem) and @allowed == old @allowed and (old @asked).is_prefix_of(@asked)
-    invariant every each in 0..problem.givers.size { @gave(each) or not (old self).gave(each) }
-    invariant every each in problem.offers[offer].gives[..at] { @gave(each) }
 
     if @has(field) { continue }
     spec before = @suppliers
@@ -258,15 +254,7 @@ fn Supply.end_waits(edit self, offers: [Int]) {
   claim every offer, count in old @waits { @waits[offer] == count - Int(offers.has(offer)) }
   claim @suppliers == old @suppliers and @allowed == old @allowed
 
-  for at, offer in offers {
-    invariant @waits.size == old @waits.size and (old @asked).is_prefix_of(@asked)
-    invariant every each, count in old @waits {
-      @waits[each] == count - Int(offers[..at].has(each))
-    }
-
-    invariant are_positions(@asked, @waits.size)
-    invariant every each, count in @waits { count >= 0 and @asked.has(each) == (count == 0) }
-
+  for offer in offers {
     @waits[offer] -= 1
     if @waits[offer] == 0 { @asked.push(offer) }
   }

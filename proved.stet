@@ -40,9 +40,7 @@ pub fn run_to_the_end(
     invariant every source: Text { not gathering.is_out(source) }
     decreases gathering.unasked_count()
 
-    spec left = gathering.unasked_count()
     for at, lookup in round {
-      invariant gathering.unasked_count() == left
       invariant every source: Text {
         gathering.is_out(source) == any each in round[at..] { each.source == source }
       }

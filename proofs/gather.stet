@@ -126,7 +126,6 @@ proof fn stuck_is_finished<V: Owned + Copy>(gathering: Gathering<V>, planned: [T
 
   keys_of_map(gathering.values)
   keys_of_map(gathering.endings)
-  keys_of_set(gathering.asked)
   prove if is_idle {
     planning.is_stuck(catalog, known, names.filter(name => not answered.has(name)), Reached {
       fields: known,

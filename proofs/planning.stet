@@ -126,7 +126,6 @@ proof fn solution_leads_to_goals(
   keys_of_set(useful.fields)
   spec fields = useful.fields.keys()
   spec all = range_list(0, fields.size)
-  prove every number in 0..all.size { all[number] == number and all.has(number) }
   prove every reached: Reached {
     if is_stuck(catalog, known, names, reached) {
       every goal in goals { reached.fields.has(goal) }
@@ -150,7 +149,6 @@ proof fn solution_leads_to_goals(
     }
 
     prove problem.is_stuck(chosen, stuck)
-    has_all_alike(goals, problem.goals, fields, had, stuck)
   }
 }
 
@@ -169,6 +167,4 @@ proof fn has_all_alike(
   require are_numbers_of(names, fields, numbers), are_same_fields(fields, by_name, by_number)
   claim (every number in numbers { by_number.numbers.has(number) })
     == every name in names { by_name.has(name) or not fields.has(name) }
-
-  prove every number in numbers { names.has(fields[number]) }
 }

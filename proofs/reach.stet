@@ -68,9 +68,7 @@ pub proof fn counting_on_loses_nothing(
       more_known.has(field) or could_supply(catalog, more_known, more_spent, field)
     }
   } by {
-    spec rest = Chain { names: chain.names.filter(name => not more_spent.has(name)) }
     rest_can_be_followed(catalog, known, spent, more_known, more_spent, chain.names)
-    prove can_follow(catalog, more_known, more_spent, rest.names)
   }
 }
 
@@ -175,6 +173,5 @@ proof fn whole_can_be_followed(
   if names.size > 0 {
     spec earlier = names[..names.size - 1]
     whole_can_be_followed(catalog, known, spent, first, more_known, more_spent, earlier)
-    prove ([first] + names)[..names.size] == [first] + earlier
   }
 }
