@@ -74,6 +74,15 @@ pub fn Catalog.new(sources: [Source]) -> Catalog fails CatalogError {
   }
 }
 
+// Generic code has to look a source up by this, and not by an index. A guard in generic code is
+// proved again for each user's type, without the claims that it needs, and would stop their
+// release.
+internal fn Catalog.source(self, name: Str) -> read Source {
+  proved require @sources.has(name)
+
+  @sources[name]
+}
+
 // Where a source stands in the order that they were declared.
 internal fn Catalog.position(self, name: Str) -> Int {
   proved require @sources.has(name)

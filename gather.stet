@@ -125,7 +125,7 @@ fn Gathering.expected(self) -> Set<Text> {
       @values.has(field) or any each in @asked { @is_bringing(each, field) }
     }
 
-    if not @endings.has(name) { expected.extend(@catalog.sources[name].gives) }
+    if not @endings.has(name) { expected.extend(@catalog.source(name).gives) }
   }
 
   expected
@@ -186,7 +186,7 @@ pub fn Gathering.next_round(edit self) -> List<Lookup<V>>? {
     }
 
     if @asked.has(name) { continue }
-    keys = @catalog.sources[name].needs
+    keys = @catalog.source(name).needs
     if not keys.all(key => @values.has(key)) { continue }
     @asked.add(name)
     lookups.push(Lookup { source: name, keys: pick(@values, keys) })
@@ -228,7 +228,7 @@ pub fn Gathering.answer(edit self, source: Str, take answer: Answer<V>) fails An
   if not @asked.has(source) { fail :not_asked(source) }
   if @endings.has(source) { fail :already_answered(source) }
 
-  promised = @catalog.sources[source].gives
+  promised = @catalog.source(source).gives
   @endings[source] = match take answer {
     :found(fields) => {
       add_new(edit @values, fields, promised)

@@ -1,0 +1,43 @@
+#!/bin/sh
+# Adds the package to new programs and releases them. A user's release proves the generic code again
+# for their own type of value, so it can fail even though every proof here passes.
+set -eu
+package=$PWD
+scratch=$(mktemp -d)
+trap 'rm -rf "$scratch"' EXIT
+cd "$scratch"
+
+stet new . tool empty
+stet add "$package" local/gather > added.txt 2>&1 || { cat added.txt; exit 1; }
+if grep -E 'panic|guard|terminate' added.txt; then
+  echo "adding the package gives the warning above"
+  exit 1
+fi
+
+# Takes the type of the values, and one such value.
+release_with() {
+  cat > src/main.stet <<EOF
+import local/gather { Catalog, Gathering, Source }
+
+pub type Value = number(F64) | words(List<Text>)
+
+fn main() {
+  catalog = Catalog.new([Source { name: "crm", needs: ["id"], gives: ["email", "phone"] }])
+  value: $1 = $2
+  var gathering = Gathering<$1>.new(catalog, ["email", "phone"], Map.of_pairs([("id", value)]))
+  Console.print("cost {gathering.plan().cost}")
+  while gathering.next_round() is some(round) {
+    for lookup in round { gathering.answer(lookup.source, :found(Map.of_pairs([("email", value)]))) }
+  }
+
+  outcome = gathering.finish()
+  Console.print("{outcome.record.keys().join(" ")}; {outcome.unreachable.size} unreachable")
+}
+EOF
+  stet release
+  test "$(out/main)" = "cost 1
+email; 1 unreachable"
+}
+
+release_with Text '"ada"'
+release_with Value ':number(7.5)'
