@@ -9,9 +9,10 @@
 1. I'm never asked to make a lookup before all of its keys are known.
 2. I'm never asked to repeat a lookup, whether it failed, found nothing or worked.
 3. I'm told that a field is unreachable only when no remaining chain of sources could supply it.
-4. Every field that I asked for ends up in the record, or is explained as unreachable.
+4. The rounds go on until every field that I asked for is in the record, or is explained as unreachable.
 5. The record has only the fields that I asked for, with the values that I or the sources gave.
 6. No plan has a lookup that it could do without, and a plan that's called the cheapest is.
+7. No call panics or hangs, whatever I declare, ask for or answer.
 
 ## Other rules
 - The same catalog, request and answers, in the same order, always give the same lookups. Which of several equally cheap plans is chosen isn't promised, so give a preferred source a lower cost.

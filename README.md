@@ -47,7 +47,7 @@ The email was fetched as a key, so it isn't in the record. Values can be of any 
 |-|-|
 | `Catalog.new(sources)` | Checks the sources. A source needs all of its `needs`, and its `cost` is 1 unless you say otherwise. It fails on a repeated name, a negative cost, or costs whose total overflows an Int. One catalog can serve many gatherings. |
 | `Gathering<V>.new(catalog, wanted, known)` | Starts on one record, from the values that you already have. |
-| `plan()` | Shows the `rounds` that are still to come and their `cost`, if every source answers in full. |
+| `plan()` | Shows the `rounds` that are still to come and their `cost`, if every source answers in full. Each lookup is in the earliest round that it could be made in. |
 | `next_round()` | Hands out the lookups that can be made now, or none. You can make them at the same time, and call it again before they've all been answered. |
 | `answer(source, answer)` | Takes `:found(fields)`, `:not_found` or `:failed(reason)`. Some fields may be missing, and those that the source wasn't declared to give are ignored. It fails unless that lookup is out. If you want to retry a call, do so before you answer. |
 | `record()`, `unreachable()` | Return the wanted fields that are known so far, and a `Gap` for each that's lost. A gap's `causes` trace it through the missing keys to the sources at fault. |
@@ -55,7 +55,7 @@ The email was fetched as a key, so it isn't in the record. Values can be of any 
 
 ## Costs
 
-A plan has the lowest total cost that the search finds, counting a source once however many fields or keys it gives. Finding the lowest is NP-hard, so the search stops after about `search_limit` steps, an optional last argument of `Gathering.new`. If it stopped early, `plan().is_cheapest` is false, and the plan still covers every field that can be reached. A new search is made only after an answer falls short.
+A plan has the lowest total cost that the search finds, counting a source once however many fields or keys it gives. Finding the lowest is NP-hard, so the search stops after about `search_limit` steps, an optional last argument of `Gathering.new`. If it stopped early, `plan().is_cheapest` is false, and the plan still covers every field that can be reached. Once `next_round` has started on a plan, a new search is made only after an answer falls short.
 
 These are the times for a whole gathering in bench/main.stet, with sources that overlap at random and no failures:
 
@@ -72,10 +72,28 @@ Time grows with the square of a plan's length, so a single chain of 10,000 sourc
 
 - A lookup is never requested before its keys are known, and it carries just those keys' values.
 - No source is asked twice in one gathering, whatever it answered.
-- A wanted field is reported as unreachable exactly when it isn't known and no chain of sources that haven't yet answered could supply it.
+- The rounds go on until the record can be finished. `next_round` returns none only if `finish` would succeed or a lookup is still out. So a loop like the one above ends, has every answer accepted and gets its outcome, whatever the sources answer and whatever the search limit.
+- A wanted field is reported as unreachable exactly when it isn't known and no chain of sources that haven't yet answered could supply it. No later answer makes it reachable again.
 - `finish` succeeds exactly when every wanted field is known or unreachable. Its record then has the known wanted fields and no others, and the rest are reported.
 - A value comes from you or from a source that was declared to give it, and is never replaced.
+- No call panics or loops forever. No index is out of range, and no sum of costs overflows.
 
-The proofs are checked for values of type Text and Int, and cover calls that return.
+### Where the proofs stop
 
-The rest is only tested, against slow models on thousands of random catalogs: that the rounds go on until `finish` succeeds, that a plan has no lookup to spare, that one called the cheapest is, and that a gap's causes are true and complete.
+- They're checked for values of type Text and Int, and the one about the whole loop for Text.
+- They don't cover running out of memory, or say how long a call takes.
+- They take the standard library's word that a sort asks only for the keys of its own items.
+- The planner's indexes are still tested at run time, though they're proved not to fail. If your own code says `must not panic`, Stet counts those tests against it, so use `must only panic explicitly` there.
+
+## What's only tested
+
+These are compared with a slow model after each step of thousands of random gatherings of up to 9 sources, and a few of 200 to 400, one of whose searches stops at the default limit:
+
+- What `plan()` shows: that it has no lookup to spare, that its cost is right, and that each lookup is in its earliest round.
+- That `next_round` hands out just the planned lookups that are ready, even while others are out.
+- That a gap's causes are true and complete.
+- The order of the record, the gaps, their causes and each round.
+
+A plan that's called the cheapest is compared with every subset of up to 10 sources. At 60 sources, it's only compared with the plans for the same sources in other orders. Which catalogs are refused, and the wording of messages, rest on examples.
+
+`stet test --scripts` also takes catalogs of 10,000 sources through failures, and releases programs that have added the package.
