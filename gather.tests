@@ -43,6 +43,22 @@ test "it plans around a source that fails, finds nothing or leaves out a key" {
   expect gathering.ask() == "billing"
 }
 
+test "a plan is kept when a source leaves out a field that nobody needs" {
+  catalog = Catalog.new([
+    source("loyalty", "member", "tier email", 2),
+    source("badges", "tier", "tier name", 2),
+    source("crm", "", "member name", 4),
+    source("members", "", "member email nickname", 2),
+  ])
+
+  // A second search that's cut as short as the first would find a dearer way to go on.
+  var gathering = Gathering<Int>.new(catalog, names("email name tier"), Map(), search_limit: 0)
+  expect shown(gathering.plan().rounds) == "members, loyalty, badges"
+  expect gathering.ask() == "members"
+  gathering.answer("members", found([("member", 1), ("email", 2)]))
+  expect shown(gathering.plan().rounds) == "loyalty, badges"
+}
+
 test "a slow lookup holds up only what depends on it, and isn't duplicated" {
   var gathering = start("region member")
   expect gathering.ask() == "crm geo"
