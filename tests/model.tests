@@ -14,7 +14,7 @@ type Model {
   statuses: List<Status>,
   wanted: List<Text>,
   values: Map<Text, Int>,
-  // The rest of the plan that's being followed, until an answer falls short.
+  // The rest of the plan that's being followed, until an answer lacks a field that has a use.
   following: Set<Text>? = none,
 }
 
@@ -185,7 +185,13 @@ fn Model.answer_one(edit self, edit gathering: Gathering<Int>, edit rng: Rng) {
     }
   }
 
-  if not source.gives.all(field => @values.has(field)) { @following = none }
+  if source.gives.any(field => not @values.has(field) and @has_use_for(field)) { @following = none }
+}
+
+// Whether a field is wanted, or is a key of a lookup that's still to be made.
+fn Model.has_use_for(self, field: Str) -> Bool {
+  @wanted.has(field)
+    or (@following is some(rest) and rest.any(name => @sources[@at(name)].needs.has(field)))
 }
 
 fn some_fields(edit rng: Rng, field_count: Size, least: Size, most: Size) -> List<Text> {
@@ -316,6 +322,32 @@ test "large catalogs with few ways to each field agree with the model as their c
 
   // Some explanations have to be long enough for their order to be tested.
   expect most_causes >= 20
+}
+
+// Returns the rounds that are handed out, when each source gives all of its fields but the note.
+fn rounds_asked(sources: [Source], wanted: [Text]) -> List<List<Text>> {
+  catalog = Catalog.new(sources)
+  var gathering = Gathering<Int>.new(catalog, wanted, Map(), search_limit: 0)
+  var rounds = List<List<Text>>()
+  while gathering.next_round() is some(round) {
+    rounds.push(round.map(lookup => lookup.source))
+    for lookup in round {
+      given = catalog.sources[lookup.source].gives.filter(field => field != "note")
+      gathering.answer(lookup.source, :found(Map.of(given, field => (field, 0))))
+    }
+  }
+
+  rounds
+}
+
+test "a field that nobody wants or needs changes no lookup by being declared and left out" {
+  for seed in 0..200 {
+    var rng = random.new(u64(seed))
+    sources = tangle(edit rng, 30, 15)
+    wanted = some_fields(edit rng, 15, 3, 8)
+    with_notes = sources.map(source => Source { ..source, gives: source.gives + ["note"] })
+    expect rounds_asked(with_notes, wanted) == rounds_asked(sources, wanted)
+  }
 }
 
 test "gatherings that share a catalog don't affect each other" {
