@@ -66,7 +66,7 @@ pub type Gathering<V: Owned + Copy> {
   // How each answered lookup ended. The rest of those asked are still out.
   endings: Map<Text, Ending> = Map(),
   // The sources of the plan being followed, including those already asked. It's dropped when an
-  // answer falls short.
+  // answer lacks a field that it relies on.
   choice: Choice? = none,
 }
   // Only a declared source whose keys are known has been asked, and only those have answered.
@@ -78,6 +78,7 @@ pub type Gathering<V: Owned + Copy> {
   claim if @choice is some(choice) {
     @catalog.has_each_once(choice.sources) and @is_covered_by(choice.sources)
   }
+  claim if @choice is some(choice) { choice.lists_what_it_uses(@catalog, @wanted) }
   // A lookup is never forgotten, a value is never replaced, and the request never changes.
   claim every pub method {
     @asked.has_all(old @asked)
@@ -134,6 +135,7 @@ fn Gathering.expected(self) -> Set<Text> {
 fn Gathering.choose(self, expected: Set<Text>) -> Choice {
   proved require @is_expected(expected)
   claim @catalog.has_each_once(result.sources) and @is_covered_by(result.sources)
+  claim result.lists_what_it_uses(@catalog, @wanted)
 
   choice = planning.choose(@catalog, @wanted, expected, @asked, @search_limit)
   proof new_choice_covers(self, expected, choice.sources)
@@ -239,7 +241,10 @@ pub fn Gathering.answer(edit self, source: Str, take answer: Answer<V>) fails An
   }
 
   proof answering_keeps_cover(before, source, @values, @endings)
-  if not promised.all(field => @values.has(field)) { @choice = none }
+  if @choice is some(choice)
+      and promised.any(field => choice.relies_on.has(field) and not @values.has(field)) {
+    @choice = none
+  }
 }
 
 // Returns the wanted fields that are known so far, in the order that they were asked for.

@@ -19,7 +19,13 @@ pub data Plan {
 
 // The sources of a plan, in the order that they were declared. Their rounds aren't kept, since
 // those depend on the order in which the answers come.
-pub data Choice { sources: List<Text>, is_cheapest: Bool }
+pub data Choice {
+  sources: List<Text>,
+  // The wanted fields and these sources' keys. Doing without any other field leaves the choice
+  // complete, and opens no cheaper way.
+  relies_on: Set<Text>,
+  is_cheapest: Bool,
+}
 
 // Chooses sources for each wanted field that isn't known and that can be reached without a spent
 // source.
@@ -37,6 +43,8 @@ pub fn choose(
       leads_to(catalog, known.keys(), result.sources, field)
     }
   }
+
+  claim result.lists_what_it_uses(catalog, wanted)
 
   reachable = reach.reachable(catalog, known, spent)
   proof keys_of_set(known)
@@ -63,7 +71,23 @@ pub fn choose(
   prove are_positions(in_order, useful.sources.size)
   sources = in_order.map(offer => useful.sources[offer])
   proof solution_leads_to_goals(catalog, known.keys(), useful, goals, problem, chosen, sources)
-  Choice { sources, is_cheapest: solution.is_cheapest }
+  Choice {
+    relies_on: fields_used(catalog, wanted, sources),
+    sources,
+    is_cheapest: solution.is_cheapest,
+  }
+}
+
+fn fields_used(catalog: Catalog, wanted: [Text], sources: [Text]) -> Set<Text> {
+  proved require catalog.has_each_once(sources)
+  claim every field in wanted { result.has(field) }
+  claim every name in sources {
+    every key in catalog.sources[name].needs { result.has(key) }
+  }
+
+  var fields = Set.of(wanted)
+  for name in sources { fields.extend(catalog.sources[name].needs) }
+  fields
 }
 
 // Splits the chosen sources that aren't spent into rounds, starting from the known fields.
@@ -192,6 +216,12 @@ fn numbers_of(names: [Text], fields: Set<Text>) -> List<Int> {
 }
 
 // The claims above are written in these terms.
+
+pub spec fn Choice.lists_what_it_uses(self, catalog: Catalog, wanted: [Text]) -> Bool {
+  (every field in wanted { @relies_on.has(field) }) and every name in @sources {
+    catalog.sources.get(name) is some(source) and every key in source.needs { @relies_on.has(key) }
+  }
+}
 
 pub spec data Reached { fields: List<Text> }
 

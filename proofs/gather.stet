@@ -133,7 +133,8 @@ proof fn stuck_is_finished<V: Owned + Copy>(gathering: Gathering<V>, planned: [T
   }
 }
 
-// An answer brings no lost field back, and a full one leaves the plan as good as it was.
+// An answer brings no lost field back, and one that has all that the plan relies on leaves the
+// plan as good as it was.
 proof fn answering_keeps_cover<V: Owned + Copy>(
   before: Gathering<V>,
   source: Text,
@@ -144,6 +145,9 @@ proof fn answering_keeps_cover<V: Owned + Copy>(
   spec known = before.values.keys()
   spec answered = before.endings.keys()
   spec names = before.asked.keys() + (before.choice?.sources else [])
+  spec is_enough = before.choice is some(choice)
+    and catalog.sources.get(source) is some(answerer)
+    and every field in answerer.gives { values.has(field) or not choice.relies_on.has(field) }
 
   require before.is_out(source)
   require every name: Text {
@@ -162,8 +166,7 @@ proof fn answering_keeps_cover<V: Owned + Copy>(
     }
   }
 
-  claim if before.choice is not none
-      and every field in catalog.sources[source].gives { values.has(field) } {
+  claim if is_enough {
     covers(catalog, before.wanted, values.keys(), endings.keys(), names)
   }
 
@@ -191,9 +194,28 @@ proof fn answering_keeps_cover<V: Owned + Copy>(
   spec to_answer = names.filter(name => not endings.keys().has(name))
   prove every name in were_to_answer { name == source or to_answer.has(name) }
   prove every reached: Reached {
-    if (every field in catalog.sources[source].gives { values.has(field) })
-        and planning.is_stuck(catalog, values.keys(), to_answer, reached) {
-      planning.is_stuck(catalog, known, were_to_answer, reached)
+    if is_enough and planning.is_stuck(catalog, values.keys(), to_answer, reached) {
+      every field in before.wanted { reached.fields.has(field) or not before.could_supply(field) }
+    }
+  } by {
+    // The fields that were left out would have let no other planned source go ahead.
+    spec gives = catalog.sources[source].gives
+    spec in_full = Reached { fields: reached.fields + gives }
+    prove every name in to_answer {
+      catalog.sources.get(name) is some(each)
+        and every key in each.needs { reached.fields.has(key) or not gives.has(key) }
+    }
+
+    prove every field: Text {
+      in_full.fields.has(field) == (reached.fields.has(field) or gives.has(field))
+    }
+
+    prove every name in to_answer { reach.is_exhausted(catalog.sources[name], in_full.fields) }
+    prove reach.is_exhausted(catalog.sources[source], in_full.fields)
+    prove every field in known { in_full.fields.has(field) }
+    prove planning.is_stuck(catalog, known, were_to_answer, in_full)
+    prove every field in before.wanted {
+      in_full.fields.has(field) or not before.could_supply(field)
     }
   }
 }
