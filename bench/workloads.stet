@@ -35,3 +35,16 @@ pub fn tangle(size: Size) -> Workload {
 
   Workload { title: "tangle", sources, wanted: List.filled_by(size / 5, at => "f{at}") }
 }
+
+// A few sources that each give hundreds or thousands of the wanted fields.
+pub fn broad(size: Size, width: Size) -> Workload {
+  var rng = random.new(1)
+  wanted = List.filled_by(2 * width, at => "f{at}")
+  sources = List.filled_by(size, at => Source {
+    name: "s{at}",
+    gives: wanted.filter(_ => rng.below(5) < 2),
+    cost: 10 + rng.below(10),
+  })
+
+  Workload { title: "broad", sources, wanted }
+}
