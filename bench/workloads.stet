@@ -36,15 +36,22 @@ pub fn tangle(size: Size) -> Workload {
   Workload { title: "tangle", sources, wanted: List.filled_by(size / 5, at => "f{at}") }
 }
 
-// A few sources that each give hundreds or thousands of the wanted fields.
-pub fn broad(size: Size, width: Size) -> Workload {
+// Each source gives two in five of the wanted fields, and needs as many of the keys, which all come
+// from one more source.
+pub fn broad(size: Size, field_count: Size, key_count: Size) -> Workload {
   var rng = random.new(1)
-  wanted = List.filled_by(2 * width, at => "f{at}")
+  wanted = List.filled_by(field_count, at => "f{at}")
+  keys = List.filled_by(key_count, at => "k{at}")
   sources = List.filled_by(size, at => Source {
     name: "s{at}",
+    needs: keys.filter(_ => rng.below(5) < 2),
     gives: wanted.filter(_ => rng.below(5) < 2),
     cost: 10 + rng.below(10),
   })
 
-  Workload { title: "broad", sources, wanted }
+  Workload {
+    title: "broad ({field_count} fields, {key_count} keys)",
+    sources: sources + [Source { name: "login", gives: keys }],
+    wanted,
+  }
 }

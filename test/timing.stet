@@ -25,14 +25,24 @@ fn time_to_search(workload: Workload) -> Duration {
   time_to_plan(workload, default_search_limit) - time_to_plan(workload, 0)
 }
 
-fn ensure_near(workload: Workload, took: Duration, usual: Duration) {
-  report = "{workload.title} of {workload.sources.size} took {took}, against {usual}"
-  if took > usual * leeway { panic("{report}") }
-  Console.print(report)
+fn is_near(workload: Workload, took: Duration, usual: Duration) -> Bool {
+  Console.print("{workload.title} of {workload.sources.size} took {took}, against {usual}")
+  took <= usual * leeway
 }
 
 fn main() {
+  var too_slow = 0
+
+  // A limit buys about the same time, however many sources, fields and keys there are.
   usual = time_to_search(tangle(1000))
-  workload = broad(60, 5000)
-  ensure_near(workload, time_to_search(workload), usual)
+  for size in [60, 200] {
+    for field_count in [100, 1000, 10_000] {
+      for key_count in [0, 100, 3000] {
+        workload = broad(size, field_count, key_count)
+        if not is_near(workload, time_to_search(workload), usual) { too_slow += 1 }
+      }
+    }
+  }
+
+  if too_slow > 0 { panic("{too_slow} catalogs took too long") }
 }
