@@ -55,7 +55,7 @@ The email was fetched as a key, so it isn't in the record. Values can be of any 
 
 ## Costs
 
-A plan has the lowest total cost that the search finds, counting a source once however many fields or keys it gives. Finding the lowest is NP-hard, so the search stops after about `search_limit` steps, an optional last argument of `Gathering.new`. If it stopped early, `plan().is_cheapest` is false, and the plan still covers every field that can be reached. Once `next_round` has started on a plan, a new search is made only after an answer lacks a field that's wanted, or that a planned lookup needs as a key.
+A plan has the lowest total cost that the search finds, counting a source once however many fields or keys it gives. Finding the lowest is NP-hard, so the search stops after about `search_limit` steps, an optional last argument of `Gathering.new`. A source with many fields counts for more steps, so the default takes roughly 30 ms whatever the catalog. The first plan is found whatever the limit, and its time comes on top. If it stopped early, `plan().is_cheapest` is false, and the plan still covers every field that can be reached. Once `next_round` has started on a plan, a new search is made only after an answer lacks a field that's wanted, or that a planned lookup needs as a key.
 
 These are the times for a whole gathering in bench/main.stet, with sources that overlap at random and no failures:
 

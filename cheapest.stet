@@ -13,12 +13,19 @@ pub data Solution { chosen: List<Int>, is_cheapest: Bool }
 // What one branch of the search has decided about an offer.
 type Decision = open | taken | refused
 
+// Looking at an offer takes a step, and one more for every so many of its fields. That keeps the
+// time of a step about the same, however wide the sources are.
+const fields_per_step = 16
+
 // Returns the best solution found in about `limit` steps. The first is found whatever the limit.
 pub fn solve(problem: Problem, limit: Size) -> Solution {
   proved require problem.is_solution(range_list(0, problem.offers.size))
   claim are_positions(result.chosen, problem.offers.size) and problem.is_solution(result.chosen)
 
-  var search = Search { branches: [List.filled(problem.offers.size, Decision.open)] }
+  var search = Search {
+    branches: [List.filled(problem.offers.size, Decision.open)],
+    steps_per_pass: steps_per_pass(problem),
+  }
 
   // Each branch takes at least a step.
   for explored in 0..limit + 1 {
@@ -38,13 +45,23 @@ pub fn solve(problem: Problem, limit: Size) -> Solution {
   }
 }
 
+// The steps that it takes to look at every offer.
+fn steps_per_pass(problem: Problem) -> Int {
+  var steps = problem.offers.size
+  for offer in problem.offers {
+    steps = steps.saturating_add((offer.needs.size + offer.gives.size) / fields_per_step)
+  }
+
+  steps
+}
+
 type Search {
   // The branches that may still hold a better solution.
   branches: List<List<Decision>>,
   best: List<Int>? = none,
-  // Roughly, the number of times that an offer has been looked at. It's only compared with a
-  // limit, so it may stop at the largest Int.
+  // The work done so far. It's only compared with a limit, so it may stop at the largest Int.
   steps: Int = 0,
+  steps_per_pass: Int,
 }
 
 // Tries one solution from a branch, and splits the branch in two if it may hold a better one.
@@ -56,11 +73,12 @@ fn Search.explore(edit self, problem: Problem, take decisions: List<Decision>) {
     @best is not none
   }
 
+  @steps = @steps.saturating_add(@steps_per_pass)
   bound = lower_bound(problem, decisions, edit @steps) else return
   if not @could_beat_best(problem, bound.cost) { return }
 
   chosen = problem.solution_in(bound.supply)
-  @steps = @steps.saturating_add(chosen.size.saturating_mul(problem.offers.size))
+  @steps = @steps.saturating_add(chosen.size.saturating_mul(@steps_per_pass))
   if @could_beat_best(problem, problem.cost_of(chosen)) { @best = chosen }
   if not @could_beat_best(problem, bound.cost) { return }
 
@@ -115,7 +133,6 @@ fn lower_bound(problem: Problem, decisions: [Decision], edit steps: Int) -> Boun
 
   claim if allows(decisions, problem, range_list(0, problem.offers.size)) { result is not none }
 
-  steps = steps.saturating_add(decisions.size)
   var bound = first_bound(problem, decisions)
   for goal in problem.goals {
     while not bound.supply.has(goal) {
@@ -229,6 +246,7 @@ fn find_cut(
       invariant every each in givers[..at] { is_fenced(problem, decisions, zone, entries, each) }
 
       needs = problem.offers[offer].needs
+      steps = steps.saturating_add(needs.size / fields_per_step)
       if decisions[offer] == :refused or needs.any(key => zone.has(key)) { continue }
       if bound.unpaid[offer] > 0 {
         entries.add(offer)
