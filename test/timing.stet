@@ -7,17 +7,25 @@ import /bench/workloads { Workload, broad, tangle }
 // This leaves room for a noisy machine. Work that isn't counted costs a hundred times as much.
 const leeway = 15
 
-// The fastest of three tries.
-fn time_to_plan(workload: Workload, search_limit: Size) -> Duration {
-  catalog = Catalog.new(workload.sources)
-  gathering = Gathering<Int>.new(catalog, workload.wanted, Map(), search_limit)
+// The fastest of three tries. The work's result is used, so that it can't be optimized away.
+fn time_of<E>(work: fn() -> Int fails E) -> Duration fails E {
   times = List.filled_by(3, _ => {
     started = Clock.monotonic()
-    if gathering.plan().cost == 0 { panic("{workload.title} has nothing to plan") }
+    if work() == 0 { panic("there was nothing to time") }
     Clock.monotonic() - started
   })
 
   times.min() else never
+}
+
+fn time_to_declare(workload: Workload) -> Duration {
+  time_of(() => Catalog.new(workload.sources).sources.size)
+}
+
+fn time_to_plan(workload: Workload, search_limit: Size) -> Duration {
+  catalog = Catalog.new(workload.sources)
+  gathering = Gathering<Int>.new(catalog, workload.wanted, Map(), search_limit)
+  time_of(() => gathering.plan().cost)
 }
 
 // The time that the default limit allows, beyond that for the first plan.
@@ -32,6 +40,9 @@ fn is_near(workload: Workload, took: Duration, usual: Duration) -> Bool {
 
 fn main() {
   var too_slow = 0
+
+  keyed = broad(60, 10_000, 3000)
+  if not is_near(keyed, time_to_plan(keyed, 0), time_to_declare(keyed)) { too_slow += 1 }
 
   // A limit buys about the same time, however many sources, fields and keys there are.
   usual = time_to_search(tangle(1000))
