@@ -55,3 +55,16 @@ pub fn broad(size: Size, field_count: Size, key_count: Size) -> Workload {
     wanted,
   }
 }
+
+// A chain, and one dear source that would give all of its fields for as many keys.
+pub fn hub(size: Size) -> Workload {
+  Workload { sources, wanted, .. } = chain(size)
+  fields = sources.flat_map(source => source.gives)
+  keys = List.filled_by(size, at => "k{at}")
+  bypass = [
+    Source { name: "hub", needs: keys, gives: fields, cost: size },
+    Source { name: "login", gives: keys },
+  ]
+
+  Workload { title: "hub", sources: sources + bypass, wanted }
+}

@@ -2,7 +2,7 @@
 // compared with another from the same run, so that the machine's speed doesn't matter.
 
 import gather { Catalog, Gathering, default_search_limit }
-import /bench/workloads { Workload, broad, tangle }
+import /bench/workloads { Workload, broad, chain, hub, tangle, wide }
 
 // This leaves room for a noisy machine. Work that isn't counted costs a hundred times as much.
 const leeway = 15
@@ -28,32 +28,39 @@ fn time_to_plan(workload: Workload, search_limit: Size) -> Duration {
   time_of(() => gathering.plan().cost)
 }
 
-// The time that the default limit allows, beyond that for the first plan.
-fn time_to_search(workload: Workload) -> Duration {
-  time_to_plan(workload, default_search_limit) - time_to_plan(workload, 0)
+// The README allows a first plan to read the catalog, and to take as long as a chain of its length.
+fn usual_time_to_start(workload: Workload) -> Duration {
+  catalog = Catalog.new(workload.sources)
+  plan = Gathering<Int>.new(catalog, workload.wanted, Map(), search_limit: 0).plan()
+  length = plan.rounds.sum(round => round.size)
+  time_to_declare(workload) + time_to_plan(chain(length), 0)
 }
 
-fn is_near(workload: Workload, took: Duration, usual: Duration) -> Bool {
-  Console.print("{workload.title} of {workload.sources.size} took {took}, against {usual}")
+fn is_near(workload: Workload, job: Str, took: Duration, usual: Duration) -> Bool {
+  Console.print("{workload.title} of {workload.sources.size}: {job} took {took}, against {usual}")
   took <= usual * leeway
 }
 
 fn main() {
-  var too_slow = 0
-
-  keyed = broad(60, 10_000, 3000)
-  if not is_near(keyed, time_to_plan(keyed, 0), time_to_declare(keyed)) { too_slow += 1 }
-
-  // A limit buys about the same time, however many sources, fields and keys there are.
-  usual = time_to_search(tangle(1000))
+  var workloads: List<Workload> = [wide(2000), tangle(2000), hub(2000)]
   for size in [60, 200] {
     for field_count in [100, 1000, 10_000] {
-      for key_count in [0, 100, 3000] {
-        workload = broad(size, field_count, key_count)
-        if not is_near(workload, time_to_search(workload), usual) { too_slow += 1 }
-      }
+      for key_count in [0, 100, 3000] { workloads.push(broad(size, field_count, key_count)) }
     }
   }
 
-  if too_slow > 0 { panic("{too_slow} catalogs took too long") }
+  // A limit should buy about the same time, however many sources, fields and keys there are.
+  usual_search = time_to_plan(tangle(1000), default_search_limit) - time_to_plan(tangle(1000), 0)
+  var too_slow = 0
+  for workload in workloads {
+    start = time_to_plan(workload, 0)
+    search = time_to_plan(workload, default_search_limit) - start
+    if not is_near(workload, "the first plan", start, usual_time_to_start(workload)) {
+      too_slow += 1
+    }
+
+    if not is_near(workload, "the search", search, usual_search) { too_slow += 1 }
+  }
+
+  if too_slow > 0 { panic("{too_slow} of those took too long") }
 }
