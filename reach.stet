@@ -44,9 +44,11 @@ pub fn reachable(catalog: Catalog, known: Set<Text>, spent: Set<Text>) -> Set<Te
 
   proof keys_of_set(known)
   proof keys_of_set(spent)
-  var reached = copy known, to_check = catalog.sources.keys()
+
+  // `to_check` is a set, so that a source whose keys arrive together is checked once for them all.
+  var reached = copy known, to_check = Set.of(catalog.sources.keys())
   spec var chain = Chain { names: [] }
-  while to_check.pop() is some(name) {
+  while pop(edit to_check) is some(name) {
     decreases (Size.largest() - reached.size, to_check.size)
     invariant every other in to_check { catalog.sources.has(other) }
     invariant reached.has_all(known)
@@ -82,13 +84,17 @@ pub fn reachable(catalog: Catalog, known: Set<Text>, spent: Set<Text>) -> Set<Te
   reached
 }
 
+fn pop(edit names: Set<Text>) -> Text? {
+  claim names.size == old names.size - Int(result is not none)
+
+  if names.is_empty() { return none }
+  name = copy names.key_at(names.size - 1)
+  if not names.swap_remove(name) { never }  // This test lets `stet add` see that the set shrinks.
+  name
+}
+
 // Adds fields to those reached, and has the sources that need a new one checked again.
-fn add_fields(
-  catalog: Catalog,
-  fields: [Text],
-  edit reached: Set<Text>,
-  edit to_check: List<Text>,
-) {
+fn add_fields(catalog: Catalog, fields: [Text], edit reached: Set<Text>, edit to_check: Set<Text>) {
   claim every field: Text {
     reached.has(field) == ((old reached).has(field) or fields.has(field))
   }
