@@ -76,6 +76,7 @@ Time grows with the square of a plan's length, so a single chain of 10,000 sourc
 - A wanted field is reported as unreachable exactly when it isn't known and no chain of sources that haven't yet answered could supply it. No later answer makes it reachable again.
 - `finish` succeeds exactly when every wanted field is known or unreachable. Its record then has the known wanted fields and no others, and the rest are reported.
 - A value comes from you or from a source that was declared to give it, and is never replaced.
+- A catalog is refused only for a repeated name, a negative cost, or costs whose total overflows. Otherwise it has just the sources that you declared.
 - No call panics or loops forever. No index is out of range, and no sum of costs overflows.
 
 ### Where the proofs stop
@@ -94,6 +95,6 @@ These are compared with a slow model after each step of thousands of random gath
 - That a gap's causes are true and complete.
 - The order of the record, the gaps, their causes and each round.
 
-A plan that's called the cheapest is compared with every subset of up to 10 sources. At 60 sources, it's only compared with the plans for the same sources in other orders. Which catalogs are refused, and the wording of messages, rest on examples.
+A plan that's called the cheapest is compared with every subset of up to 10 sources. At 60 sources, it's only compared with the plans for the same sources in other orders. Which reason a refused catalog is given, and the wording of messages, rest on examples.
 
 `stet test --scripts` also takes catalogs of 10,000 sources through failures, and releases programs that have added the package.
