@@ -74,6 +74,7 @@ Time grows with the square of a plan's length, so a single chain of 10,000 sourc
 - No source is asked twice in one gathering, whatever it answered.
 - The rounds go on until the record can be finished. `next_round` returns none only if `finish` would succeed or a lookup is still out. So a loop like the one above ends, has every answer accepted and gets its outcome, whatever the sources answer and whatever the search limit.
 - A wanted field is reported as unreachable exactly when it isn't known and no chain of sources that haven't yet answered could supply it. No later answer makes it reachable again.
+- A gap has at least one cause, and each is true: it says how that source's lookup really ended, or names keys that the source needs and that can't be had.
 - `finish` succeeds exactly when every wanted field is known or unreachable. Its record then has the known wanted fields and no others, and the rest are reported.
 - A value comes from you or from a source that was declared to give it, and is never replaced.
 - A catalog is refused only for a repeated name, a negative cost, or costs whose total overflows. Otherwise it has just the sources that you declared.
@@ -92,7 +93,7 @@ These are compared with a slow model after each step of thousands of random gath
 
 - What `plan()` shows: that it has no lookup to spare, that its cost is right, and that each lookup is in its earliest round.
 - That `next_round` hands out just the planned lookups that are ready, even while others are out.
-- That a gap's causes are true and complete.
+- That a gap's causes are the ones that bear on its field, and that none is missing.
 - The order of the record, the gaps, their causes and each round.
 
 A plan that's called the cheapest is compared with every subset of up to 10 sources. At 60 sources, it's only compared with the plans for the same sources in other orders. Which reason a refused catalog is given, and the wording of messages, rest on examples.

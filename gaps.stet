@@ -1,6 +1,8 @@
 // Explains why a field can't be reached.
 
 import ./catalog { Catalog }
+import ./proofs/lists { keys_of_set }
+import ./reach { is_exhausted }
 
 // How a lookup ended.
 pub type Ending = found | not_found | failed(Text)
@@ -42,13 +44,28 @@ pub fn explain(
   reachable: Set<Text>,
   field: Str,
 ) -> Gap {
-  claim result.field == field
+  proved require not reachable.has(field)
+  proved require every name, source in catalog.sources.value {
+    endings.has(name) or is_exhausted(source, reachable.keys())
+  }
 
+  claim result.field == field and result.causes.size > 0
+  claim every cause in result.causes {
+    cause.is_true(catalog, endings) and every each in cause.missing() { not reachable.has(each) }
+  }
+
+  proof keys_of_set(reachable)
   var causes = List<Cause>(), missing = Set<Text>(), next = 0
   missing.add(field)
   while next < missing.size {
     // Only the catalog's fields are added.
     invariant every key in missing { key == field or catalog.fields().has(key) }
+    invariant every key in missing { not reachable.has(key) }
+    invariant missing.size > 0 and (next == 0 or causes.size > 0)
+    invariant every cause in causes {
+      cause.is_true(catalog, endings) and every each in cause.missing() { not reachable.has(each) }
+    }
+
     decreases Size.largest() - next
 
     current = copy missing.key_at(next)
@@ -69,4 +86,36 @@ pub fn explain(
   }
 
   Gap { field, causes }
+}
+
+// The claims above are written in these terms.
+
+// Whether a cause agrees with what was declared and how the lookups ended.
+internal spec fn Cause.is_true(self, catalog: Catalog, endings: Map<Text, Ending>) -> Bool {
+  match self {
+    :no_source(field) => every _, source in catalog.sources.value { not source.gives.has(field) }
+    :failed(field, source, reason) => gives(catalog, source, field)
+      and endings.get(source) is some(:failed(given))
+      and given == reason
+    :not_found(field, source) =>
+      gives(catalog, source, field) and endings.get(source) is some(:not_found)
+    :left_out(field, source) =>
+      gives(catalog, source, field) and endings.get(source) is some(:found)
+    :lacks_keys(field, source, keys) => gives(catalog, source, field)
+      and not endings.has(source)
+      and keys.size > 0
+      and every key in keys { catalog.sources[source].needs.has(key) }
+  }
+}
+
+// The fields that a cause says can't be had.
+internal spec fn Cause.missing(self) -> [Text] {
+  match self {
+    :no_source(field) | :failed(field, _, _) | :not_found(field, _) | :left_out(field, _) => [field]
+    :lacks_keys(field, _, keys) => [field] + keys
+  }
+}
+
+spec fn gives(catalog: Catalog, name: Text, field: Text) -> Bool {
+  catalog.sources.get(name) is some(source) and source.gives.has(field)
 }

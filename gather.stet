@@ -210,6 +210,14 @@ pub fn Gathering.answer(edit self, source: Str, take answer: Answer<V>) fails An
     }
   }
 
+  // The lookup is remembered as having ended the way that it did, and no other is touched.
+  claim if succeeds {
+    @endings.get(source) is some(ending) and is_ending_of(ending, old answer)
+  }
+
+  claim every name, ending in old @endings { @endings.get(name) == ending }
+  claim identical(@asked, old @asked)
+
   // The only new values are this answer's, for fields that its source gives.
   claim if succeeds {
     every field: Text {
@@ -261,11 +269,24 @@ pub fn Gathering.unreachable(self) -> List<Gap> {
     result.any(gap => gap.field == field) == (@wanted.has(field) and @is_lost(field))
   }
 
+  claim every gap in result { @is_truly_explained(gap) }
+
   proof keys_of_map(@values)
   proof keys_of_map(@endings)
   reachable = reach.reachable(@catalog, Set.of(@values.keys()), Set.of(@endings.keys()))
   lost = @wanted.filter(field => not reachable.has(field))
-  lost.map(field => gaps.explain(@catalog, @endings, reachable, field))
+  lost.map(field => @explain(field, reachable))
+}
+
+fn Gathering.explain(self, field: Str, reachable: Set<Text>) -> Gap {
+  proved require every each: Text { reachable.has(each) != @is_lost(each) }
+  proved require not reachable.has(field) and every name, source in @catalog.sources.value {
+    @endings.has(name) or reach.is_exhausted(source, reachable.keys())
+  }
+
+  claim result.field == field and @is_truly_explained(result)
+
+  gaps.explain(@catalog, @endings, reachable, field)
 }
 
 // Returns the finished record. It fails while a wanted field is neither known nor unreachable.
@@ -273,7 +294,7 @@ pub fn Gathering.finish(self) -> Outcome<V> fails Unfinished {
   claim succeeds == @can_finish()
   claim if succeeds { is_part_of(result.record, @values, @wanted) }
   claim if succeeds {
-    every gap in result.unreachable { not @could_supply(gap.field) }
+    every gap in result.unreachable { not @could_supply(gap.field) and @is_truly_explained(gap) }
   }
 
   claim if succeeds {
@@ -350,6 +371,21 @@ spec fn Gathering.is_lost(self, field: Str) -> Bool {
 // this one.
 spec fn Gathering.could_supply(self, field: Str) -> Bool {
   reach.could_supply(@catalog, @values.keys(), @endings.keys(), field)
+}
+
+// Whether a gap has a cause, and its causes blame only what happened and fields that are lost.
+spec fn Gathering.is_truly_explained(self, gap: Gap) -> Bool {
+  gap.causes.size > 0 and every cause in gap.causes {
+    cause.is_true(@catalog, @endings) and every field in cause.missing() { @is_lost(field) }
+  }
+}
+
+spec fn is_ending_of<V: Owned>(ending: Ending, answer: Answer<V>) -> Bool {
+  match answer {
+    :found(_) => ending is :found
+    :not_found => ending is :not_found
+    :failed(reason) => ending is :failed(given) and given == reason
+  }
 }
 
 // Whether a lookup carries the known value of every key that its source needs, and nothing else.
