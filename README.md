@@ -96,6 +96,6 @@ These are compared with a slow model after each step of thousands of random gath
 - That a gap's causes are the ones that bear on its field, and that none is missing.
 - The order of the record, the gaps, their causes and each round.
 
-A plan that's called the cheapest is compared with every subset of up to 10 sources. At 60 sources, it's only compared with the plans for the same sources in other orders. Which reason a refused catalog is given, and the wording of messages, rest on examples.
+A plan that's called the cheapest is compared with every subset of up to 10 sources, and with the exact answer for up to 100 sources that share 10 fields, at costs of every size. With 30 fields, it's only compared with the plans for the same sources in other orders. Which reason a refused catalog is given, and the wording of messages, rest on examples.
 
 `stet test --scripts` also takes catalogs of 10,000 sources through failures, and releases programs that have added the package.

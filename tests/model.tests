@@ -307,6 +307,59 @@ test "a plan that's called the cheapest isn't beaten when the sources are declar
   expect improved >= 20
 }
 
+// Fields f0 and up, as the bits of a number.
+fn bits_of(fields: [Text]) -> Int {
+  without_repeats(fields).sum(field => 1 << (field[1..].to_int() else panic("not a field")))
+}
+
+// Works out the lowest cost of coming to know each set of fields, which takes no search however
+// many sources there are. A lookup only adds fields, so it leads from a set to a larger number.
+fn lowest_cost_by_fields(sources: [Source], wanted: [Text], field_count: Size) -> Int? {
+  var costs = List<Int?>.filled(1 << field_count, none)
+  costs[0] = 0
+  lookups = sources.map(source => (bits_of(source.needs), bits_of(source.gives), source.cost))
+  for known in 0..costs.size {
+    spent = costs[known] else continue
+    for (needs, gives, cost) in lookups {
+      if (known & needs) != needs or (known & gives) == gives { continue }
+      costs[known | gives] = min(costs[known | gives] else Int.max_value(), spent + cost)
+    }
+  }
+
+  goals = bits_of(wanted)
+  List
+    .filled_by(costs.size, known => known)
+    .filter_map(known => if (known & goals) == goals { costs[known] } else { none })
+    .min()
+}
+
+test "a plan that's called the cheapest of up to 100 sources is, whatever the size of the costs" {
+  set_time_limit(120s)
+  var improved = 0
+  for seed in 0..600 {
+    var rng = random.new(u64(seed))
+    size = 20 + rng.below(81)
+    dearest = [2, 20, 10_000, Int.max_value() / size][seed % 4]
+    least = if rng.below(2) == 0 { 0 } else { dearest / 2 }
+    sources = tangle(edit rng, size, 10).map(source => {
+      Source { ..source, cost: least + rng.below(dearest - least + 1) }
+    })
+
+    wanted = some_fields(edit rng, 10, 4, 20)
+    lowest = lowest_cost_by_fields(sources, wanted, 10) else continue
+    catalog = Catalog.new(sources)
+    plan = Gathering<Int>.new(catalog, wanted, Map()).plan()
+    expect plan.is_cheapest and plan.cost == lowest
+
+    hurried = Gathering<Int>.new(catalog, wanted, Map(), search_limit: rng.below(1000)).plan()
+    expect hurried.cost == lowest or (hurried.cost > lowest and not hurried.is_cheapest)
+    if hurried.cost > lowest { improved += 1 }
+  }
+
+  // The catalogs have to be hard enough that the search often matters.
+  expect improved >= 50
+}
+
 test "large catalogs with few ways to each field agree with the model as their chains break" {
   set_time_limit(120s)
   var most_causes = 0
