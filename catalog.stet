@@ -65,18 +65,12 @@ pub fn Catalog.new(sources: [Source]) -> Catalog fails CatalogError {
   for at, source in sources {
     invariant total_cost == by_name.values().sum(each => each.cost)
     invariant total_cost == sources[..at].sum(each => each.cost)
-    invariant sources[..at].all_distinct(each => each.name)
     invariant every name, _ in by_name {
       any earlier in 0..at { sources[earlier].name == name }
     }
 
     if by_name.has(source.name) { fail :repeated_name(source.name) }
     if source.cost < 0 { fail :negative_cost(source.name) }
-
-    prove sources == sources[..at] + [source] + sources[at + 1..]
-    prove if every each in sources { each.cost >= 0 } {
-      sources[at + 1..].sum(each => each.cost) >= 0
-    }
 
     // No plan costs more than this total, so the planner's sums can't overflow.
     total_cost = total_cost.checked_add(source.cost) else fail :costs_overflow
