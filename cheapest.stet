@@ -215,16 +215,17 @@ fn find_cut(
   claim bound.are_unpaid(decisions, result)
   claim if allows(decisions, problem, range_list(0, problem.offers.size)) { result.size > 0 }
 
-  var zone = Set.of([goal]), seen = Set<Int>(), next = 0
+  var zone = Set.of([goal]), entries = Set<Int>(), wide_seen = Set<Int>(), next = 0
   while next < zone.size {
     invariant 0 <= next <= zone.size and zone.has(goal)
     invariant every field in zone {
       0 <= field < problem.givers.size and not bound.supply.gave(field)
     }
 
-    invariant every offer in seen { bound.is_unpaid_or_inside(problem, decisions, zone, offer) }
+    invariant every offer in entries { bound.is_unpaid(decisions, offer) }
+    invariant every offer in wide_seen { is_fenced(problem, decisions, zone, entries, offer) }
     invariant every field in zone.keys()[..next] {
-      every offer in problem.givers[field] { decisions[offer] == :refused or seen.has(offer) }
+      every offer in problem.givers[field] { is_fenced(problem, decisions, zone, entries, offer) }
     }
 
     decreases Size.largest() - next
@@ -238,41 +239,43 @@ fn find_cut(
         0 <= field < problem.givers.size and not bound.supply.gave(field)
       }
 
-      invariant every each in seen { bound.is_unpaid_or_inside(problem, decisions, zone, each) }
+      invariant every each in entries { bound.is_unpaid(decisions, each) }
+      invariant every each in wide_seen { is_fenced(problem, decisions, zone, entries, each) }
       invariant every field in start[..next] {
-        every each in problem.givers[field] { decisions[each] == :refused or seen.has(each) }
+        every each in problem.givers[field] { is_fenced(problem, decisions, zone, entries, each) }
       }
 
-      invariant every each in givers[..at] { decisions[each] == :refused or seen.has(each) }
+      invariant every each in givers[..at] { is_fenced(problem, decisions, zone, entries, each) }
 
-      // An offer's keys are read once, however many of the zone's fields it gives.
-      if decisions[offer] == :refused or not seen.add(offer) { continue }
+      // A long list of keys is read once, however many of the zone's fields its offer gives. A
+      // short one is quicker to read again than to remember.
       needs = problem.offers[offer].needs
+      if needs.size >= fields_per_step and not wide_seen.add(offer) { continue }
       steps = steps.saturating_add(needs.size / fields_per_step)
-      if bound.unpaid[offer] > 0 or needs.any(key => zone.has(key)) { continue }
-
-      // A paid offer with all of its keys would have supplied its fields.
-      missing = needs.first_where(key => not bound.supply.has(key))
-      zone.add(missing else never)
+      if decisions[offer] == :refused or needs.any(key => zone.has(key)) { continue }
+      if bound.unpaid[offer] > 0 {
+        entries.add(offer)
+      } else {
+        // A paid offer with all of its keys would have supplied its fields.
+        prove bound.supply.allowed.has(offer)
+        prove any field in problem.offers[offer].gives { not bound.supply.gave(field) }
+        missing = needs.first_where(key => not bound.supply.has(key))
+        zone.add(missing else never)
+      }
     }
 
     next += 1
   }
 
-  cut = seen.keys().filter(offer => not problem.offers[offer].needs.any(key => zone.has(key)))
-  prove every offer in cut {
-    seen.has(offer) and every key in problem.offers[offer].needs { not zone.has(key) }
-  }
-
-  prove every offer in cut { bound.is_unpaid(decisions, offer) }
+  cut = entries.keys().filter(offer => not problem.offers[offer].needs.any(key => zone.has(key)))
   prove every at, offer in problem.offers {
     every field in offer.gives {
-      if zone.has(field) { decisions[at] == :refused or seen.has(at) }
+      if zone.has(field) { is_fenced(problem, decisions, zone, entries, at) }
     }
   }
 
   prove every at, offer in problem.offers {
-    if seen.has(at) and every key in offer.needs { not zone.has(key) } { cut.has(at) }
+    if entries.has(at) and every key in offer.needs { not zone.has(key) } { cut.has(at) }
   }
 
   proof solution_enters_zone(problem, range_list(0, problem.offers.size), zone, goal)

@@ -39,15 +39,16 @@ spec fn Bound.are_unpaid(self, decisions: [Decision], offers: [Int]) -> Bool {
   are_positions(offers, @unpaid.size) and every offer in offers { @is_unpaid(decisions, offer) }
 }
 
-// Whether an offer is still to be paid for, or needs a field in the zone.
-spec fn Bound.is_unpaid_or_inside(
-  self,
+// Whether an offer is refused, needs a field in the zone, or has been noted as a way into it.
+spec fn is_fenced(
   problem: Problem,
   decisions: [Decision],
   zone: Set<Int>,
+  entries: Set<Int>,
   offer: Int,
 ) -> Bool {
-  @is_unpaid(decisions, offer)
+  decisions.get(offer) == :refused
+    or entries.has(offer)
     or (problem.offers.get(offer) is some(each) and any key in each.needs { zone.has(key) })
 }
 
