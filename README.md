@@ -53,9 +53,11 @@ The email was fetched as a key, so it isn't in the record. Values can be of any 
 | `record()`, `unreachable()` | Return the wanted fields that are known so far, and a `Gap` for each that's lost. A gap's `causes` trace it through the missing keys to the sources at fault. |
 | `finish()` | Returns both, or fails with `Unfinished` while a wanted field could still be supplied. |
 
+A gathering is a value, so a copy of one doesn't know what the original has asked since, and will ask it again. Pass yours with `edit`. Stet copies it silently if you pass it with `take` and go on using it.
+
 ## Costs
 
-A plan has the lowest total cost that the search finds, counting a source once however many fields or keys it gives. Finding the lowest is NP-hard, so the search stops after about `search_limit` steps, an optional last argument of `Gathering.new`. A source with many fields counts for more steps, so the default takes roughly 30 ms whatever the catalog. The first plan is found whatever the limit, and its time comes on top. If it stopped early, `plan().is_cheapest` is false, and the plan still covers every field that can be reached. Once `next_round` has started on a plan, a new search is made only after an answer lacks a field that's wanted, or that a planned lookup needs as a key.
+A plan has the lowest total cost that the search finds, counting a source once however many fields or keys it gives. Finding the lowest is NP-hard, so the search stops after about `search_limit` steps, an optional last argument of `Gathering.new`. A source with many fields counts for more steps, so the default allows some tens of milliseconds however wide the sources are. The first plan is found whatever the limit, and its time comes on top. If the search stopped early, `plan().is_cheapest` is false, and the plan still covers every field that can be reached. Once `next_round` has started on a plan, a new search is made only after an answer lacks a field that's wanted, or that a planned lookup needs as a key.
 
 These are the times for a whole gathering in bench/main.stet, with sources that overlap at random and no failures:
 
@@ -66,7 +68,11 @@ These are the times for a whole gathering in bench/main.stet, with sources that 
 | 1,000 | 50 ms | best found |
 | 10,000 | 0.3 s | best found |
 
-Time grows with the square of a plan's length, so a single chain of 10,000 sources takes 6 s.
+Very long chains are costly:
+
+- A search's time grows with the square of the plan's length, so a single chain of 10,000 sources takes 6 s.
+- The limit is for each search, and each setback can start another. A chain of 1,000 steps that falls back on a second source at every step takes 6 s too, and that grows with the cube of its length.
+- Each gap has its own copy of its causes. If every field of a broken chain is wanted, 1,000 of them take 90 MB to explain, and 4,000 take 1.5 GB.
 
 ## What's proved
 
@@ -83,6 +89,7 @@ Time grows with the square of a plan's length, so a single chain of 10,000 sourc
 ### Where the proofs stop
 
 - They're checked for values of type Text and Int, and the one about the whole loop for Text.
+- They're about one gathering, and not copies of it.
 - They don't cover running out of memory, or say how long a call takes.
 - They take the standard library's word that a sort asks only for the keys of its own items.
 - The planner's indexes are still tested at run time, though they're proved not to fail. If your own code says `must not panic`, Stet counts those tests against it, so use `must only panic explicitly` there.
@@ -93,9 +100,10 @@ These are compared with a slow model after each step of thousands of random gath
 
 - What `plan()` shows: that it has no lookup to spare, that its cost is right, and that each lookup is in its earliest round.
 - That `next_round` hands out just the planned lookups that are ready, even while others are out.
+- That a plan is kept until an answer lacks a field that it relies on.
 - That a gap's causes are the ones that bear on its field, and that none is missing.
 - The order of the record, the gaps, their causes and each round.
 
 A plan that's called the cheapest is compared with every subset of up to 10 sources, and with the exact answer for up to 100 sources that share 10 fields, at costs of every size. With 30 fields, it's only compared with the plans for the same sources in other orders. Which reason a refused catalog is given, and the wording of messages, rest on examples.
 
-`stet test --scripts` also takes catalogs of 10,000 sources through failures, and releases programs that have added the package.
+`stet test --scripts` also takes catalogs of 10,000 sources through failures, times the planner on sources with thousands of fields and keys, and releases programs that have added the package.
