@@ -47,7 +47,7 @@ pub AnswerError is Shown {
 }
 
 // Each wanted field is in exactly one of these, in the order that they were asked for.
-pub data Outcome<V: Owned> { record: Map<Text, V>, unreachable: List<Gap> }
+pub data Outcome<V: Owned> { record: Map<Text, V>, unreachable: List<Gap>, spent: Int = 0 }
 
 // These wanted fields aren't known yet, and could still be supplied.
 pub data Unfinished { fields: List<Text> }
@@ -63,6 +63,7 @@ pub type Gathering<V: Owned + Copy> {
   search_limit: Size,
   values: Map<Text, V>,
   asked: Set<Text> = Set(),
+  total_spent: Int = 0,
   // How each answered lookup ended. The rest of those asked are still out.
   endings: Map<Text, Ending> = Map(),
   // The sources of the plan being followed, including those already asked. It's dropped when an
@@ -74,6 +75,7 @@ pub type Gathering<V: Owned + Copy> {
     @catalog.sources.get(name) is some(source) and every key in source.needs { @values.has(key) }
   }
   claim every name, _ in @endings { @asked.has(name) }
+  claim @total_spent == @asked.keys().sum(name => @catalog.price(name))
   // The plan being followed leads to every wanted field that can still be had.
   claim if @choice is some(choice) {
     @catalog.has_each_once(choice.sources) and @is_covered_by(choice.sources)
@@ -100,6 +102,9 @@ pub fn Gathering.new(
 
   Gathering { catalog, wanted: Set.of(wanted).into_list(), search_limit, values: known }
 }
+
+// Returns the cost of all the lookups that have been handed out, whatever they answered.
+pub fn Gathering.spent(self) -> Int { @total_spent }
 
 // Returns the lookups that are still to be requested, if every source from now on answers in full.
 pub fn Gathering.plan(self) -> Plan {
@@ -188,10 +193,11 @@ pub fn Gathering.next_round(edit self) -> List<Lookup<V>>? {
     }
 
     if @asked.has(name) { continue }
-    keys = @catalog.source(name).needs
-    if not keys.all(key => @values.has(key)) { continue }
+    source = @catalog.source(name)
+    if not source.needs.all(key => @values.has(key)) { continue }
     @asked.add(name)
-    lookups.push(Lookup { source: name, keys: pick(@values, keys) })
+    @total_spent += source.cost
+    lookups.push(Lookup { source: name, keys: pick(@values, source.needs) })
   }
 
   proof asking_keeps_cover(before, @asked, planned)
@@ -308,7 +314,7 @@ pub fn Gathering.finish(self) -> Outcome<V> fails Unfinished {
   lost = Set.of(unreachable.map(gap => gap.field))
   fields = @wanted.filter(field => not @values.has(field) and not lost.has(field))
   if not fields.is_empty() { fail Unfinished { fields } }
-  Outcome { record: @record(), unreachable }
+  Outcome { record: @record(), unreachable, spent: @total_spent }
 }
 
 fn add_new<V: Owned + Copy>(

@@ -163,6 +163,17 @@ test "an explanation goes around a cycle once, and blames only the keys that can
     == "b is unreachable: p needs a and c to give b; q needs b to give a; no source gives c"
 }
 
+test "a lookup's cost is spent when it's handed out, whatever it answers" {
+  var gathering = start("email")
+  expect gathering.plan().cost == 1 and gathering.spent() == 0
+  expect gathering.ask() == "crm" and gathering.spent() == 1
+  gathering.answer("crm", each(:failed("timeout"), :not_found, found([("name", 1)])))
+  expect gathering.spent() == 1
+  expect gathering.ask() == "billing" and gathering.spent() == 6
+  gathering.answer("billing", found([("email", 2)]))
+  expect gathering.finish().spent == 6
+}
+
 test "a request for nothing is finished at once" {
   expect start("").finish() == Outcome { record: Map(), unreachable: [] }
 }
