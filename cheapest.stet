@@ -30,7 +30,7 @@ pub fn solve(problem: Problem, limit: Size) -> Solution {
   // Each branch takes at least a step.
   for explored in 0..limit + 1 {
     // The best so far is always a solution, and the first branch finds one.
-    invariant search.is_sound(problem)
+    invariant search.is_sound(problem) and search.ceiling == Int.max_value()
     invariant search.best is not none
       or (explored == 0 and search.branches is [first] and every each in first { each == :open })
 
@@ -43,6 +43,37 @@ pub fn solve(problem: Problem, limit: Size) -> Solution {
     chosen: search.best else never,  // The first branch has every solution.
     is_cheapest: search.branches.is_empty(),
   }
+}
+
+pub data Finding {
+  chosen: List<Int>?,
+  // Whether the search ruled out every solution that's cheaper and isn't above its ceiling.
+  is_final: Bool,
+  steps: Int,
+}
+
+// Looks for the cheapest solution that isn't above `ceiling`, for about `limit` steps. It settles
+// for the first that costs `enough` or less.
+pub fn solve_within(problem: Problem, ceiling: Int, enough: Int, limit: Size) -> Finding {
+  claim if result.chosen is some(chosen) { problem.is_solution_within(chosen, ceiling) }
+
+  var search = Search {
+    branches: [List.filled(problem.offers.size, Decision.open)],
+    steps_per_pass: steps_per_pass(problem),
+    ceiling,
+  }
+
+  // Each branch takes at least a step.
+  for _ in 0..limit {
+    invariant search.is_sound(problem) and search.ceiling == ceiling
+
+    decisions = search.branches.pop() else break
+    search.explore(problem, decisions)
+    if search.steps >= limit { break }
+    if search.best is some(best) and problem.cost_of(best) <= enough { break }
+  }
+
+  Finding { is_final: search.branches.is_empty(), chosen: search.best, steps: search.steps }
 }
 
 // The steps that it takes to look at every offer.
@@ -59,6 +90,8 @@ type Search {
   // The branches that may still hold a better solution.
   branches: List<List<Decision>>,
   best: List<Int>? = none,
+  // A solution that costs more than this is of no use.
+  ceiling: Int = Int.max_value(),
   // The work done so far. It's only compared with a limit, so it may stop at the largest Int.
   steps: Int = 0,
   steps_per_pass: Int,
@@ -67,9 +100,10 @@ type Search {
 // Tries one solution from a branch, and splits the branch in two if it may hold a better one.
 fn Search.explore(edit self, problem: Problem, take decisions: List<Decision>) {
   proved require @is_sound(problem) and decisions.size == problem.offers.size
-  claim @is_sound(problem)
+  claim @is_sound(problem) and @ceiling == old @ceiling
   claim if old @best is not none
-      or allows(old decisions, problem, range_list(0, problem.offers.size)) {
+      or (@ceiling == Int.max_value()
+        and allows(old decisions, problem, range_list(0, problem.offers.size))) {
     @best is not none
   }
 
@@ -86,12 +120,12 @@ fn Search.explore(edit self, problem: Problem, take decisions: List<Decision>) {
   spec before = decisions
 
   // A solution that uses an offer costs at least the bound plus what's unpaid of that offer.
-  room = problem.cost_of(@best else chosen) - bound.cost
+  room = (if @best is some(best) { problem.cost_of(best) - 1 } else { @ceiling }) - bound.cost
   for offer, unpaid in bound.unpaid {
     invariant decisions.size == before.size
     invariant every each in chosen { decisions[each] == before[each] }
 
-    if unpaid >= room { decisions[offer] = :refused }
+    if unpaid > room { decisions[offer] = :refused }
   }
 
   // The bound covers the taken offers, and this solution costs more, so it has an open one.
@@ -107,10 +141,13 @@ fn Search.explore(edit self, problem: Problem, take decisions: List<Decision>) {
 fn Search.could_beat_best(self, problem: Problem, cost: Int) -> Bool {
   proved require @is_sound(problem)
   claim result
-    == (@best is not some(_)
-      or (@best is some(best) and cost < best.sum(offer => problem.price(offer))))
+    == if @best is some(best) {
+      cost < best.sum(offer => problem.price(offer))
+    } else {
+      cost <= @ceiling
+    }
 
-  if @best is some(best) { cost < problem.cost_of(best) } else { true }
+  if @best is some(best) { cost < problem.cost_of(best) } else { cost <= @ceiling }
 }
 
 data Bound {

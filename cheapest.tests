@@ -93,3 +93,34 @@ test "the search agrees with trying every subset, at any limit" {
   // The problems have to be hard enough that the first solution is sometimes not the best.
   expect improved >= 50
 }
+
+test "a search under a ceiling finds a solution just when one fits, or else isn't final" {
+  set_time_limit(120s)
+  var cut_short = 0
+  for seed in 0..500 {
+    problem = random_problem(u64(seed))
+    lowest = lowest_cost_of_any_subset(problem)
+    for ceiling in [lowest - 1, lowest, lowest + 3, Int.max_value()] {
+      for limit in [0, 1, no_limit] {
+        Finding { chosen, is_final, .. } = solve_within(problem, ceiling, -1, limit)
+        expect is_final or limit != no_limit
+        if chosen is some(found) {
+          expect is_solution(problem, found) and problem.cost_of(found) <= ceiling
+          expect problem.cost_of(found) == lowest or not is_final
+        } else if ceiling >= lowest {
+          expect not is_final
+          if limit > 0 { cut_short += 1 }
+        }
+      }
+    }
+  }
+
+  // The problems have to be hard enough that the first solution sometimes doesn't fit.
+  expect cut_short >= 10
+}
+
+test "a search stops at a solution that's cheap enough" {
+  settled = solve_within(triangle(), 9, 4, no_limit)
+  expect settled.chosen?.size == 2 and not settled.is_final
+  expect solve_within(triangle(), 9, 3, no_limit).steps > settled.steps
+}

@@ -284,6 +284,12 @@ pub spec fn Problem.is_solution(self, offers: [Int]) -> Bool {
   }
 }
 
+pub spec fn Problem.is_solution_within(self, offers: [Int], ceiling: Int) -> Bool {
+  are_positions(offers, @offers.size)
+    and @is_solution(offers)
+    and offers.sum(offer => @price(offer)) <= ceiling
+}
+
 pub spec fn Supply.gave(self, field: Int) -> Bool { @suppliers.get(field) is some(some(_)) }
 
 // Whether every offer that could be asked has been, and has given its fields.

@@ -4,9 +4,7 @@ part of cheapest
 
 spec fn Search.is_sound(self, problem: Problem) -> Bool {
   (every decisions in @branches { decisions.size == problem.offers.size })
-    and if @best is some(best) {
-      are_positions(best, problem.offers.size) and problem.is_solution(best)
-    }
+    and if @best is some(best) { problem.is_solution_within(best, @ceiling) }
 }
 
 // Whether these offers are a solution, and the branch refuses none of them.
