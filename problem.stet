@@ -13,7 +13,7 @@ pub type Problem {
   pub readonly goals: List<Int>,
   // For each field, the offers that give it and those that need it.
   pub readonly givers: List<List<Int>>,
-  users: List<List<Int>>,
+  pub readonly users: List<List<Int>>,
 }
   claim @users.size == @givers.size and is_well_posed(@givers.size, @offers, @goals)
   claim every field, givers in @givers {
@@ -295,4 +295,8 @@ pub spec fn Supply.gave(self, field: Int) -> Bool { @suppliers.get(field) is som
 // Whether every offer that could be asked has been, and has given its fields.
 pub spec fn Supply.is_complete(self, problem: Problem) -> Bool {
   @is_sound(problem) and @has_given(problem, @asked.size)
+}
+
+pub spec fn Supply.allows_all(self, problem: Problem) -> Bool {
+  @is_complete(problem) and every offer in 0..problem.offers.size { @allowed.has(offer) }
 }
