@@ -72,6 +72,15 @@ fn list_under(edit index: List<List<Int>>, fields: [Int], offer: Int) {
   for field in fields { index[field].push(offer) }
 }
 
+// Changes the goals, and keeps the offers.
+pub fn Problem.aim_at(edit self, take goals: List<Int>) {
+  proved require every goal in goals { 0 <= goal < @givers.size }
+  claim @goals == old goals and @offers == old @offers
+  claim @givers == old @givers and @users == old @users
+
+  @goals = goals
+}
+
 pub fn Problem.cost_of(self, chosen: [Int]) -> Int {
   proved require are_positions(chosen, @offers.size)
   claim result == chosen.sum(offer => @price(offer)) and result >= 0
