@@ -1,5 +1,6 @@
 // Plans the lookups that would fill some fields, if every source answered in full.
 
+import ./affordable
 import ./catalog { Catalog, Source, prices_fit }
 import ./cheapest
 import ./problem { Fields, Offer, Problem }
@@ -27,6 +28,30 @@ pub data Choice {
   is_cheapest: Bool,
 }
 
+// A wanted field that could be had, but not for what's left of the budget.
+pub data OverBudget {
+  field: Text,
+  // The further cost of getting this field alone, with its keys.
+  price: Int,
+  // This is false if the search reached its limit before it could rule out a lower price.
+  is_lowest: Bool,
+}
+
+pub OverBudget is Shown {
+  fn text(self) -> Text {
+    "{@field} is over budget: it would cost {if @is_lowest { "" } else { "at most " }}{@price} more"
+  }
+}
+
+// A choice of sources for just those fields that a budget allows.
+pub data Selection {
+  choice: Choice,
+  // The missing fields that it leads to, including those that are on their way.
+  taken: Set<Text>,
+  // If nothing is taken, this has each missing field that can be reached.
+  prices: Map<Text, OverBudget>,
+}
+
 // Chooses sources for each wanted field that isn't known and that can be reached without a spent
 // source.
 pub fn choose(
@@ -46,6 +71,71 @@ pub fn choose(
 
   claim result.lists_what_it_uses(catalog, wanted)
 
+  posed = pose(catalog, wanted, known, spent)
+  solution = cheapest.solve(posed.problem, search_limit)
+  sources = posed.useful.names_of(solution.chosen)
+  proof solution_leads_to_goals(
+    catalog,
+    known.keys(),
+    posed.useful,
+    posed.goals,
+    posed.problem,
+    solution.chosen,
+    sources,
+  )
+  Choice {
+    relies_on: fields_used(catalog, wanted, sources),
+    sources,
+    is_cheapest: solution.is_cheapest,
+  }
+}
+
+// Takes each missing field in turn if it fits in what's left, along with those already taken. One
+// that's among the expected fields is on its way, and costs nothing. `whole` is the choice with no
+// budget.
+pub fn select(
+  catalog: Catalog,
+  missing: [Text],
+  expected: Set<Text>,
+  spent: Set<Text>,
+  whole: Choice,
+  left: Int,
+  search_limit: Size,
+) -> Selection {
+  posed = pose(catalog, missing, expected, spent)
+  fields = posed.useful.fields
+  preferred = Set.of(whole.sources)
+  guide = List
+    .filled_by(posed.useful.sources.size, offer => offer)
+    .filter(offer => preferred.has(posed.useful.sources[offer]))
+
+  goals = posed.goals.filter_map(goal => fields.position(goal))
+  picks = affordable.pick(posed.problem, goals, Set.of(guide), left, search_limit)
+  sources = posed.useful.names_of(picks.chosen)
+  taken =
+    missing.filter(field => expected.has(field)) + picks.taken.map(goal => copy fields.key_at(goal))
+
+  prices = picks.quotes.map(quote => OverBudget {
+    field: fields.key_at(quote.goal),
+    price: quote.price,
+    is_lowest: quote.is_final,
+  })
+
+  Selection {
+    choice: Choice {
+      relies_on: fields_used(catalog, taken, sources),
+      sources,
+      is_cheapest: picks.is_cheapest,
+    },
+    taken: Set.of(taken),
+    prices: Map.of(prices, price => (price.field, price)),
+  }
+}
+
+// The wanted fields that aren't known and can be reached, as a problem on numbers.
+data Posed { goals: List<Text>, useful: Useful, problem: Problem }
+
+fn pose(catalog: Catalog, wanted: [Text], known: Set<Text>, spent: Set<Text>) -> Posed {
   reachable = reach.reachable(catalog, known, spent)
   proof keys_of_set(known)
   proof keys_of_set(spent)
@@ -65,17 +155,14 @@ pub fn choose(
     goals,
     problem,
   )
-  solution = cheapest.solve(problem, search_limit)
-  spec chosen = solution.chosen
-  in_order = solution.chosen.sorted()
-  prove are_positions(in_order, useful.sources.size)
-  sources = in_order.map(offer => useful.sources[offer])
-  proof solution_leads_to_goals(catalog, known.keys(), useful, goals, problem, chosen, sources)
-  Choice {
-    relies_on: fields_used(catalog, wanted, sources),
-    sources,
-    is_cheapest: solution.is_cheapest,
-  }
+  Posed { goals, useful, problem }
+}
+
+// Returns the sources of some offers, in the order that they were declared.
+fn Useful.names_of(self, offers: [Int]) -> List<Text> {
+  in_order = offers.sorted()
+  prove are_positions(in_order, @sources.size)
+  in_order.map(offer => @sources[offer])
 }
 
 fn fields_used(catalog: Catalog, wanted: [Text], sources: [Text]) -> Set<Text> {

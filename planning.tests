@@ -75,3 +75,34 @@ test "a key is paid for once, however many sources use it" {
   expect plan_for(sources, "a b")
     == Plan { rounds: [["login"], ["a_by_token", "b_by_token"]], cost: 8, is_cheapest: true }
 }
+
+fn selection_for(missing: Str, expected: Str, left: Int) -> Selection {
+  catalog = Catalog.new([
+    source("bureau", "name", "score", 150),
+    source("loyalty", "email", "tier"),
+    source("crm", "id", "name email", 2),
+  ])
+
+  fields = Set.of(names(expected))
+  whole = choose(catalog, names(missing), fields, Set(), 1_000_000)
+  select(catalog, names(missing), fields, Set(), whole, left, 1_000_000)
+}
+
+test "a selection takes the fields that fit and those on their way, and relies on no others" {
+  selection = selection_for("score fax tier phone", expected: "id phone", left: 10)
+  expect selection.taken == Set.of(names("tier phone"))
+  expect selection.choice.sources == names("loyalty crm") and selection.choice.is_cheapest
+  expect selection.choice.relies_on == Set.of(names("tier phone email id"))
+}
+
+test "a selection that takes nothing prices each field that can be reached, with its keys" {
+  selection = selection_for("score fax tier", expected: "id", left: 2)
+  expect selection.taken.is_empty() and selection.choice.sources.is_empty()
+  expect selection.prices.map((_, price) => "{price}")
+    == ["score is over budget: it would cost 152 more", "tier is over budget: it would cost 3 more"]
+}
+
+test "a price that isn't known to be the lowest says so" {
+  expect "{OverBudget { field: "tier", price: 3, is_lowest: false }}"
+    == "tier is over budget: it would cost at most 3 more"
+}
