@@ -13,7 +13,7 @@ must terminate
 
 import ./catalog as catalogs
 import ./gaps { Ending }
-import ./planning { Choice, Reached }
+import ./planning { Choice, Reached, Selection }
 import ./proofs/lists { keys_of_map, keys_of_set }
 import ./reach
 
@@ -25,8 +25,10 @@ pub type CatalogError = catalogs.CatalogError
 pub type Plan = planning.Plan
 pub type Gap = gaps.Gap
 pub type Cause = gaps.Cause
+pub type OverBudget = planning.OverBudget
 
 // The steps that one search for the cheapest plan may take before it settles for the best so far.
+// Choosing within a budget may take as many again, for all of its fields and prices together.
 pub const default_search_limit = 5_000_000
 
 // A request to ask one source. It has a value for each key that the source needs, and no others.
@@ -46,15 +48,31 @@ pub AnswerError is Shown {
   }
 }
 
-// Each wanted field is in exactly one of these, in the order that they were asked for.
-pub data Outcome<V: Owned> { record: Map<Text, V>, unreachable: List<Gap>, spent: Int = 0 }
+// A budget can't be below what's already spent.
+pub data BudgetTooLow { budget: Int, spent: Int }
 
-// These wanted fields aren't known yet, and could still be supplied.
+pub BudgetTooLow is Shown {
+  fn text(self) -> Text { "a budget of {@budget} is below the {@spent} already spent" }
+}
+
+// Each wanted field is in exactly one of the first three, in the order that they were asked for.
+pub data Outcome<V: Owned> {
+  record: Map<Text, V>,
+  unreachable: List<Gap>,
+  over_budget: List<OverBudget> = [],
+  spent: Int = 0,
+}
+
+// These wanted fields aren't known yet, and could still be supplied within the budget.
 pub data Unfinished { fields: List<Text> }
 
 pub Unfinished is Shown {
   fn text(self) -> Text { "still gathering {@fields.join(", ")}" }
 }
+
+// Whether the plan with no budget is followed in full, or just a selection of the fields is
+// gathered, since that plan doesn't fit.
+type Course = undecided | in_full | in_part(Selection)
 
 // The work of filling one record, whose values have type V.
 pub type Gathering<V: Owned + Copy> {
@@ -64,11 +82,14 @@ pub type Gathering<V: Owned + Copy> {
   values: Map<Text, V>,
   asked: Set<Text> = Set(),
   total_spent: Int = 0,
+  budget: Int? = none,
   // How each answered lookup ended. The rest of those asked are still out.
   endings: Map<Text, Ending> = Map(),
-  // The sources of the plan being followed, including those already asked. It's dropped when an
-  // answer lacks a field that it relies on.
+  // The sources of the plan with no budget, including those already asked. It's dropped when an
+  // answer lacks a field that it relies on. It's kept while it doesn't fit, since a second search
+  // might not find it again when the budget is raised.
   choice: Choice? = none,
+  course: Course = :undecided,
 }
   // Only a declared source whose keys are known has been asked, and only those have answered.
   claim every name in @asked {
@@ -103,13 +124,64 @@ pub fn Gathering.new(
   Gathering { catalog, wanted: Set.of(wanted).into_list(), search_limit, values: known }
 }
 
+// Sets the most that the whole gathering may spend, and has the fields chosen again from the first.
+pub fn Gathering.set_budget(edit self, budget: Int) fails BudgetTooLow {
+  if budget < @total_spent { fail BudgetTooLow { budget, spent: @total_spent } }
+  @budget = budget
+  @course = :undecided
+}
+
 // Returns the cost of all the lookups that have been handed out, whatever they answered.
 pub fn Gathering.spent(self) -> Int { @total_spent }
 
 // Returns the lookups that are still to be requested, if every source from now on answers in full.
 pub fn Gathering.plan(self) -> Plan {
   expected = @expected()
-  planning.schedule(@catalog, @choice else @choose(expected), expected, @asked)
+  (choice, course) = @decide(expected)
+  :in_part(selection) = course else return planning.schedule(@catalog, choice, expected, @asked)
+
+  reachable = @reachable()
+  Plan {
+    ..planning.schedule(@catalog, selection.choice, expected, @asked),
+    passed_over: @missing()
+      .filter(field => reachable.has(field) and not selection.taken.has(field)),
+  }
+}
+
+fn Gathering.missing(self) -> List<Text> { @wanted.filter(field => not @values.has(field)) }
+
+// Whether the plan and the course that were last decided on still stand.
+fn Gathering.is_decided(self) -> Bool {
+  @choice is not none and match @course {
+    :undecided => false
+    :in_full => true
+    :in_part(selection) => not @has_used_up(selection)
+  }
+}
+
+// Once the fields that were taken have all come, another selection has to price the rest.
+fn Gathering.has_used_up(self, selection: Selection) -> Bool {
+  not selection.taken.is_empty() and selection.taken.all(field => @values.has(field))
+}
+
+// Returns the plan with no budget and the course to follow, and searches only for what's out of
+// date.
+fn Gathering.decide(self, expected: Set<Text>) -> (Choice, Course) {
+  if @is_decided() and @choice is some(choice) { return (choice, @course) }
+
+  whole = if @choice is some(kept) and not kept.was_departed_from(@asked) {
+    kept
+  } else {
+    @choose(expected)
+  }
+
+  budget = @budget else return (whole, :in_full)
+  left = budget - @total_spent
+  if whole.cost_left(@catalog, @asked) <= left { return (whole, :in_full) }
+  if @course is :in_part(selection) and not @has_used_up(selection) { return (whole, @course) }
+
+  selection = planning.select(@catalog, @missing(), expected, @asked, whole, left, @search_limit)
+  (whole, :in_part(selection))
 }
 
 // The fields that are known or on their way. A plan counts on the lookups that are out, so that no
@@ -182,11 +254,20 @@ pub fn Gathering.next_round(edit self) -> List<Lookup<V>>? {
 
   claim identical(@values, old @values) and identical(@endings, old @endings)
 
-  if @choice is none { @choice = @choose(@expected()) }
+  if not @is_decided() {
+    (choice, course) = @decide(@expected())
+    @choice = choice
+    @course = course
+  }
 
   spec before = self
   var lookups = List<Lookup<V>>()
-  planned = @choice?.sources else []
+  planned = if @course is :in_part(selection) {
+    selection.choice.sources
+  } else {
+    @choice?.sources else []
+  }
+
   for at, name in planned {
     invariant every each in planned[..at] {
       @asked.has(each) or any key in @catalog.sources[each].needs { not @values.has(key) }
@@ -255,10 +336,9 @@ pub fn Gathering.answer(edit self, source: Str, take answer: Answer<V>) fails An
   }
 
   proof answering_keeps_cover(before, source, @values, @endings)
-  if @choice is some(choice)
-      and promised.any(field => choice.relies_on.has(field) and not @values.has(field)) {
-    @choice = none
-  }
+  lacking = promised.filter(field => not @values.has(field))
+  if @choice is some(choice) and choice.relies_on_any(lacking) { @choice = none }
+  if @course is :in_part(selection) and selection.relies_on_any(lacking) { @course = :undecided }
 }
 
 // Returns the wanted fields that are known so far, in the order that they were asked for.
@@ -277,11 +357,15 @@ pub fn Gathering.unreachable(self) -> List<Gap> {
 
   claim every gap in result { @is_truly_explained(gap) }
 
-  proof keys_of_map(@values)
-  proof keys_of_map(@endings)
-  reachable = reach.reachable(@catalog, Set.of(@values.keys()), Set.of(@endings.keys()))
+  reachable = @reachable()
   lost = @wanted.filter(field => not reachable.has(field))
   lost.map(field => @explain(field, reachable))
+}
+
+fn Gathering.reachable(self) -> Set<Text> {
+  proof keys_of_map(@values)
+  proof keys_of_map(@endings)
+  reach.reachable(@catalog, Set.of(@values.keys()), Set.of(@endings.keys()))
 }
 
 fn Gathering.explain(self, field: Str, reachable: Set<Text>) -> Gap {
@@ -295,7 +379,8 @@ fn Gathering.explain(self, field: Str, reachable: Set<Text>) -> Gap {
   gaps.explain(@catalog, @endings, reachable, field)
 }
 
-// Returns the finished record. It fails while a wanted field is neither known nor unreachable.
+// Returns the finished record. It fails while a wanted field isn't known, unreachable or over
+// budget.
 pub fn Gathering.finish(self) -> Outcome<V> fails Unfinished {
   claim succeeds == @can_finish()
   claim if succeeds { is_part_of(result.record, @values, @wanted) }
@@ -312,9 +397,22 @@ pub fn Gathering.finish(self) -> Outcome<V> fails Unfinished {
 
   unreachable = @unreachable()
   lost = Set.of(unreachable.map(gap => gap.field))
-  fields = @wanted.filter(field => not @values.has(field) and not lost.has(field))
-  if not fields.is_empty() { fail Unfinished { fields } }
-  Outcome { record: @record(), unreachable, spent: @total_spent }
+  over_budget = @price_all(@missing().filter(field => not lost.has(field)))
+  Outcome { record: @record(), unreachable, over_budget, spent: @total_spent }
+}
+
+// Prices the missing fields that can be reached, or fails with those of them that are taken.
+fn Gathering.price_all(self, fields: [Text]) -> List<OverBudget> fails Unfinished {
+  if fields.is_empty() { return [] }
+  if @budget is none { fail Unfinished { fields } }
+
+  (_, course) = @decide(@expected())
+  :in_part(selection) = course else fail Unfinished { fields }
+  if not selection.taken.is_empty() {
+    fail Unfinished { fields: fields.filter(field => selection.taken.has(field)) }
+  }
+
+  fields.filter_map(field => selection.prices.get(field))
 }
 
 fn add_new<V: Owned + Copy>(

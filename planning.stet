@@ -14,8 +14,11 @@ pub data Plan {
   // in the first round in which its keys would be known.
   rounds: List<List<Text>>,
   cost: Int,
-  // This is false if the search reached its limit before it could rule out a cheaper plan.
+  // This is false if the search reached its limit before it could rule out a cheaper plan, or one
+  // that fits in a field that's passed over.
   is_cheapest: Bool,
+  // The wanted fields that can be reached, but that the budget leaves out.
+  passed_over: List<Text> = [],
 }
 
 // The sources of a plan, in the order that they were declared. Their rounds aren't kept, since
@@ -26,6 +29,24 @@ pub data Choice {
   // complete, and opens no cheaper way.
   relies_on: Set<Text>,
   is_cheapest: Bool,
+  // How many sources had been asked when it was made.
+  asked_before: Size,
+}
+
+pub fn Choice.relies_on_any(self, fields: [Text]) -> Bool {
+  fields.any(field => @relies_on.has(field))
+}
+
+// The cost of its sources that haven't been asked yet.
+pub fn Choice.cost_left(self, catalog: Catalog, asked: Set<Text>) -> Int {
+  proved require catalog.has_each_once(@sources)
+
+  @sources.sum(name => if asked.has(name) { 0 } else { catalog.source(name).cost })
+}
+
+// Whether a source outside it has been asked since it was made. Some of its own may then be spare.
+pub fn Choice.was_departed_from(self, asked: Set<Text>) -> Bool {
+  asked.size > @asked_before + @sources.count(name => asked.has(name))
 }
 
 // A wanted field that could be had, but not for what's left of the budget.
@@ -50,6 +71,11 @@ pub data Selection {
   taken: Set<Text>,
   // If nothing is taken, this has each missing field that can be reached.
   prices: Map<Text, OverBudget>,
+}
+
+// A price may count on any field that was on its way.
+pub fn Selection.relies_on_any(self, fields: [Text]) -> Bool {
+  if @taken.is_empty() { not fields.is_empty() } else { @choice.relies_on_any(fields) }
 }
 
 // Chooses sources for each wanted field that isn't known and that can be reached without a spent
@@ -87,6 +113,7 @@ pub fn choose(
     relies_on: fields_used(catalog, wanted, sources),
     sources,
     is_cheapest: solution.is_cheapest,
+    asked_before: spent.size,
   }
 }
 
@@ -126,6 +153,7 @@ pub fn select(
       relies_on: fields_used(catalog, taken, sources),
       sources,
       is_cheapest: picks.is_cheapest,
+      asked_before: spent.size,
     },
     taken: Set.of(taken),
     prices: Map.of(prices, price => (price.field, price)),
