@@ -1,6 +1,8 @@
 // Runs whole gatherings through the public interface, against a slow model written from the spec.
 
-import gather { Answer, Catalog, Cause, Gathering, Lookup, Plan, Source, Unfinished }
+import gather {
+  Answer, BudgetTooLow, Catalog, Cause, Gathering, Lookup, OverBudget, Plan, Source, Unfinished,
+}
 import random { Rng }
 import tasks
 
@@ -16,6 +18,13 @@ type Model {
   values: Map<Text, Int>,
   // The rest of the plan that's being followed, until an answer lacks a field that has a use.
   following: Set<Text>? = none,
+  budget: Int? = none,
+  // The fields that the plan being followed passed over, and whether an answer has lacked any field
+  // since the last round.
+  left_out: List<Text> = [],
+  was_short: Bool = false,
+  // Whether the search limit is so high that every plan and price has to be the lowest.
+  is_exact: Bool = false,
 }
 
 fn Model.at(self, name: Str) -> Int {
@@ -47,17 +56,42 @@ fn Model.missing_after(self, chosen: [Int]) -> List<Text> {
 
 fn Model.unreachable(self) -> List<Text> { @missing_after(@having(:unasked)) }
 
-fn Model.lowest_cost(self) -> Int {
+fn Model.spent(self) -> Int {
+  @sources.sum(source => source.cost) - @having(:unasked).sum(at => @sources[at].cost)
+}
+
+fn Model.fits(self, cost: Int) -> Bool {
+  if @budget is some(budget) { @spent() + cost <= budget } else { true }
+}
+
+// The cost of each set of sources that would supply all of these fields.
+fn Model.costs_of(self, fields: [Text]) -> List<Int> {
   unasked = @having(:unasked)
-  unreachable = @unreachable()
-  var lowest = Int.max_value()
-  for bits in 0..(1 << @sources.size) {
-    subset = unasked.filter(at => ((bits >> at) & 1) == 1)
-    cost = subset.sum(at => @sources[at].cost)
-    if cost < lowest and @missing_after(subset) == unreachable { lowest = cost }
+  List.filled_by(1 << unasked.size, bits => bits).filter_map(bits => {
+    subset = unasked.filter(at => ((bits >> (unasked.find(at) else 0)) & 1) == 1)
+    known = @known_after(subset)
+    if fields.all(field => known.has(field)) { subset.sum(at => @sources[at].cost) } else { none }
+  })
+}
+
+// The wanted fields that are neither known nor unreachable.
+fn Model.open_fields(self) -> List<Text> {
+  lost = @unreachable()
+  @wanted.filter(field => not @values.has(field) and not lost.has(field))
+}
+
+// A field is taken if some plan for it and all those already taken fits what's left.
+fn Model.passed_over(self) -> List<Text> {
+  var taken = List<Text>(), passed_over = List<Text>()
+  for field in @open_fields() {
+    if @budget is none or @costs_of(taken + [field]).any(cost => @fits(cost)) {
+      taken.push(field)
+    } else {
+      passed_over.push(field)
+    }
   }
 
-  lowest
+  passed_over
 }
 
 // Each round has all of the planned lookups that could be made by then, in their declared order.
@@ -76,12 +110,35 @@ fn Model.check_plan(self, plan: Plan) {
     chosen += ready
   }
 
-  lost = @unreachable()
-  expect @missing_after(chosen) == lost
-  expect chosen.all(spare => @missing_after(chosen.filter(at => at != spare)) != lost)
-  expect plan.cost == chosen.sum(at => @sources[at].cost)
-  if plan.is_cheapest and @sources.size <= small { expect plan.cost == @lowest_cost() }
-  if @following is some(rest) { expect Set.of(planned) == rest }
+  missing = @missing_after(chosen)
+  open = @open_fields()
+  expect plan.passed_over == open.filter(field => missing.has(field))
+  expect plan.passed_over.is_empty() or @budget is not none
+  expect chosen.all(spare => @missing_after(chosen.filter(at => at != spare)) != missing)
+  expect plan.cost == chosen.sum(at => @sources[at].cost) and @fits(plan.cost)
+  expect plan.is_cheapest or not @is_exact
+  if plan.is_cheapest and @sources.size <= small {
+    expect plan.passed_over == @passed_over()
+    expect plan.cost == @costs_of(open.filter(field => not missing.has(field))).min()
+  }
+
+  if @following is some(rest) and not @may_choose_again(plan) { expect Set.of(planned) == rest }
+}
+
+// A plan that passes fields over gives way once its own have all come, or if one for all now fits.
+fn Model.may_choose_again(self, plan: Plan) -> Bool {
+  @budget is not none
+    and not @left_out.is_empty()
+    and (@open_fields().all(field => @left_out.has(field))
+      or (@was_short and plan.passed_over.is_empty()))
+}
+
+fn Model.check_price(self, quote: OverBudget) {
+  expect not @fits(quote.price) and (quote.is_lowest or not @is_exact)
+  if @sources.size <= small {
+    costs = @costs_of([quote.field])
+    expect costs.has(quote.price) and (quote.price == costs.min() or not quote.is_lowest)
+  }
 }
 
 // Why each source of a missing field can't give it, in the order that they were declared.
@@ -127,7 +184,9 @@ fn without_repeats(names: [Text]) -> List<Text> {
 
 // Records are compared as lists, since `==` ignores the order of a Map.
 fn Model.check_state(self, gathering: Gathering<Int>) {
-  @check_plan(gathering.plan())
+  plan = gathering.plan()
+  @check_plan(plan)
+  expect gathering.spent() == @spent() and @fits(0)
   record = @wanted.filter(field => @values.has(field)).map(field => (field, @values[field]))
   expect gathering.record().into_list() == record
 
@@ -136,10 +195,13 @@ fn Model.check_state(self, gathering: Gathering<Int>) {
   expect gaps.map(gap => gap.field) == lost
   for gap in gaps { expect gap.causes == @causes(gap.field) }
 
-  awaited = @wanted.filter(field => not @values.has(field) and not lost.has(field))
+  awaited = @open_fields().filter(field => not plan.passed_over.has(field))
   if awaited.is_empty() {
     outcome = gathering.finish()
     expect outcome.record.into_list() == record and outcome.unreachable == gaps
+    expect outcome.spent == @spent()
+    expect outcome.over_budget.map(quote => quote.field) == plan.passed_over
+    for quote in outcome.over_budget { @check_price(quote) }
   } else {
     expect gathering.finish() fails Unfinished { fields } and fields == awaited
   }
@@ -147,7 +209,8 @@ fn Model.check_state(self, gathering: Gathering<Int>) {
 
 // The round has to be just the planned lookups whose keys are known, in the plan's order.
 fn Model.take_round(edit self, edit gathering: Gathering<Int>) {
-  planned = gathering.plan().rounds.flat_map(round => round)
+  plan = gathering.plan()
+  planned = plan.rounds.flat_map(round => round)
   lookups = gathering.next_round() else []
   ready = planned.filter(name => @sources[@at(name)].needs.all(key => @values.has(key)))
   expect lookups.map(lookup => lookup.source) == ready
@@ -159,6 +222,20 @@ fn Model.take_round(edit self, edit gathering: Gathering<Int>) {
   }
 
   @following = Set.of(planned).difference(Set.of(ready))
+  @left_out = plan.passed_over
+  @was_short = false
+}
+
+// Sets a budget that leaves up to `most`, or now and then one that's refused.
+fn Model.change_budget(edit self, edit gathering: Gathering<Int>, edit rng: Rng, most: Size) {
+  budget = @spent() - 1 + rng.below(most + 2)
+  if budget < @spent() {
+    expect gathering.set_budget(budget) fails BudgetTooLow { .. }
+  } else {
+    gathering.set_budget(budget)
+    @budget = budget
+    @following = none
+  }
 }
 
 fn Model.answer_one(edit self, edit gathering: Gathering<Int>, edit rng: Rng) {
@@ -185,6 +262,7 @@ fn Model.answer_one(edit self, edit gathering: Gathering<Int>, edit rng: Rng) {
     }
   }
 
+  if source.gives.any(field => not @values.has(field)) { @was_short = true }
   if source.gives.any(field => not @values.has(field) and @has_use_for(field)) { @following = none }
 }
 
@@ -207,8 +285,8 @@ fn model_of(take sources: List<Source>, wanted: [Text], take known: Map<Text, In
   }
 }
 
-// Some lookups stay out while later rounds are taken.
-fn Model.run(edit self, edit gathering: Gathering<Int>, edit rng: Rng) {
+// Some lookups stay out while later rounds are taken. With `most_left`, the budget changes too.
+fn Model.run(edit self, edit gathering: Gathering<Int>, edit rng: Rng, most_left: Size? = none) {
   loop {
     @check_state(gathering)
     @take_round(edit gathering)
@@ -216,12 +294,15 @@ fn Model.run(edit self, edit gathering: Gathering<Int>, edit rng: Rng) {
     for _ in 0..rng.below(4) {
       @check_state(gathering)
       @answer_one(edit gathering, edit rng)
+      if most_left is some(most) and rng.below(6) == 0 {
+        @change_budget(edit gathering, edit rng, most)
+      }
     }
   }
 
   // With nothing left to ask, every wanted field is accounted for.
   outcome = gathering.finish()
-  expect outcome.record.size + outcome.unreachable.size == @wanted.size
+  expect outcome.record.size + outcome.unreachable.size + outcome.over_budget.size == @wanted.size
 }
 
 fn run_small_world(seed: u64, search_limit: Size) {
@@ -258,6 +339,51 @@ fn tangle(edit rng: Rng, size: Size, field_count: Size) -> List<Source> {
     gives: some_fields(edit rng, field_count, 1, 5),
     cost: 1 + rng.below(20),
   })
+}
+
+// Each run is taken to its end three times, with a new budget for each.
+fn run_with_budgets(
+  seed: u64,
+  size: Size,
+  field_count: Size,
+  most_left: Size,
+  search_limit: Size,
+) -> Model {
+  var rng = random.new(seed)
+  sources = tangle(edit rng, size, field_count)
+    .map(source => { Source { ..source, cost: source.cost / 3 } })
+
+  wanted = some_fields(edit rng, field_count, field_count / 3, field_count)
+  var gathering = Gathering<Int>.new(Catalog.new(sources), wanted, Map(), search_limit)
+  var model = model_of(sources, wanted, Map())
+  model.is_exact = size <= small and search_limit == gather.default_search_limit
+  for _ in 0..3 {
+    model.change_budget(edit gathering, edit rng, most_left)
+    model.run(edit gathering, edit rng, most_left)
+  }
+
+  model
+}
+
+test "gatherings with a changing budget agree with the model, at any search limit" {
+  set_time_limit(120s)
+  var unaffordable = 0
+  for seed in 0..400 {
+    for limit in [0, 1 + seed % 80, gather.default_search_limit] {
+      model = run_with_budgets(u64(seed), small, 6 + seed % 6, 7, limit)
+      if not model.open_fields().is_empty() { unaffordable += 1 }
+    }
+  }
+
+  // The budgets have to be tight enough that fields are often left over.
+  expect unaffordable >= 200
+}
+
+test "larger gatherings keep within a changing budget when their searches stop early" {
+  set_time_limit(120s)
+  for seed in 0..60 {
+    _ = run_with_budgets(u64(seed), 60, 40, 15, [0, 300, 3000][seed % 3])
+  }
 }
 
 test "a search that stops at the default limit is followed through failures to the end" {
@@ -360,6 +486,35 @@ test "a plan that's called the cheapest of up to 100 sources is, whatever the si
   expect improved >= 50
 }
 
+test "the fields taken from up to 100 sources, and the prices of the rest, are the exact ones" {
+  set_time_limit(120s)
+  for seed in 0..60 {
+    var rng = random.new(u64(seed))
+    sources = tangle(edit rng, 20 + rng.below(81), 10)
+      .map(source => { Source { ..source, cost: 500 + rng.below(1000) } })
+
+    wanted = without_repeats(some_fields(edit rng, 10, 4, 20))
+    budget = rng.below(lowest_cost_by_fields(sources, wanted, 10) else continue)
+    var taken = List<Text>()
+    for field in wanted {
+      if lowest_cost_by_fields(sources, taken + [field], 10) is some(cost) and cost <= budget {
+        taken.push(field)
+      }
+    }
+
+    var gathering = Gathering<Int>.new(Catalog.new(sources), wanted, Map())
+    gathering.set_budget(budget)
+    plan = gathering.plan()
+    expect plan.passed_over == wanted.filter(field => not taken.has(field))
+    expect plan.is_cheapest and plan.cost == lowest_cost_by_fields(sources, taken, 10)
+
+    gathering.set_budget(0)
+    for quote in gathering.finish().over_budget {
+      expect quote.is_lowest and quote.price == lowest_cost_by_fields(sources, [quote.field], 10)
+    }
+  }
+}
+
 test "large catalogs with few ways to each field agree with the model as their chains break" {
   set_time_limit(120s)
   var most_causes = 0
@@ -400,6 +555,39 @@ test "a field that nobody wants or needs changes no lookup by being declared and
     wanted = some_fields(edit rng, 15, 3, 8)
     with_notes = sources.map(source => Source { ..source, gives: source.gives + ["note"] })
     expect rounds_asked(with_notes, wanted) == rounds_asked(sources, wanted)
+  }
+}
+
+// Each step gives a twin with a budget just enough for the plan of the one with none. Before that,
+// it may be stopped by a budget that leaves nothing.
+test "the plan with no budget is followed whenever it fits, however short the search" {
+  set_time_limit(120s)
+  for seed in 0..300 {
+    var rng = random.new(u64(seed))
+    catalog = Catalog.new(tangle(edit rng, 60, 30))
+    wanted = some_fields(edit rng, 30, 8, 20)
+    var free = Gathering<Int>.new(catalog, wanted, Map(), search_limit: [0, 1000][seed % 2])
+    var capped = copy free
+    loop {
+      if rng.below(2) == 0 {
+        capped.set_budget(capped.spent())
+        expect capped.next_round() is none
+      }
+
+      plan = free.plan()
+      capped.set_budget(free.spent() + plan.cost)
+      expect capped.plan() == plan
+      round = free.next_round()
+      expect capped.next_round() == round
+      for lookup in round else break {
+        given = catalog.sources[lookup.source].gives.filter(_ => rng.below(10) > 0)
+        answer: Answer<Int> = :found(Map.of(given, field => (field, 0)))
+        free.answer(lookup.source, answer)
+        capped.answer(lookup.source, answer)
+      }
+    }
+
+    expect capped.finish() == free.finish()
   }
 }
 
