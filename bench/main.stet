@@ -3,10 +3,11 @@
 import gather { Catalog, Gathering }
 import ./workloads { Workload, chain, tangle, wide }
 
-// One lookup in `failing` fails, or none if that's 0.
-fn measure(workload: Workload, failing: Size) {
+// One lookup in `failing` fails, or none if that's 0. A budget is a percentage of the plan's cost.
+fn measure(workload: Workload, failing: Size, budget_percent: Int? = none) {
   catalog = Catalog.new(workload.sources)
   var gathering = Gathering<Int>.new(catalog, workload.wanted, Map()), rounds = 0, lookups = 0
+  if budget_percent is some(percent) { gathering.set_budget(gathering.plan().cost * percent / 100) }
   plan = gathering.plan()
 
   started = Clock.monotonic()
@@ -30,7 +31,9 @@ fn measure(workload: Workload, failing: Size) {
   quality = if plan.is_cheapest { "cheapest" } else { "best found" }
   Console.print(
     "{workload.title} of {workload.sources.size}: planned cost {plan.cost} ({quality}), "
-      + "{lookups} lookups in {rounds} rounds, {outcome.unreachable.size} unreachable, {took}"
+      + "{lookups} lookups in {rounds} rounds, {outcome.unreachable.size} unreachable, "
+      + "{outcome.over_budget.size} over budget "
+      + "({outcome.over_budget.count(quote => quote.is_lowest)} at the lowest price), {took}"
   )
 }
 
@@ -39,6 +42,11 @@ fn main() {
     Console.print(if failing == 0 { "No failures" } else { "One lookup in {failing} fails" })
     for size in [30, 100, 300, 1000, 10_000] {
       for workload in [chain(size), wide(size), tangle(size)] { measure(workload, failing) }
+    }
+
+    Console.print("The same, with a budget of half of the plan's cost")
+    for size in [30, 100, 300, 1000, 10_000] {
+      for workload in [wide(size), tangle(size)] { measure(workload, failing, budget_percent: 50) }
     }
   }
 }

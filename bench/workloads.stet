@@ -16,6 +16,15 @@ pub fn chain(size: Size) -> Workload {
   Workload { title: "chain", sources, wanted: ["f0"] }
 }
 
+// A chain whose fields are all wanted, the dearest first.
+pub fn ladder(size: Size) -> Workload {
+  Workload {
+    title: "ladder",
+    sources: chain(size).sources,
+    wanted: List.filled_by(size, at => "f{at}"),
+  }
+}
+
 // Each field has two sources of its own.
 pub fn wide(size: Size) -> Workload {
   sources =

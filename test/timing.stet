@@ -2,7 +2,7 @@
 // compared with another from the same run, so that the machine's speed doesn't matter.
 
 import gather { Catalog, Gathering, default_search_limit }
-import /bench/workloads { Workload, broad, chain, hub, tangle, wide }
+import /bench/workloads { Workload, broad, chain, hub, ladder, tangle, wide }
 
 // This leaves room for a noisy machine. Work that isn't counted costs a hundred times as much.
 const leeway = 15
@@ -26,6 +26,15 @@ fn time_to_plan(workload: Workload, search_limit: Size) -> Duration {
   catalog = Catalog.new(workload.sources)
   gathering = Gathering<Int>.new(catalog, workload.wanted, Map(), search_limit)
   time_of(() => gathering.plan().cost)
+}
+
+// The budget is half of the plan's cost. What's timed is a plan, and the prices with nothing spent.
+fn time_to_choose(workload: Workload, search_limit: Size) -> Duration {
+  catalog = Catalog.new(workload.sources)
+  var half = Gathering<Int>.new(catalog, workload.wanted, Map(), search_limit), broke = copy half
+  half.set_budget(half.plan().cost / 2)
+  broke.set_budget(0)
+  time_of(() => half.plan().cost + broke.finish().over_budget.size)
 }
 
 // The README allows a first plan to read the catalog, and to take as long as a chain of its length.
@@ -60,6 +69,24 @@ fn main() {
     }
 
     if not is_near(workload, "the search", search, usual_search) { too_slow += 1 }
+  }
+
+  // However many fields are wanted, they share one limit. Two choices are timed, and each may use
+  // the limit for the plan with no budget, and again for the fields.
+  for workload in [
+    wide(2000),
+    tangle(2000),
+    ladder(1000),
+    broad(200, 10_000, 3000),
+    broad(60, 1000, 100),
+  ] {
+    start = time_to_choose(workload, 0)
+    search = time_to_choose(workload, default_search_limit) - start
+    if not is_near(workload, "a first choice", start / 2, usual_time_to_start(workload)) {
+      too_slow += 1
+    }
+
+    if not is_near(workload, "a choice's search", search / 4, usual_search) { too_slow += 1 }
   }
 
   if too_slow > 0 { panic("{too_slow} of those took too long") }

@@ -22,7 +22,8 @@ import local/gather { Catalog, Gathering, Source }
 pub type Value = number(F64) | words(List<Text>)
 
 fn main() {
-  catalog = Catalog.new([Source { name: "crm", needs: ["id"], gives: ["email", "phone"] }])
+  bureau = Source { name: "bureau", needs: ["id"], gives: ["score"], cost: 150 }
+  catalog = Catalog.new([Source { name: "crm", needs: ["id"], gives: ["email", "phone"] }, bureau])
   value: $1 = $2
   var gathering = Gathering<$1>.new(catalog, ["email", "phone"], Map.of_pairs([("id", value)]))
   Console.print("cost {gathering.plan().cost}")
@@ -32,11 +33,16 @@ fn main() {
 
   outcome = gathering.finish()
   Console.print("{outcome.record.keys().join(" ")}; {outcome.unreachable.size} unreachable")
+
+  var capped = Gathering<$1>.new(catalog, ["score"], Map.of_pairs([("id", value)]))
+  capped.set_budget(10)
+  for quote in capped.finish().over_budget { Console.print("{quote}, with {capped.spent()} spent") }
 }
 EOF
   stet release
   test "$(out/main)" = "cost 1
-email; 1 unreachable"
+email; 1 unreachable
+score is over budget: it would cost 150 more, with 0 spent"
 }
 
 release_with Text '"ada"'
