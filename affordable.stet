@@ -5,8 +5,8 @@
 
 import ./basket { Basket }
 import ./cheapest { Finding }
-import ./problem { Problem, Supply }
-import ./proofs/lists { are_positions }
+import ./problem { Problem, Supply, solution_is_supplied }
+import ./proofs/lists { are_positions, part_costs_less }
 import ./routes
 
 // The cost of the cheapest way that was found to a goal that's passed over.
@@ -36,11 +36,22 @@ pub fn pick(
   budget: Int,
   limit: Size,
 ) -> Picks {
+  proved require budget >= 0 and problem.is_solution(range_list(0, problem.offers.size))
+  proved require every goal in goals { problem.goals.has(goal) }
+  claim result.is_within(old problem, goals, budget)
+  claim every quote in result.quotes { goals.has(quote.goal) and quote.price > budget }
+  claim if result.taken.is_empty() {
+    every goal in goals { result.quotes.any(quote => quote.goal == goal) }
+  }
+
   cheap_routes = routes.cheap(problem)
+  guided_routes = routes.through(problem, guide)
+  proof solution_is_supplied(problem, cheap_routes, range_list(0, problem.offers.size))
+  proof solution_is_supplied(problem, guided_routes, range_list(0, problem.offers.size))
   var picker = Picker {
     baskets: [
       Basket.new(problem, cheap_routes, [], budget),
-      Basket.new(problem, routes.through(problem, guide), [], budget),
+      Basket.new(problem, guided_routes, [], budget),
     ],
     floors: routes.floors(problem),
     cheap_routes,
@@ -78,24 +89,54 @@ type Picker {
 
 // Returns a quote for each goal that it passes over.
 fn Picker.go_through(edit self, goals: [Int], aim: Aim) -> List<Quote> {
+  proved require @is_sound(goals)
+  claim @is_sound(goals) and @has_terms_of(old self)
+  claim every quote in result { goals.has(quote.goal) and quote.price > @budget }
+  claim if @taken.is_empty() {
+    every goal in goals { result.any(quote => quote.goal == goal) }
+  }
+
   var quotes = List<Quote>()
-  for goal in goals {
-    quote = @try_adding(goal, if @taken.is_empty() { aim } else { :fit })
-    if quote.price > @budget {
-      quotes.push(quote)
-    } else {
-      @taken.push(goal)
-      @baskets.retain(basket => basket.supply.has(goal))
-    }
+  for at, goal in goals {
+    invariant @is_sound(goals) and @has_terms_of(old self)
+    invariant every quote in quotes { goals.has(quote.goal) and quote.price > @budget }
+    invariant if @taken.is_empty() { quotes.map(quote => quote.goal) == goals[..at] }
+
+    quote = @try_adding(proof_only(goals), goal, if @taken.is_empty() { aim } else { :fit })
+    if quote.price > @budget { quotes.push(quote) } else { @take_goal(proof_only(goals), goal) }
   }
 
   quotes
 }
 
+// A basket that couldn't afford the goal has no more use.
+fn Picker.take_goal(edit self, goals: ProofOnly<[Int]>, goal: Int) {
+  proved require @is_sound(goals) and goals.has(goal)
+  proved require any basket in @baskets { basket.supply.gave(goal) }
+  claim @is_sound(goals) and @has_terms_of(old self) and not @taken.is_empty()
+
+  prove @baskets.count(basket => basket.supply.gave(goal)) > 0
+  @taken.push(goal)
+  @baskets.retain(basket => basket.supply.has(goal))
+  prove @baskets.size > 0
+}
+
 // Prices a goal along with those taken. If that fits, then at least one basket now supplies it.
-fn Picker.try_adding(edit self, goal: Int, aim: Aim) -> Quote {
+fn Picker.try_adding(edit self, goals: ProofOnly<[Int]>, goal: Int, aim: Aim) -> Quote {
+  proved require @is_sound(goals) and goals.has(goal)
+  claim @is_sound(goals) and @has_terms_of(old self) and @taken == old @taken
+  claim result.goal == goal
+  claim result.price > @budget or any basket in @baskets { basket.supply.gave(goal) }
+
   var price = Int.max_value()
-  for edit basket in @baskets { price = min(price, basket.try_adding(@problem, goal)) }
+  for at in 0..@baskets.size {
+    invariant @is_sound(goals) and @baskets.size == old @baskets.size
+    invariant at == 0 or price > @budget or any basket in @baskets { basket.supply.gave(goal) }
+    invariant at > 0 or price == Int.max_value()
+
+    price = min(price, @baskets[at].try_adding(@problem, goal))
+  }
+
   if price <= @budget { return Quote { goal, price, is_final: false } }
 
   ceiling = if aim == :fit { @budget } else { price - 1 }
@@ -108,7 +149,9 @@ fn Picker.try_adding(edit self, goal: Int, aim: Aim) -> Quote {
   if finding.chosen is some(chosen) {
     price = @problem.cost_of(chosen)
     if price <= @budget {
-      @baskets = [Basket.new(@problem, @cheap_routes, chosen, @budget)]
+      basket = Basket.new(@problem, @cheap_routes, chosen, @budget)
+      proof solution_is_supplied(@problem, basket.supply, chosen)
+      @baskets = [basket]
     }
   }
 
@@ -117,22 +160,59 @@ fn Picker.try_adding(edit self, goal: Int, aim: Aim) -> Quote {
 
 // Makes the cheapest plan for the goals taken, and for any others that come with them.
 fn Picker.finish(edit self, goals: [Int], is_exact: Bool) -> Picks {
+  proved require @is_sound(goals) and not @taken.is_empty()
+  claim result.is_within(old @problem, goals, old @budget)
+  claim not result.taken.is_empty() and result.quotes.is_empty()
+
   supply = copy (@baskets.min_by(basket => basket.cost) else never).supply
-  @problem.aim_at(goals.filter(goal => supply.has(goal)))
+  prove supply.gave(@taken[0]) and goals.has(@taken[0])
+  prove supply.allowed.sum(offer => @problem.price(offer)) <= @budget
+  @problem.aim_at(supply.among(goals))
+  prove @problem.goals.has(@taken[0])
   first = @problem.solution_in(supply)
+  proof part_costs_less(first, supply.allowed, offer => @problem.price(offer))
   finding = @search(@problem.cost_of(first) - 1, enough: -1, limit: @steps_left)
   chosen = finding.chosen else first
-  supplied = Supply.of(@problem, chosen)
-  Picks {
-    taken: goals.filter(goal => supplied.has(goal)),
-    chosen,
-    is_cheapest: is_exact and finding.is_final,
-    quotes: [],
-  }
+  prove @problem.is_solution_within(chosen, @budget)
+  taken = @problem.supplied_among(chosen, goals)
+  prove taken.has(@taken[0]) and (old @problem).leads_to(chosen, taken)
+  prove chosen.sum(offer => (old @problem).price(offer)) <= @budget
+  Picks { taken, chosen, is_cheapest: is_exact and finding.is_final, quotes: [] }
 }
 
 fn Picker.search(edit self, ceiling: Int, enough: Int, limit: Size) -> Finding {
+  claim identical(self, Picker { ..old self, steps_left: @steps_left })
+  claim if result.chosen is some(chosen) { @problem.is_solution_within(chosen, ceiling) }
+
   finding = cheapest.solve_within(@problem, ceiling, enough, limit)
   @steps_left -= finding.steps.clamp(0, @steps_left)
   finding
+}
+
+// The claims above are written in these terms.
+
+// Whether the chosen offers fit the budget, and lead to the goals that are taken.
+pub spec fn Picks.is_within(self, problem: Problem, goals: [Int], budget: Int) -> Bool {
+  are_positions(@chosen, problem.offers.size)
+    and @chosen.sum(offer => problem.price(offer)) <= budget
+    and problem.leads_to(@chosen, @taken)
+    and every goal in @taken { goals.has(goal) }
+}
+
+spec fn Picker.is_sound(self, goals: [Int]) -> Bool {
+  @floors.size == @problem.givers.size
+    and @cheap_routes.is_complete(@problem)
+    and (every goal in goals { @cheap_routes.gave(goal) })
+    and (every goal in @taken { goals.has(goal) })
+    and @baskets.size > 0
+    and every basket in @baskets {
+      basket.is_sound(@problem)
+        and basket.budget == @budget
+        and (every goal in goals { basket.routes.gave(goal) })
+        and every goal in @taken { basket.supply.gave(goal) }
+    }
+}
+
+spec fn Picker.has_terms_of(self, other: Picker) -> Bool {
+  @problem.offers == other.problem.offers and @budget == other.budget
 }

@@ -13,7 +13,7 @@ must terminate
 
 import ./catalog as catalogs
 import ./gaps { Ending }
-import ./planning { Choice, Reached, Selection }
+import ./planning { Choice, Reached, Selection, unpaid }
 import ./proofs/lists { keys_of_map, keys_of_set }
 import ./reach
 
@@ -97,11 +97,14 @@ pub type Gathering<V: Owned + Copy> {
   }
   claim every name, _ in @endings { @asked.has(name) }
   claim @total_spent == @asked.keys().sum(name => @catalog.price(name))
-  // The plan being followed leads to every wanted field that can still be had.
-  claim if @choice is some(choice) {
-    @catalog.has_each_once(choice.sources) and @is_covered_by(choice.sources)
+  claim @total_spent >= 0 and @can_afford(0)
+  // The plan with no budget leads to every wanted field that can still be had, and is followed only
+  // if it fits.
+  claim if @choice is some(choice) { @is_whole(choice) }
+  claim if @course is :in_full and @choice is some(choice) {
+    @can_afford(unpaid(@catalog, choice.sources, @asked))
   }
-  claim if @choice is some(choice) { choice.lists_what_it_uses(@catalog, @wanted) }
+  claim if @course is :in_part(selection) { @can_follow(selection) }
   // A lookup is never forgotten, a value is never replaced, and the request never changes.
   claim every pub method {
     @asked.has_all(old @asked)
@@ -119,20 +122,30 @@ pub fn Gathering.new(
 ) -> Gathering<V> {
   claim every field: Text { result.wanted.has(field) == wanted.has(field) }
   claim identical(result.values, old known) and identical(result.catalog, old catalog)
-  claim result.asked.is_empty() and result.endings.is_empty()
+  claim result.asked.is_empty() and result.endings.is_empty() and result.budget is none
 
   Gathering { catalog, wanted: Set.of(wanted).into_list(), search_limit, values: known }
 }
 
 // Sets the most that the whole gathering may spend, and has the fields chosen again from the first.
 pub fn Gathering.set_budget(edit self, budget: Int) fails BudgetTooLow {
+  claim succeeds == (budget >= old @total_spent)
+  claim if fails { identical(self, old self) }
+  claim if succeeds {
+    identical(self, Gathering { ..old self, budget, course: :undecided })
+  }
+
   if budget < @total_spent { fail BudgetTooLow { budget, spent: @total_spent } }
   @budget = budget
   @course = :undecided
 }
 
 // Returns the cost of all the lookups that have been handed out, whatever they answered.
-pub fn Gathering.spent(self) -> Int { @total_spent }
+pub fn Gathering.spent(self) -> Int {
+  claim result == @asked.keys().sum(name => @catalog.price(name))
+
+  @total_spent
+}
 
 // Returns the lookups that are still to be requested, if every source from now on answers in full.
 pub fn Gathering.plan(self) -> Plan {
@@ -167,6 +180,15 @@ fn Gathering.has_used_up(self, selection: Selection) -> Bool {
 // Returns the plan with no budget and the course to follow, and searches only for what's out of
 // date.
 fn Gathering.decide(self, expected: Set<Text>) -> (Choice, Course) {
+  proved require @is_expected(expected)
+  claim @is_whole(result.0) and match result.1 {
+    :undecided => false
+    :in_full => @can_afford(unpaid(@catalog, result.0.sources, @asked))
+    :in_part(selection) => @can_follow(selection) and not @has_used_up(selection)
+  }
+
+  claim if @is_decided() { identical(result.1, @course) }
+
   if @is_decided() and @choice is some(choice) { return (choice, @course) }
 
   whole = if @choice is some(kept) and not kept.was_departed_from(@asked) {
@@ -179,9 +201,7 @@ fn Gathering.decide(self, expected: Set<Text>) -> (Choice, Course) {
   left = budget - @total_spent
   if whole.cost_left(@catalog, @asked) <= left { return (whole, :in_full) }
   if @course is :in_part(selection) and not @has_used_up(selection) { return (whole, @course) }
-
-  selection = planning.select(@catalog, @missing(), expected, @asked, whole, left, @search_limit)
-  (whole, :in_part(selection))
+  (whole, :in_part(@select(expected, whole, left)))
 }
 
 // The fields that are known or on their way. A plan counts on the lookups that are out, so that no
@@ -211,12 +231,22 @@ fn Gathering.expected(self) -> Set<Text> {
 
 fn Gathering.choose(self, expected: Set<Text>) -> Choice {
   proved require @is_expected(expected)
-  claim @catalog.has_each_once(result.sources) and @is_covered_by(result.sources)
-  claim result.lists_what_it_uses(@catalog, @wanted)
+  claim @is_whole(result)
 
   choice = planning.choose(@catalog, @wanted, expected, @asked, @search_limit)
-  proof new_choice_covers(self, expected, choice.sources)
+  proof counting_on_is_safe(self, expected, choice.sources)
   choice
+}
+
+fn Gathering.select(self, expected: Set<Text>, whole: Choice, left: Int) -> Selection {
+  proved require @is_expected(expected)
+    and @budget is some(budget)
+    and left == budget - @total_spent
+  claim @can_follow(result) and not @has_used_up(result)
+
+  selection = planning.select(@catalog, @missing(), expected, @asked, whole, left, @search_limit)
+  proof counting_on_is_safe(self, expected, selection.choice.sources)
+  selection
 }
 
 // Hands out the planned lookups whose keys are known, or returns none if there aren't any. They can
@@ -252,7 +282,12 @@ pub fn Gathering.next_round(edit self) -> List<Lookup<V>>? {
       or (result is some(round) and any lookup in round { lookup.source == source })
   }
 
+  // What's spent is the cost of what's handed out.
+  claim @total_spent
+    == old @total_spent + (result else []).sum(lookup => @catalog.price(lookup.source))
+
   claim identical(@values, old @values) and identical(@endings, old @endings)
+  claim @budget == old @budget
 
   if not @is_decided() {
     (choice, course) = @decide(@expected())
@@ -273,16 +308,28 @@ pub fn Gathering.next_round(edit self) -> List<Lookup<V>>? {
       @asked.has(each) or any key in @catalog.sources[each].needs { not @values.has(key) }
     }
 
+    invariant @total_spent == @asked.keys().sum(each => @catalog.price(each))
+    invariant @total_spent
+      == before.total_spent + lookups.sum(lookup => @catalog.price(lookup.source))
+    invariant @total_spent >= before.total_spent
+    invariant @total_spent + unpaid(@catalog, planned, @asked)
+      == before.total_spent + unpaid(@catalog, planned, before.asked)
+
     if @asked.has(name) { continue }
     source = @catalog.source(name)
     if not source.needs.all(key => @values.has(key)) { continue }
+    spec earlier = @asked
     @asked.add(name)
+    proof asking_pays(@catalog, planned, earlier, @asked, name)
+    proof catalogs.prices_fit(@catalog, @asked.keys())
     @total_spent += source.cost
     lookups.push(Lookup { source: name, keys: pick(@values, source.needs) })
   }
 
-  proof asking_keeps_cover(before, @asked, planned)
-  proof stuck_is_finished(before, planned)
+  proof asking_keeps_coming(before, @asked, planned)
+  proof asking_keeps_coming(before, @asked, before.choice?.sources else [])
+  proof nothing_more_is_coming(before, planned)
+  prove unpaid(@catalog, planned, @asked) >= 0
   if lookups.is_empty() { none } else { lookups }
 }
 
@@ -303,7 +350,7 @@ pub fn Gathering.answer(edit self, source: Str, take answer: Answer<V>) fails An
   }
 
   claim every name, ending in old @endings { @endings.get(name) == ending }
-  claim identical(@asked, old @asked)
+  claim identical(@asked, old @asked) and @budget == old @budget
 
   // The only new values are this answer's, for fields that its source gives.
   claim if succeeds {
@@ -335,7 +382,9 @@ pub fn Gathering.answer(edit self, source: Str, take answer: Answer<V>) fails An
     :failed(reason) => :failed(reason)
   }
 
-  proof answering_keeps_cover(before, source, @values, @endings)
+  proof lost_stays_lost(before, source, @values, @endings)
+  proof answering_keeps_coming(before, source, @values, @endings, before.choice?.sources else [])
+  proof answering_keeps_coming(before, source, @values, @endings, before.selected())
   lacking = promised.filter(field => not @values.has(field))
   if @choice is some(choice) and choice.relies_on_any(lacking) { @choice = none }
   if @course is :in_part(selection) and selection.relies_on_any(lacking) { @course = :undecided }
@@ -363,6 +412,11 @@ pub fn Gathering.unreachable(self) -> List<Gap> {
 }
 
 fn Gathering.reachable(self) -> Set<Text> {
+  claim every field: Text { result.has(field) != @is_lost(field) }
+  claim every name, source in @catalog.sources.value {
+    @endings.has(name) or reach.is_exhausted(source, result.keys())
+  }
+
   proof keys_of_map(@values)
   proof keys_of_map(@endings)
   reach.reachable(@catalog, Set.of(@values.keys()), Set.of(@endings.keys()))
@@ -382,17 +436,25 @@ fn Gathering.explain(self, field: Str, reachable: Set<Text>) -> Gap {
 // Returns the finished record. It fails while a wanted field isn't known, unreachable or over
 // budget.
 pub fn Gathering.finish(self) -> Outcome<V> fails Unfinished {
-  claim succeeds == @can_finish()
+  // After a setback or a new budget, it may take a new choice to learn that nothing more fits.
+  claim if @budget is none or @is_decided() { succeeds == @can_finish() }
+  claim succeeds or not @can_finish()
+  claim if succeeds { result.spent == @total_spent }
   claim if succeeds { is_part_of(result.record, @values, @wanted) }
   claim if succeeds {
     every gap in result.unreachable { not @could_supply(gap.field) and @is_truly_explained(gap) }
   }
 
+  // A wanted field that isn't in the record is unreachable if it's lost, and otherwise over budget.
   claim if succeeds {
     every field: Text {
-      result.unreachable.any(gap => gap.field == field)
-        == (@wanted.has(field) and not result.record.has(field))
+      result.unreachable.any(gap => gap.field == field) == (@wanted.has(field) and @is_lost(field))
+        and result.over_budget.any(quote => quote.field == field) == @is_open(field)
     }
+  }
+
+  claim if succeeds {
+    every quote in result.over_budget { not @can_afford(quote.price) }
   }
 
   unreachable = @unreachable()
@@ -403,6 +465,14 @@ pub fn Gathering.finish(self) -> Outcome<V> fails Unfinished {
 
 // Prices the missing fields that can be reached, or fails with those of them that are taken.
 fn Gathering.price_all(self, fields: [Text]) -> List<OverBudget> fails Unfinished {
+  proved require every field: Text { fields.has(field) == @is_open(field) }
+  claim if @budget is none or @is_decided() { succeeds == @can_finish() }
+  claim succeeds or not @can_finish()
+  claim if succeeds {
+    (every field in fields { result.any(quote => quote.field == field) })
+      and every quote in result { fields.has(quote.field) and not @can_afford(quote.price) }
+  }
+
   if fields.is_empty() { return [] }
   if @budget is none { fail Unfinished { fields } }
 
@@ -462,9 +532,22 @@ internal spec fn Gathering.unasked_count(self) -> Int {
   @catalog.sources.size - @asked.size
 }
 
-// Whether every wanted field is known or unreachable.
+internal spec fn Gathering.is_under(self, catalog: Catalog, budget: Int?) -> Bool {
+  identical(@catalog, catalog) and @budget == budget
+}
+
+spec fn Gathering.can_afford(self, cost: Int) -> Bool {
+  if @budget is some(budget) { @total_spent + cost <= budget }
+}
+
+// Whether every wanted field is known or unreachable, or else none of the others was taken.
 internal spec fn Gathering.can_finish(self) -> Bool {
-  every field in @wanted { @values.has(field) or not @could_supply(field) }
+  (every field in @wanted { not @is_open(field) })
+    or (@choice is not none and @course is :in_part(selection) and selection.taken.is_empty())
+}
+
+spec fn Gathering.is_open(self, field: Str) -> Bool {
+  @wanted.has(field) and not @values.has(field) and @could_supply(field)
 }
 
 spec fn Gathering.is_lost(self, field: Str) -> Bool {

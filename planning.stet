@@ -4,7 +4,7 @@ import ./affordable
 import ./catalog { Catalog, Source, prices_fit }
 import ./cheapest
 import ./problem { Fields, Offer, Problem }
-import ./proofs/lists { are_positions, keys_of_set }
+import ./proofs/lists { are_positions, has_no_repeats, keys_of_set }
 import ./reach { could_supply, is_exhausted }
 
 part proofs/planning
@@ -40,8 +40,19 @@ pub fn Choice.relies_on_any(self, fields: [Text]) -> Bool {
 // The cost of its sources that haven't been asked yet.
 pub fn Choice.cost_left(self, catalog: Catalog, asked: Set<Text>) -> Int {
   proved require catalog.has_each_once(@sources)
+  claim result == unpaid(catalog, @sources, asked)
 
-  @sources.sum(name => if asked.has(name) { 0 } else { catalog.source(name).cost })
+  proof prices_fit(catalog, @sources)
+  var cost = 0
+  for at, name in @sources {
+    invariant cost == unpaid(catalog, @sources[..at], asked)
+    invariant 0 <= cost
+      and cost + @sources[at..].sum(each => catalog.price(each)) <= Int.max_value()
+
+    if not asked.has(name) { cost += catalog.source(name).cost }
+  }
+
+  cost
 }
 
 // Whether a source outside it has been asked since it was made. Some of its own may then be spare.
@@ -100,15 +111,17 @@ pub fn choose(
   posed = pose(catalog, wanted, known, spent)
   solution = cheapest.solve(posed.problem, search_limit)
   sources = posed.useful.names_of(solution.chosen)
-  proof solution_leads_to_goals(
+  proof leads_to_by_name(
     catalog,
     known.keys(),
-    posed.useful,
-    posed.goals,
-    posed.problem,
+    posed,
     solution.chosen,
     sources,
+    posed.problem.goals,
   )
+  proof keys_of_set(known)
+  proof keys_of_set(posed.useful.fields)
+  prove every goal in posed.goals { leads_to(catalog, known.keys(), sources, goal) }
   Choice {
     relies_on: fields_used(catalog, wanted, sources),
     sources,
@@ -129,7 +142,23 @@ pub fn select(
   left: Int,
   search_limit: Size,
 ) -> Selection {
+  proved require left >= 0
+  claim result.is_within(catalog, spent, left)
+  claim every field in result.taken {
+    missing.has(field) and leads_to(catalog, expected.keys(), result.choice.sources, field)
+  }
+
+  claim every name in result.choice.sources { not spent.has(name) }
+  claim if result.taken.is_empty() {
+    every field in missing {
+      not expected.has(field)
+        and (result.prices.has(field)
+          or not could_supply(catalog, expected.keys(), spent.keys(), field))
+    }
+  }
+
   posed = pose(catalog, missing, expected, spent)
+  spec as_posed = posed
   fields = posed.useful.fields
   preferred = Set.of(whole.sources)
   guide = List
@@ -139,6 +168,11 @@ pub fn select(
   goals = posed.goals.filter_map(goal => fields.position(goal))
   picks = affordable.pick(posed.problem, goals, Set.of(guide), left, search_limit)
   sources = posed.useful.names_of(picks.chosen)
+  proof keys_of_set(expected)
+  proof keys_of_set(fields)
+  proof leads_to_by_name(catalog, expected.keys(), as_posed, picks.chosen, sources, picks.taken)
+  proof costs_by_name(catalog, as_posed, picks.chosen, sources)
+  prove unpaid(catalog, sources, spent) == sources.sum(name => catalog.price(name))
   taken =
     missing.filter(field => expected.has(field)) + picks.taken.map(goal => copy fields.key_at(goal))
 
@@ -147,6 +181,14 @@ pub fn select(
     price: quote.price,
     is_lowest: quote.is_final,
   })
+
+  prove every field in as_posed.goals {
+    fields.position(field) is some(goal) and goals.has(goal) and fields.key_at(goal) == field
+  }
+
+  prove if picks.taken.is_empty() {
+    every field in as_posed.goals { prices.any(price => price.field == field) }
+  }
 
   Selection {
     choice: Choice {
@@ -164,6 +206,20 @@ pub fn select(
 data Posed { goals: List<Text>, useful: Useful, problem: Problem }
 
 fn pose(catalog: Catalog, wanted: [Text], known: Set<Text>, spent: Set<Text>) -> Posed {
+  claim every field: Text {
+    result.goals.has(field)
+      == (wanted.has(field)
+        and not known.has(field)
+        and could_supply(catalog, known.keys(), spent.keys(), field))
+  }
+
+  claim catalog.has_each_once(result.useful.sources)
+    and result.useful.has_keys(catalog, known.keys())
+  claim every name in result.useful.sources { not spent.has(name) }
+  claim every goal in result.goals { result.useful.fields.has(goal) }
+  claim result.useful.is_posed_as(catalog, result.goals, result.problem)
+  claim result.problem.is_solution(range_list(0, result.problem.offers.size))
+
   reachable = reach.reachable(catalog, known, spent)
   proof keys_of_set(known)
   proof keys_of_set(spent)
@@ -188,6 +244,9 @@ fn pose(catalog: Catalog, wanted: [Text], known: Set<Text>, spent: Set<Text>) ->
 
 // Returns the sources of some offers, in the order that they were declared.
 fn Useful.names_of(self, offers: [Int]) -> List<Text> {
+  proved require has_no_repeats(@sources) and are_positions(offers, @sources.size)
+  claim @are_names_of(offers, result)
+
   in_order = offers.sorted()
   prove are_positions(in_order, @sources.size)
   in_order.map(offer => @sources[offer])
@@ -336,6 +395,19 @@ pub spec fn Choice.lists_what_it_uses(self, catalog: Catalog, wanted: [Text]) ->
   (every field in wanted { @relies_on.has(field) }) and every name in @sources {
     catalog.sources.get(name) is some(source) and every key in source.needs { @relies_on.has(key) }
   }
+}
+
+// The cost of those of these sources that haven't been asked.
+pub spec fn unpaid(catalog: Catalog, names: [Text], asked: Set<Text>) -> Int {
+  names.sum(name => if asked.has(name) { 0 } else { catalog.price(name) })
+}
+
+// Whether its plan fits in what's left, and none of its prices does.
+pub spec fn Selection.is_within(self, catalog: Catalog, asked: Set<Text>, left: Int) -> Bool {
+  catalog.has_each_once(@choice.sources)
+    and @choice.lists_what_it_uses(catalog, @taken.keys())
+    and unpaid(catalog, @choice.sources, asked) <= left
+    and every field, quote in @prices { quote.field == field and quote.price > left }
 }
 
 pub spec data Reached { fields: List<Text> }

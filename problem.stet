@@ -85,6 +85,7 @@ pub fn Problem.cost_of(self, chosen: [Int]) -> Int {
   proved require are_positions(chosen, @offers.size)
   claim result == chosen.sum(offer => @price(offer)) and result >= 0
 
+  proof cost_fits(self, chosen)
   proof some_positions_cost_less(chosen, @offers.size, offer => @price(offer))
   proof prices_add_up(self, @offers.size)
   chosen.sum(offer => @offers[offer].cost)
@@ -105,6 +106,21 @@ pub fn Problem.solution_in(self, supply: Supply) -> List<Int> {
   }
 
   chosen
+}
+
+// Returns those of some fields that the chosen offers supply.
+pub fn Problem.supplied_among(self, chosen: [Int], fields: [Int]) -> List<Int> {
+  proved require are_positions(chosen, @offers.size)
+  proved require every field in fields { 0 <= field < @givers.size }
+  claim @leads_to(chosen, result) and every field in result { fields.has(field) }
+  claim if @is_solution(chosen) {
+    every goal in @goals { result.has(goal) == fields.has(goal) }
+  }
+
+  supply = Supply.of(self, chosen)
+  proof suppliers_solve(self, supply, chosen)
+  proof solution_is_supplied(self, supply, chosen)
+  supply.among(fields)
 }
 
 fn Problem.is_solved_by(self, chosen: [Int]) -> Bool {
@@ -188,7 +204,7 @@ pub type Supply {
   waits: List<Size>,
   // For each field, the first offer that gave it.
   pub readonly suppliers: List<Int?>,
-  asked: List<Int>,
+  pub readonly asked: List<Int>,
   pub readonly allowed: ProofOnly<List<Int>> = proof_only([]),
 }
   claim are_positions(@asked, @waits.size)
@@ -213,6 +229,14 @@ pub fn Supply.has(self, field: Int) -> Bool {
   claim result == @gave(field)
 
   @suppliers[field] is not none
+}
+
+// Returns those of some fields that it has.
+pub fn Supply.among(self, fields: [Int]) -> List<Int> {
+  proved require every field in fields { 0 <= field < @suppliers.size }
+  claim every field: Int { result.has(field) == (fields.has(field) and @gave(field)) }
+
+  fields.filter(field => @has(field))
 }
 
 // Allows offers that weren't allowed before. It works breadth first, which `rounds` relies on.
@@ -284,14 +308,16 @@ pub spec fn Problem.is_stuck(self, offers: [Int], fields: Fields) -> Bool {
   }
 }
 
-// Whether asking these offers can't get stuck before it has every goal.
-pub spec fn Problem.is_solution(self, offers: [Int]) -> Bool {
+// Whether asking these offers can't get stuck before it has each of these fields.
+pub spec fn Problem.leads_to(self, offers: [Int], goals: [Int]) -> Bool {
   every fields: Fields {
     if @is_stuck(offers, fields) {
-      every goal in @goals { fields.numbers.has(goal) }
+      every goal in goals { fields.numbers.has(goal) }
     }
   }
 }
+
+pub spec fn Problem.is_solution(self, offers: [Int]) -> Bool { @leads_to(offers, @goals) }
 
 pub spec fn Problem.is_solution_within(self, offers: [Int], ceiling: Int) -> Bool {
   are_positions(offers, @offers.size)
@@ -308,4 +334,13 @@ pub spec fn Supply.is_complete(self, problem: Problem) -> Bool {
 
 pub spec fn Supply.allows_all(self, problem: Problem) -> Bool {
   @is_complete(problem) and every offer in 0..problem.offers.size { @allowed.has(offer) }
+}
+
+// Whether each of these offers was asked with keys that are either had or from another of them.
+pub spec fn Supply.is_way(self, problem: Problem, had: Supply, way: [Int]) -> Bool {
+  every offer in way {
+    @asked.has(offer)
+      and problem.offers.get(offer) is some(each)
+      and every key in each.needs { had.gave(key) or @is_from(way, key) }
+  }
 }

@@ -4,7 +4,7 @@ must not panic
 
 import ./gather { Answer, Catalog, Gathering, Outcome }
 
-pub type Call = next_round | answer(Text, Answer<Text>)
+pub type Call = next_round | answer(Text, Answer<Text>) | set_budget(Int)
 
 // Whatever a caller does, and whatever the sources answer, no source is asked twice.
 pub fn sources_asked(edit gathering: Gathering<Text>, calls: [Call]) -> List<Text> {
@@ -20,10 +20,44 @@ pub fn sources_asked(edit gathering: Gathering<Text>, calls: [Call]) -> List<Tex
         sources.append(round.map(lookup => lookup.source))
       }
       :answer(source, answer) => gathering.answer(source, answer) catch _ { continue }
+      :set_budget(budget) => gathering.set_budget(budget) catch _ { continue }
     }
   }
 
   sources
+}
+
+// Whatever the sources answer, and whatever the search limit, the lookups that are handed out cost
+// no more in all than the last budget that was accepted. This returns their sources, and that
+// budget.
+pub fn paid_with_budget(
+  catalog: Catalog,
+  wanted: [Text],
+  known: Map<Text, Text>,
+  search_limit: Size,
+  calls: [Call],
+) -> (List<Text>, Int?) {
+  claim if result.1 is some(budget) { result.0.sum(source => catalog.price(source)) <= budget }
+
+  var gathering = Gathering.new(catalog, wanted, known, search_limit)
+  var sources = List<Text>(), accepted: Int? = none
+  for call in calls {
+    invariant gathering.is_under(catalog, accepted)
+    invariant gathering.spent() == sources.sum(source => catalog.price(source))
+
+    match call {
+      :next_round => if gathering.next_round() is some(round) {
+        sources.append(round.map(lookup => lookup.source))
+      }
+      :answer(source, answer) => gathering.answer(source, answer) catch _ { continue }
+      :set_budget(budget) => {
+        gathering.set_budget(budget) catch _ { continue }
+        accepted = budget
+      }
+    }
+  }
+
+  (sources, accepted)
 }
 
 // The README's loop comes to an end, every answer is accepted, and then the record can be finished.
@@ -53,7 +87,7 @@ pub fn run_to_the_end(
 }
 
 // Whatever happens on the way, a finished record has only fields that were asked for, and every
-// other field that was asked for is reported as unreachable.
+// other field that was asked for is reported as either unreachable or over budget.
 pub fn outcome_after(
   catalog: Catalog,
   wanted: [Text],
@@ -66,7 +100,10 @@ pub fn outcome_after(
 
   claim if succeeds {
     every field in wanted {
-      result.record.has(field) != result.unreachable.any(gap => gap.field == field)
+      Int(result.record.has(field))
+          + Int(result.unreachable.any(gap => gap.field == field))
+          + Int(result.over_budget.any(quote => quote.field == field))
+        == 1
     }
   }
 

@@ -54,17 +54,25 @@ fn estimate(problem: Problem, combine: fn(Int, Int) -> Int) -> Estimates {
   var fields = List.filled(problem.givers.size, Int.max_value())
   var waits = problem.offers.map(offer => offer.needs.size), ready = Heap<(Int, Int)>()
   for at, offer in problem.offers {
+    invariant every entry in ready.items() { 0 <= entry.1 < problem.offers.size }
+
     if offer.needs.is_empty() { ready.push((offer.cost, at), (a, b) => a < b) }
   }
 
   // Each offer becomes ready just once.
   for _ in problem.offers {
+    invariant every entry in ready.items() { 0 <= entry.1 < problem.offers.size }
+
     (cost, offer) = ready.pop((a, b) => a < b) else break
     offers[offer] = cost
     for field in problem.offers[offer].gives {
+      invariant every entry in ready.items() { 0 <= entry.1 < problem.offers.size }
+
       if fields[field] <= cost { continue }
       fields[field] = cost
       for user in problem.users[field] {
+        invariant every entry in ready.items() { 0 <= entry.1 < problem.offers.size }
+
         if waits[user] > 1 {
           waits[user] -= 1
         } else {

@@ -2,24 +2,42 @@
 
 part of gather
 
-// Whether asking those of these sources that haven't answered leads to every wanted field that any
-// chain could supply.
-spec fn covers(
+// Whether asking those of these sources that haven't answered leads to a field.
+spec fn leads_on(
   catalog: Catalog,
-  wanted: [Text],
   known: [Text],
   answered: [Text],
   names: [Text],
+  field: Text,
 ) -> Bool {
-  every field in wanted {
-    if reach.could_supply(catalog, known, answered, field) {
-      planning.leads_to(catalog, known, names.filter(name => not answered.has(name)), field)
-    }
-  }
+  planning.leads_to(catalog, known, names.filter(name => not answered.has(name)), field)
 }
 
-spec fn Gathering.is_covered_by(self, planned: [Text]) -> Bool {
-  covers(@catalog, @wanted, @values.keys(), @endings.keys(), @asked.keys() + planned)
+spec fn Gathering.is_coming(self, planned: [Text], field: Text) -> Bool {
+  leads_on(@catalog, @values.keys(), @endings.keys(), @asked.keys() + planned, field)
+}
+
+// Whether a choice leads to every wanted field that any chain could supply.
+spec fn Gathering.is_whole(self, choice: Choice) -> Bool {
+  @catalog.has_each_once(choice.sources)
+    and choice.lists_what_it_uses(@catalog, @wanted)
+    and every field in @wanted {
+      if @could_supply(field) { @is_coming(choice.sources, field) }
+    }
+}
+
+// Whether a selection fits the budget and leads to the fields taken, or has priced all the others.
+spec fn Gathering.can_follow(self, selection: Selection) -> Bool {
+  @budget is some(budget)
+    and selection.is_within(@catalog, @asked, budget - @total_spent)
+    and (every field in selection.taken { @is_coming(selection.choice.sources, field) })
+    and if selection.taken.is_empty() {
+      every field in @wanted { selection.prices.has(field) or not @is_open(field) }
+    }
+}
+
+spec fn Gathering.selected(self) -> [Text] {
+  if @course is :in_part(selection) { selection.choice.sources } else { [] }
 }
 
 // Whether these are just the known fields and those that the lookups that are out should give.
@@ -33,8 +51,9 @@ spec fn Gathering.is_bringing(self, name: Text, field: Text) -> Bool {
   not @endings.has(name) and @catalog.sources.get(name) is some(source) and source.gives.has(field)
 }
 
-// A choice that counts on the lookups that are out covers the wanted fields along with them.
-proof fn new_choice_covers<V: Owned + Copy>(
+// A choice that counts on the lookups that are out leads to its fields along with them, and no
+// field is lost by counting on them.
+proof fn counting_on_is_safe<V: Owned + Copy>(
   gathering: Gathering<V>,
   expected: Set<Text>,
   chosen: [Text],
@@ -45,13 +64,20 @@ proof fn new_choice_covers<V: Owned + Copy>(
   spec asked = gathering.asked.keys()
 
   require gathering.is_expected(expected), every name in chosen { not gathering.asked.has(name) }
-  require every field in gathering.wanted {
-    if reach.could_supply(catalog, expected.keys(), asked, field) {
-      planning.leads_to(catalog, expected.keys(), chosen, field)
+
+  claim every field: Text {
+    if expected.has(field) or planning.leads_to(catalog, expected.keys(), chosen, field) {
+      gathering.is_coming(chosen, field)
     }
   }
 
-  claim gathering.is_covered_by(chosen)
+  claim every field: Text {
+    if gathering.could_supply(field) {
+      expected.has(field) or reach.could_supply(catalog, expected.keys(), asked, field)
+    }
+  } by {
+    reach.counting_on_loses_nothing(catalog, known, answered, expected.keys(), asked, field)
+  }
 
   keys_of_map(gathering.values)
   keys_of_map(gathering.endings)
@@ -71,17 +97,26 @@ proof fn new_choice_covers<V: Owned + Copy>(
 
     prove every field in expected { reached.fields.has(field) }
   }
+}
 
-  prove every field in gathering.wanted {
-    if reach.could_supply(catalog, known, answered, field) {
-      planning.leads_to(catalog, known, to_answer, field)
-    }
-  } by {
-    reach.counting_on_loses_nothing(catalog, known, answered, expected.keys(), asked, field)
+proof fn asking_pays(
+  catalog: Catalog,
+  planned: [Text],
+  before: Set<Text>,
+  after: Set<Text>,
+  name: Text,
+) {
+  require catalog.has_each_once(planned), not before.has(name)
+  require every each: Text { after.has(each) == (before.has(each) or each == name) }
+  claim unpaid(catalog, planned, after)
+    == unpaid(catalog, planned, before) - if planned.has(name) { catalog.price(name) } else { 0 }
+
+  if planned.size > 0 {
+    asking_pays(catalog, planned[..planned.size - 1], before, after, name)
   }
 }
 
-proof fn asking_keeps_cover<V: Owned + Copy>(
+proof fn asking_keeps_coming<V: Owned + Copy>(
   before: Gathering<V>,
   asked: Set<Text>,
   planned: [Text],
@@ -90,9 +125,13 @@ proof fn asking_keeps_cover<V: Owned + Copy>(
   spec known = before.values.keys()
   spec answered = before.endings.keys()
 
-  require before.is_covered_by(planned), asked.has_all(before.asked)
+  require asked.has_all(before.asked)
 
-  claim covers(catalog, before.wanted, known, answered, asked.keys() + planned)
+  claim every field: Text {
+    if before.is_coming(planned, field) {
+      leads_on(catalog, known, answered, asked.keys() + planned, field)
+    }
+  }
 
   keys_of_set(before.asked)
   keys_of_set(asked)
@@ -108,7 +147,7 @@ proof fn asking_keeps_cover<V: Owned + Copy>(
 
 // With no lookup out and none ready, the plan is stuck on the known fields. So those include all
 // that it leads to.
-proof fn stuck_is_finished<V: Owned + Copy>(gathering: Gathering<V>, planned: [Text]) {
+proof fn nothing_more_is_coming<V: Owned + Copy>(gathering: Gathering<V>, planned: [Text]) {
   spec catalog = gathering.catalog
   spec known = gathering.values.keys()
   spec answered = gathering.endings.keys()
@@ -120,9 +159,9 @@ proof fn stuck_is_finished<V: Owned + Copy>(gathering: Gathering<V>, planned: [T
           and any key in source.needs { not gathering.values.has(key) })
     }
 
-  require gathering.is_covered_by(planned)
-
-  claim if is_idle { gathering.can_finish() }
+  claim every field: Text {
+    if is_idle and gathering.is_coming(planned, field) { gathering.values.has(field) }
+  }
 
   keys_of_map(gathering.values)
   keys_of_map(gathering.endings)
@@ -133,9 +172,21 @@ proof fn stuck_is_finished<V: Owned + Copy>(gathering: Gathering<V>, planned: [T
   }
 }
 
-// An answer brings no lost field back, and one that has all that the plan relies on leaves the
-// plan as good as it was.
-proof fn answering_keeps_cover<V: Owned + Copy>(
+// Whether a lookup that was out has been answered, and gave every field that has become known.
+spec fn Gathering.is_answered_with(
+  self,
+  source: Text,
+  values: Map<Text, V>,
+  endings: Map<Text, Ending>,
+) -> Bool {
+  @is_out(source)
+    and (every name: Text { endings.has(name) == (@endings.has(name) or name == source) })
+    and (every field, _ in @values { values.has(field) })
+    and every field, _ in values { @values.has(field) or @is_bringing(source, field) }
+}
+
+// An answer brings no lost field back.
+proof fn lost_stays_lost<V: Owned + Copy>(
   before: Gathering<V>,
   source: Text,
   values: Map<Text, V>,
@@ -144,40 +195,13 @@ proof fn answering_keeps_cover<V: Owned + Copy>(
   spec catalog = before.catalog
   spec known = before.values.keys()
   spec answered = before.endings.keys()
-  spec names = before.asked.keys() + (before.choice?.sources else [])
-  spec is_enough = before.choice is some(choice)
-    and catalog.sources.get(source) is some(answerer)
-    and every field in answerer.gives { values.has(field) or not choice.relies_on.has(field) }
 
-  require before.is_out(source)
-  require every name: Text {
-    endings.has(name) == (before.endings.has(name) or name == source)
-  }
-
-  require every field, _ in before.values { values.has(field) }
-  require every field, _ in values {
-    before.values.has(field) or before.is_bringing(source, field)
-  }
+  require before.is_answered_with(source, values, endings)
 
   claim every field: Text {
-    if before.is_lost(field) {
-      not values.has(field)
-        and not reach.could_supply(catalog, values.keys(), endings.keys(), field)
-    }
-  }
-
-  claim if is_enough {
-    covers(catalog, before.wanted, values.keys(), endings.keys(), names)
-  }
-
-  keys_of_map(before.values)
-  keys_of_map(before.endings)
-  keys_of_map(values)
-  keys_of_map(endings)
-  prove every field: Text {
     (before.could_supply(field)
         or not reach.could_supply(catalog, values.keys(), endings.keys(), field))
-      and (before.could_supply(field) or known.has(field) or not values.has(field))
+      and (before.could_supply(field) or before.values.has(field) or not values.has(field))
   } by {
     reach.answer_opens_nothing(
       catalog,
@@ -190,17 +214,71 @@ proof fn answering_keeps_cover<V: Owned + Copy>(
     )
   }
 
+  keys_of_map(before.values)
+  keys_of_map(before.endings)
+  keys_of_map(values)
+  keys_of_map(endings)
+}
+
+// After an answer that lacks none of a plan's keys, the plan still leads to all that it did, apart
+// from the fields that the answer lacks.
+proof fn answering_keeps_coming<V: Owned + Copy>(
+  before: Gathering<V>,
+  source: Text,
+  values: Map<Text, V>,
+  endings: Map<Text, Ending>,
+  planned: [Text],
+) {
+  spec catalog = before.catalog
+  spec known = before.values.keys()
+  spec answered = before.endings.keys()
+  spec names = before.asked.keys() + planned
+  spec is_enough = every name in planned {
+    catalog.sources.get(name) is some(each)
+      and every key in each.needs { values.has(key) or not before.is_bringing(source, key) }
+  }
+
+  require before.is_answered_with(source, values, endings)
+
+  claim every field: Text {
+    if is_enough
+        and before.is_coming(planned, field)
+        and (values.has(field) or not before.is_bringing(source, field)) {
+      leads_on(catalog, values.keys(), endings.keys(), names, field)
+    }
+  }
+
+  keys_of_map(before.values)
+  keys_of_map(before.endings)
+  keys_of_map(values)
+  keys_of_map(endings)
+  keys_of_set(before.asked)
+  spec gives = catalog.sources[source].gives
   spec were_to_answer = names.filter(name => not answered.has(name))
   spec to_answer = names.filter(name => not endings.keys().has(name))
   prove every name in were_to_answer { name == source or to_answer.has(name) }
   prove every reached: Reached {
     if is_enough and planning.is_stuck(catalog, values.keys(), to_answer, reached) {
-      every field in before.wanted { reached.fields.has(field) or not before.could_supply(field) }
+      every field: Text {
+        if before.is_coming(planned, field) { reached.fields.has(field) or gives.has(field) }
+      }
     }
   } by {
     // The fields that were left out would have let no other planned source go ahead.
-    spec gives = catalog.sources[source].gives
     spec in_full = Reached { fields: reached.fields + gives }
+    prove every field: Text { before.is_bringing(source, field) == gives.has(field) }
+    prove every field, _ in values { reached.fields.has(field) }
+    prove every name in to_answer { before.asked.has(name) or planned.has(name) }
+    prove every name in before.asked {
+      catalog.sources.get(name) is some(each)
+        and every key in each.needs { reached.fields.has(key) }
+    }
+
+    prove every name in planned {
+      catalog.sources.get(name) is some(each)
+        and every key in each.needs { reached.fields.has(key) or not gives.has(key) }
+    }
+
     prove every name in to_answer {
       catalog.sources.get(name) is some(each)
         and every key in each.needs { reached.fields.has(key) or not gives.has(key) }
@@ -214,8 +292,5 @@ proof fn answering_keeps_cover<V: Owned + Copy>(
     prove reach.is_exhausted(catalog.sources[source], in_full.fields)
     prove every field in known { in_full.fields.has(field) }
     prove planning.is_stuck(catalog, known, were_to_answer, in_full)
-    prove every field in before.wanted {
-      in_full.fields.has(field) or not before.could_supply(field)
-    }
   }
 }

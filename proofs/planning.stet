@@ -108,27 +108,30 @@ proof fn has_a_solution(
 }
 
 // Wherever the sources get stuck, their offers are stuck on the same fields' numbers.
-proof fn solution_leads_to_goals(
+proof fn leads_to_by_name(
   catalog: Catalog,
   known: [Text],
-  useful: Useful,
-  goals: [Text],
-  problem: Problem,
+  posed: Posed,
   chosen: [Int],
   names: [Text],
+  goals: [Int],
 ) {
-  require useful.is_posed_as(catalog, goals, problem), useful.has_keys(catalog, known)
-  require every goal in goals { useful.fields.has(goal) }
-  require problem.is_solution(chosen)
-  require every at, name in useful.sources { names.has(name) or not chosen.has(at) }
-  claim every goal in goals { leads_to(catalog, known, names, goal) }
+  spec useful = posed.useful
+  spec problem = posed.problem
+
+  require useful.is_posed_as(catalog, posed.goals, problem), useful.has_keys(catalog, known)
+  require problem.leads_to(chosen, goals), useful.are_names_of(chosen, names)
+
+  claim every number, field in useful.fields.keys() {
+    if goals.has(number) { leads_to(catalog, known, names, field) }
+  }
 
   keys_of_set(useful.fields)
   spec fields = useful.fields.keys()
   spec all = range_list(0, fields.size)
   prove every reached: Reached {
     if is_stuck(catalog, known, names, reached) {
-      every goal in goals { reached.fields.has(goal) }
+      every number, field in fields { reached.fields.has(field) or not goals.has(number) }
     }
   } by {
     spec had = reached.fields
@@ -150,6 +153,23 @@ proof fn solution_leads_to_goals(
 
     prove problem.is_stuck(chosen, stuck)
   }
+}
+
+spec fn Useful.are_names_of(self, offers: [Int], names: [Text]) -> Bool {
+  has_no_repeats(names)
+    and (every name in names { @sources.has(name) })
+    and (every at, name in @sources { names.has(name) == offers.has(at) })
+    and is_permutation(names, offers.map(offer => @sources.get(offer) else ""))
+}
+
+proof fn costs_by_name(catalog: Catalog, posed: Posed, chosen: [Int], names: [Text]) {
+  require posed.useful.is_posed_as(catalog, posed.goals, posed.problem)
+  require are_positions(chosen, posed.problem.offers.size), posed.useful.are_names_of(chosen, names)
+  claim names.sum(name => catalog.price(name)) == chosen.sum(offer => posed.problem.price(offer))
+
+  spec unsorted = chosen.map(offer => posed.useful.sources.get(offer) else "")
+  permutation_sum(names, unsorted, name => catalog.price(name))
+  prove unsorted.map(name => catalog.price(name)) == chosen.map(offer => posed.problem.price(offer))
 }
 
 spec fn are_same_fields(fields: [Text], by_name: [Text], by_number: Fields) -> Bool {

@@ -2,6 +2,14 @@
 
 part of problem
 
+pub proof fn cost_fits(problem: Problem, chosen: [Int]) {
+  require are_positions(chosen, problem.offers.size)
+  claim 0 <= chosen.sum(offer => problem.price(offer)) <= Int.max_value()
+
+  some_positions_cost_less(chosen, problem.offers.size, offer => problem.price(offer))
+  prices_add_up(problem, problem.offers.size)
+}
+
 proof fn prices_add_up(problem: Problem, count: Int) {
   require 0 <= count <= problem.offers.size
   claim range_list(0, count).sum(offer => problem.price(offer))
@@ -60,18 +68,14 @@ spec fn Supply.is_traced(self, problem: Problem, chosen: [Int]) -> Bool {
   }
 }
 
-spec fn Supply.is_from(self, chosen: [Int], field: Int) -> Bool {
+pub spec fn Supply.is_from(self, chosen: [Int], field: Int) -> Bool {
   @suppliers.get(field) is some(some(offer)) and chosen.has(offer)
 }
 
 // Offers are a solution if they include the goals' suppliers, their keys' suppliers, and so on.
 proof fn suppliers_solve(problem: Problem, supply: Supply, chosen: [Int]) {
   require supply.is_sound(problem), supply.is_traced(problem, chosen)
-  claim if every goal in problem.goals { supply.is_from(chosen, goal) } {
-    problem.is_solution(chosen)
-  }
-
-  prove every fields: Fields {
+  claim every fields: Fields {
     if problem.is_stuck(chosen, fields) {
       every field in 0..problem.givers.size {
         if supply.is_from(chosen, field) { fields.numbers.has(field) }
@@ -102,5 +106,55 @@ proof fn all_give_before_stuck(
 
   if count > 0 {
     all_give_before_stuck(problem, supply, chosen, fields, count - 1)
+  }
+}
+
+// A complete supply is stuck, so it has every goal if it allows a solution.
+pub proof fn solution_is_supplied(problem: Problem, supply: Supply, chosen: [Int]) {
+  require supply.is_complete(problem), every offer in chosen { supply.allowed.has(offer) }
+  claim if problem.is_solution(chosen) {
+    every goal in problem.goals { supply.gave(goal) }
+  }
+
+  spec all = range_list(0, problem.givers.size)
+  spec had = Fields { numbers: all.filter(field => supply.gave(field)) }
+  prove every field in 0..problem.givers.size {
+    all[field] == field and had.numbers.has(field) == supply.gave(field)
+  }
+
+  prove every at, offer in problem.offers {
+    if chosen.has(at) and every key in offer.needs { supply.gave(key) } { supply.asked.has(at) }
+  }
+
+  prove problem.is_stuck(chosen, had)
+}
+
+// A supply that allows a way has all of its fields, by induction on the order of the routes.
+pub proof fn way_is_supplied(
+  problem: Problem,
+  routes: Supply,
+  way: [Int],
+  before: Supply,
+  after: Supply,
+  count: Int,
+) {
+  require routes.is_sound(problem), routes.is_way(problem, before, way)
+  require after.is_complete(problem), every offer in way { after.allowed.has(offer) }
+  require every field in 0..problem.givers.size { after.gave(field) or not before.gave(field) }
+  require 0 <= count <= routes.asked.size
+  claim every offer in routes.asked[..count] {
+    if way.has(offer) {
+      every field in problem.offers[offer].gives { after.gave(field) }
+    }
+  }
+
+  if count > 0 {
+    way_is_supplied(problem, routes, way, before, after, count - 1)
+    spec last = routes.asked[count - 1]
+    prove if way.has(last) {
+      every key in problem.offers[last].needs { after.gave(key) }
+    }
+
+    prove if way.has(last) { after.asked.has(last) }
   }
 }
