@@ -98,8 +98,7 @@ fn Picker.go_through(edit self, goals: [Int], aim: Aim) -> List<Quote> {
 
   var quotes = List<Quote>()
   for at, goal in goals {
-    invariant @is_sound(goals) and @has_terms_of(old self)
-    invariant every quote in quotes { goals.has(quote.goal) and quote.price > @budget }
+    // Until a goal is taken, every one has a quote, and that's for the goal by itself.
     invariant if @taken.is_empty() { quotes.map(quote => quote.goal) == goals[..at] }
 
     quote = @try_adding(proof_only(goals), goal, if @taken.is_empty() { aim } else { :fit })
@@ -165,7 +164,6 @@ fn Picker.finish(edit self, goals: [Int], is_exact: Bool) -> Picks {
   claim not result.taken.is_empty() and result.quotes.is_empty()
 
   supply = copy (@baskets.min_by(basket => basket.cost) else never).supply
-  prove supply.gave(@taken[0]) and goals.has(@taken[0])
   prove supply.allowed.sum(offer => @problem.price(offer)) <= @budget
   @problem.aim_at(supply.among(goals))
   prove @problem.goals.has(@taken[0])
@@ -173,10 +171,7 @@ fn Picker.finish(edit self, goals: [Int], is_exact: Bool) -> Picks {
   proof part_costs_less(first, supply.allowed, offer => @problem.price(offer))
   finding = @search(@problem.cost_of(first) - 1, enough: -1, limit: @steps_left)
   chosen = finding.chosen else first
-  prove @problem.is_solution_within(chosen, @budget)
   taken = @problem.supplied_among(chosen, goals)
-  prove taken.has(@taken[0]) and (old @problem).leads_to(chosen, taken)
-  prove chosen.sum(offer => (old @problem).price(offer)) <= @budget
   Picks { taken, chosen, is_cheapest: is_exact and finding.is_final, quotes: [] }
 }
 

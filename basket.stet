@@ -79,7 +79,6 @@ fn Basket.way_to(self, problem: Problem, supplier: Int) -> List<Int> {
     keys = problem.offers[way.key_at(next)].needs
     for at, key in keys {
       invariant start.is_prefix_of(way.keys()) and way.has(supplier)
-      invariant every offer in way { @routes.asked.has(offer) }
       invariant every offer in start[..next] {
         every each in problem.offers[offer].needs { @is_had_by(way, each) }
       }

@@ -65,8 +65,6 @@ pub fn solve_within(problem: Problem, ceiling: Int, enough: Int, limit: Size) ->
 
   // Each branch takes at least a step.
   for _ in 0..limit {
-    invariant search.is_sound(problem) and search.ceiling == ceiling
-
     decisions = search.branches.pop() else break
     search.explore(problem, decisions)
     if search.steps >= limit { break }

@@ -120,7 +120,6 @@ pub fn choose(
     posed.problem.goals,
   )
   proof keys_of_set(known)
-  proof keys_of_set(posed.useful.fields)
   prove every goal in posed.goals { leads_to(catalog, known.keys(), sources, goal) }
   Choice {
     relies_on: fields_used(catalog, wanted, sources),
@@ -248,7 +247,6 @@ fn Useful.names_of(self, offers: [Int]) -> List<Text> {
   claim @are_names_of(offers, result)
 
   in_order = offers.sorted()
-  prove are_positions(in_order, @sources.size)
   in_order.map(offer => @sources[offer])
 }
 

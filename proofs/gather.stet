@@ -215,8 +215,6 @@ proof fn lost_stays_lost<V: Owned + Copy>(
   }
 
   keys_of_map(before.values)
-  keys_of_map(before.endings)
-  keys_of_map(values)
   keys_of_map(endings)
 }
 
@@ -248,11 +246,8 @@ proof fn answering_keeps_coming<V: Owned + Copy>(
     }
   }
 
-  keys_of_map(before.values)
   keys_of_map(before.endings)
   keys_of_map(values)
-  keys_of_map(endings)
-  keys_of_set(before.asked)
   spec gives = catalog.sources[source].gives
   spec were_to_answer = names.filter(name => not answered.has(name))
   spec to_answer = names.filter(name => not endings.keys().has(name))

@@ -150,8 +150,6 @@ proof fn leads_to_by_name(
       has_all_alike(source.gives, offer.gives, fields, had, stuck)
       prove is_exhausted(source, had)
     }
-
-    prove problem.is_stuck(chosen, stuck)
   }
 }
 
@@ -168,7 +166,6 @@ proof fn costs_by_name(catalog: Catalog, posed: Posed, chosen: [Int], names: [Te
   claim names.sum(name => catalog.price(name)) == chosen.sum(offer => posed.problem.price(offer))
 
   spec unsorted = chosen.map(offer => posed.useful.sources.get(offer) else "")
-  permutation_sum(names, unsorted, name => catalog.price(name))
   prove unsorted.map(name => catalog.price(name)) == chosen.map(offer => posed.problem.price(offer))
 }
 

@@ -154,7 +154,5 @@ pub proof fn way_is_supplied(
     prove if way.has(last) {
       every key in problem.offers[last].needs { after.gave(key) }
     }
-
-    prove if way.has(last) { after.asked.has(last) }
   }
 }
