@@ -198,7 +198,7 @@ fn Gathering.decide(self, expected: Set<Text>) -> (Choice, Course) {
   }
 
   budget = @budget else return (whole, :in_full)
-  left = budget - @total_spent
+  left = left_of(budget, @total_spent)
   if whole.cost_left(@catalog, @asked) <= left { return (whole, :in_full) }
   if @course is :in_part(selection) and not @has_used_up(selection) { return (whole, @course) }
   (whole, :in_part(@select(expected, whole, left)))
@@ -322,7 +322,7 @@ pub fn Gathering.next_round(edit self) -> List<Lookup<V>>? {
     @asked.add(name)
     proof asking_pays(@catalog, planned, earlier, @asked, name)
     proof catalogs.prices_fit(@catalog, @asked.keys())
-    @total_spent += source.cost
+    spend(edit @total_spent, source.cost)
     lookups.push(Lookup { source: name, keys: pick(@values, source.needs) })
   }
 
@@ -382,10 +382,9 @@ pub fn Gathering.answer(edit self, source: Str, take answer: Answer<V>) fails An
     :failed(reason) => :failed(reason)
   }
 
-  proof lost_stays_lost(before, source, @values, @endings)
-  proof answering_keeps_coming(before, source, @values, @endings, before.choice?.sources else [])
-  proof answering_keeps_coming(before, source, @values, @endings, before.selected())
   lacking = promised.filter(field => not @values.has(field))
+  proof lost_stays_lost(before, source, @values, @endings)
+  proof answering_keeps_plans(before, source, @values, @endings, lacking)
   if @choice is some(choice) and choice.relies_on_any(lacking) { @choice = none }
   if @course is :in_part(selection) and selection.relies_on_any(lacking) { @course = :undecided }
 }
@@ -483,6 +482,19 @@ fn Gathering.price_all(self, fields: [Text]) -> List<OverBudget> fails Unfinishe
   }
 
   fields.filter_map(field => selection.prices.get(field))
+}
+
+// Generic code has to do its arithmetic by these two, for the reason given at `Catalog.source`.
+fn spend(edit spent: Int, cost: Int) {
+  proved require cost >= 0 and spent + cost <= Int.max_value()
+
+  spent += cost
+}
+
+fn left_of(budget: Int, spent: Int) -> Int {
+  proved require 0 <= spent <= budget
+
+  budget - spent
 }
 
 fn add_new<V: Owned + Copy>(

@@ -36,10 +36,6 @@ spec fn Gathering.can_follow(self, selection: Selection) -> Bool {
     }
 }
 
-spec fn Gathering.selected(self) -> [Text] {
-  if @course is :in_part(selection) { selection.choice.sources } else { [] }
-}
-
 // Whether these are just the known fields and those that the lookups that are out should give.
 spec fn Gathering.is_expected(self, fields: Set<Text>) -> Bool {
   every field: Text {
@@ -216,6 +212,54 @@ proof fn lost_stays_lost<V: Owned + Copy>(
 
   keys_of_map(before.values)
   keys_of_map(endings)
+}
+
+// A plan that relies on none of the fields that an answer lacks is as good as it was.
+proof fn answering_keeps_plans<V: Owned + Copy>(
+  before: Gathering<V>,
+  source: Text,
+  values: Map<Text, V>,
+  endings: Map<Text, Ending>,
+  lacking: [Text],
+) {
+  spec catalog = before.catalog
+  spec asked = before.asked.keys()
+
+  require before.is_answered_with(source, values, endings)
+  require every field: Text {
+    lacking.has(field) == (before.is_bringing(source, field) and not values.has(field))
+  }
+
+  claim if before.choice is some(choice)
+      and every field in lacking { not choice.relies_on.has(field) } {
+    every field in before.wanted {
+      if reach.could_supply(catalog, values.keys(), endings.keys(), field) {
+        leads_on(catalog, values.keys(), endings.keys(), asked + choice.sources, field)
+      }
+    }
+  } by {
+    lost_stays_lost(before, source, values, endings)
+    if before.choice is some(kept) {
+      answering_keeps_coming(before, source, values, endings, kept.sources)
+      prove every field in before.wanted {
+        if reach.could_supply(catalog, values.keys(), endings.keys(), field) {
+          before.is_coming(kept.sources, field) and not lacking.has(field)
+        }
+      }
+    }
+  }
+
+  claim if before.course is :in_part(selection)
+      and every field in lacking { not selection.choice.relies_on.has(field) } {
+    every field in selection.taken {
+      leads_on(catalog, values.keys(), endings.keys(), asked + selection.choice.sources, field)
+    }
+  } by {
+    if before.course is :in_part(kept) {
+      answering_keeps_coming(before, source, values, endings, kept.choice.sources)
+      prove every field in kept.taken { not lacking.has(field) } by { keys_of_set(kept.taken) }
+    }
+  }
 }
 
 // After an answer that lacks none of a plan's keys, the plan still leads to all that it did, apart
