@@ -591,6 +591,66 @@ test "the plan with no budget is followed whenever it fits, however short the se
   }
 }
 
+// One source, which no budget here can afford, needs a note from the first source that's asked.
+fn with_dear_note(take sources: List<Source>, first: Str) -> Catalog {
+  for edit source in sources {
+    if source.name == first { source.gives.push("note") }
+  }
+
+  Catalog.new(sources + [Source { name: "dear", needs: ["note"], gives: ["score"], cost: 9999 }])
+}
+
+test "losing the key to a field that's passed over changes the plan only if one for all now fits" {
+  set_time_limit(120s)
+  var kept = 0, replaced = 0
+  for seed in 0..300 {
+    var rng = random.new(u64(seed))
+    sources = tangle(edit rng, 100, 50)
+    wanted = some_fields(edit rng, 50, 15, 30) + ["score"]
+    plain = Gathering<Int>.new(Catalog.new(sources), wanted, Map(), search_limit: 0).plan()
+    first = plain.rounds[0][0]
+    catalog = with_dear_note(sources, first)
+    var gathering = Gathering<Int>.new(catalog, wanted, Map(), search_limit: 0)
+    budget = plain.cost - rng.below(20)
+    gathering.set_budget(budget)
+    round = gathering.next_round() else []
+    if not round.any(lookup => lookup.source == first) { continue }
+
+    before = gathering.plan()
+    given = catalog.sources[first].gives.filter(field => field != "note")
+    gathering.answer(first, :found(Map.of(given, field => (field, 0))))
+    var unlimited = copy gathering
+    unlimited.set_budget(Int.max_value())
+    if gathering.spent() + unlimited.plan().cost <= budget {
+      expect gathering.plan() == unlimited.plan()
+      if gathering.plan().rounds != before.rounds { replaced += 1 }
+      expect gathering.next_round() == unlimited.next_round()
+    } else {
+      expect gathering.plan().rounds == before.rounds
+      kept += 1
+    }
+  }
+
+  expect kept >= 20 and replaced >= 5
+}
+
+test "a field that's hard to price leaves steps for an easy one after it" {
+  var rng = random.new(1)
+  sources = tangle(edit rng, 400, 200) + [
+    Source { name: "hard", needs: List.filled_by(80, at => "f{at}"), gives: ["score"] },
+    Source { name: "a", gives: ["a"], cost: 2 },
+    Source { name: "b", gives: ["b"], cost: 2 },
+    Source { name: "both", gives: ["a", "b"], cost: 3 },
+    Source { name: "easy", needs: ["a", "b"], gives: ["tier"] },
+  ]
+
+  known = Map.of(List.filled_by(5, at => "f{at}"), field => (field, 0))
+  var gathering = Gathering<Int>.new(Catalog.new(sources), ["score", "tier"], known, 200_000)
+  gathering.set_budget(0)
+  [score, tier] = gathering.finish().over_budget else panic("both are over budget")
+  expect not score.is_lowest and tier == OverBudget { field: "tier", price: 4, is_lowest: true }
+}
+
 test "gatherings that share a catalog don't affect each other" {
   catalog = Catalog.new([
     Source { name: "cache", needs: ["id"], gives: ["score"] },
