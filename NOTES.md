@@ -31,4 +31,4 @@
 - A wanted field that a lookup is bringing, or that a planned one would give anyway, is always taken.
 - A price counts on the lookups that are still out. Each is for its field alone, so two fields that share a key cost less than their prices' sum.
 - The plan with no budget is kept through a change of budget, unless a lookup outside it has been handed out. It's then looked for afresh at the next choice.
-- An answer that lacks only a key for a field that's passed over leaves the plan as it is, unless the plan with no budget now fits.
+- An answer that lacks only a key for a field that's passed over leaves the plan as it is, unless the plan with no budget now fits. If that field has become unreachable, it's no longer named as passed over.

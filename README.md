@@ -1,6 +1,6 @@
 # gather
 
-Plans which sources to ask, and in what order, to fill requested fields when each source needs keys that others provide. You declare the sources and their costs. The package hands out rounds of lookups, takes in the answers that you bring back, plans around those that fail, and explains any field that's out of reach. It does no input or output itself.
+Plans which sources to ask, and in what order, to fill requested fields when each source needs keys that others provide. You declare the sources and their costs. The package hands out rounds of lookups, takes in the answers that you bring back, plans around those that fail, keeps within your budget if you set one, and explains any field that's out of reach. It does no input or output itself.
 
 Add it to a program with `stet add PATH/TO/THIS/FOLDER local/gather`.
 
@@ -41,23 +41,55 @@ phone is unreachable: crm failed to give phone (timed out)
 
 The email was fetched as a key, so it isn't in the record. Values can be of any type that can be copied, in place of Text. demo/main.stet is a longer example.
 
+## Budgets
+
+A budget is the most that a whole gathering may spend, and the order of your request is its priority. With the catalog and `ask` above:
+
+```stet
+var gathering = Gathering<Text>.new(catalog, ["tier", "phone"], Map.of_pairs([("id", "42")]))
+for budget in [4, 7] {
+  gathering.set_budget(budget)
+  while gathering.next_round() is some(round) {
+    for lookup in round { gathering.answer(lookup.source, ask(lookup)) }
+  }
+
+  outcome = gathering.finish()
+  Console.print("{outcome.spent} of {budget} spent, for {outcome.record.keys()}")
+  for quote in outcome.over_budget { Console.print("{quote}") }
+}
+```
+```text
+1 of 4 spent, for []
+tier is over budget: it would cost 6 more
+7 of 7 spent, for ["tier"]
+```
+
+The CRM failed, and going around it didn't fit in 4, so the email wasn't bought either. The same gathering went on once the budget was raised.
+
+- Each wanted field in turn is taken if some plan for it and those already taken fits what's left. Otherwise it's passed over. The plan is the cheapest for the fields taken.
+- After a setback or a new budget, the fields are chosen again from the first. Nothing is held back for fallbacks.
+- A lookup's cost is spent when it's handed out, whatever it answers.
+- A field's `price` is the lowest further cost of getting it alone, with its keys. If the search stopped early, `is_lowest` is false, and the text says "at most".
+
 ## Calls
 
 | Call | What it does |
 |-|-|
 | `Catalog.new(sources)` | Checks the sources. A source needs all of its `needs`, and its `cost` is 1 unless you say otherwise. It fails on a repeated name, a negative cost, or costs whose total overflows an Int. One catalog can serve many gatherings. |
 | `Gathering<V>.new(catalog, wanted, known)` | Starts on one record, from the values that you already have. |
-| `plan()` | Shows the `rounds` that are still to come and their `cost`, if every source answers in full. Each lookup is in the earliest round that it could be made in. |
+| `set_budget(budget)` | Sets or changes the budget, at any time. It fails with `BudgetTooLow`, and changes nothing, if that's below what's spent. |
+| `spent()` | Returns the cost of all the lookups that have been handed out. |
+| `plan()` | Shows the `rounds` that are still to come and their `cost`, if every source answers in full, and the fields that are `passed_over`. Each lookup is in the earliest round that it could be made in. |
 | `next_round()` | Hands out the lookups that can be made now, or none. You can make them at the same time, and call it again before they've all been answered. |
 | `answer(source, answer)` | Takes `:found(fields)`, `:not_found` or `:failed(reason)`. Some fields may be missing, and those that the source wasn't declared to give are ignored. It fails unless that lookup is out. If you want to retry a call, do so before you answer. |
 | `record()`, `unreachable()` | Return the wanted fields that are known so far, and a `Gap` for each that's lost. A gap's `causes` trace it through the missing keys to the sources at fault. |
-| `finish()` | Returns both, or fails with `Unfinished` while a wanted field could still be supplied. |
+| `finish()` | Returns both, with the fields that are `over_budget` and what was `spent`. It fails with `Unfinished` while a field that's taken is missing. With no budget, every field that can be reached is taken. |
 
-A gathering is a value, so a copy of one doesn't know what the original has asked since, and will ask it again. Pass yours with `edit`. Stet copies it silently if you pass it with `take` and go on using it.
+A gathering is a value, so a copy of one doesn't know what the original has asked since, and will ask it again. Its spending is its own too. Pass yours with `edit`. Stet copies it silently if you pass it with `take` and go on using it.
 
 ## Costs
 
-A plan has the lowest total cost that the search finds, counting a source once however many fields or keys it gives. Finding the lowest is NP-hard, so the search stops after about `search_limit` steps, an optional last argument of `Gathering.new`. A source with many fields counts for more steps, so the default allows some tens of milliseconds however wide the sources are. The first plan is found whatever the limit, and its time comes on top. If the search stopped early, `plan().is_cheapest` is false, and the plan still covers every field that can be reached. Once `next_round` has started on a plan, a new search is made only after an answer lacks a field that's wanted, or that a planned lookup needs as a key.
+A plan has the lowest total cost that the search finds, counting a source once however many fields or keys it gives. Finding the lowest is NP-hard, so the search stops after about `search_limit` steps, an optional last argument of `Gathering.new`. A source with many fields counts for more steps, so the default allows some tens of milliseconds however wide the sources are. The first plan is found whatever the limit, and its time comes on top. If the search stopped early, `plan().is_cheapest` is false, and a plan with no budget still covers every field that can be reached. Once `next_round` has started on a plan, a new search is made only after an answer lacks a field that's wanted, or that a planned lookup needs as a key.
 
 These are the times for a whole gathering in bench/main.stet, with sources that overlap at random and no failures:
 
@@ -68,9 +100,20 @@ These are the times for a whole gathering in bench/main.stet, with sources that 
 | 1,000 | 50 ms | best found |
 | 10,000 | 0.3 s | best found |
 
+Under a budget, the plan with no budget is looked for first, in just that way, and is followed if it fits. If it doesn't, all of the fields and prices share the limit once more, however many they are. A search that stops early may pass over a field that would fit, and `is_cheapest` is then false. The choice is made again when the fields that were taken have all come, which is when the rest are priced. Only `next_round` keeps a choice, so after a setback or a new budget, call it before you call `plan` or `finish` many times.
+
+These are the times for a whole gathering and its outcome on the same catalogs, with a budget of half of the plan's cost. They're from a faster machine, so the time with no budget is beside them:
+
+| Sources | Wanted | No budget | Half | Half, and one lookup in 10 fails | Plan | Prices |
+|-:|-:|-:|-:|-:|-|-|
+| 30 | 6 | 0.03 ms | 0.08 ms | 0.08 ms | cheapest | lowest |
+| 100 | 20 | 1 ms | 1 ms | 1 ms | cheapest | lowest |
+| 1,000 | 200 | 30 ms | 65 ms | 0.16 s | best found | lowest |
+| 10,000 | 2,000 | 80 ms | 0.2 s | 0.4 s | best found | lowest |
+
 Very long chains are costly:
 
-- A search's time grows with the square of the plan's length, so a single chain of 10,000 sources takes 6 s.
+- A search's time grows with the square of the plan's length, so a single chain of 10,000 sources takes 6 s. Pricing every field of such a chain takes about half as long again.
 - The limit is for each search, and each setback can start another. A chain of 1,000 steps that falls back on a second source at every step takes 6 s too, and that grows with the cube of its length.
 - Each gap has its own copy of its causes. If every field of a broken chain is wanted, 1,000 of them take 90 MB to explain, and 4,000 take 1.5 GB.
 
@@ -78,17 +121,19 @@ Very long chains are costly:
 
 - A lookup is never requested before its keys are known, and it carries just those keys' values.
 - No source is asked twice in one gathering, whatever it answered.
-- The rounds go on until the record can be finished. `next_round` returns none only if `finish` would succeed or a lookup is still out. So a loop like the one above ends, has every answer accepted and gets its outcome, whatever the sources answer and whatever the search limit.
-- A wanted field is reported as unreachable exactly when it isn't known and no chain of sources that haven't yet answered could supply it. No later answer makes it reachable again.
+- The lookups that are handed out never cost more in all than the budget, whatever the sources answer and whatever the search limit. `spent` is their cost, and a budget is refused exactly when it's below that.
+- The rounds go on until the record can be finished. `next_round` returns none only if `finish` would succeed or a lookup is still out. So a loop like the one above ends, has every answer accepted and gets its outcome, whatever the sources answer, the budget and the search limit.
+- A wanted field is reported as unreachable exactly when it isn't known and no chain of sources that haven't yet answered could supply it, at any cost. No later answer makes it reachable again.
 - A gap has at least one cause, and each is true: it says how that source's lookup really ended, or names keys that the source needs and that can't be had.
-- `finish` succeeds exactly when every wanted field is known or unreachable. Its record then has the known wanted fields and no others, and the rest are reported.
+- With no budget, `finish` succeeds exactly when every wanted field is known or unreachable.
+- An outcome has each wanted field in just one place. The record has those that are known and no others, and a field is over budget exactly when it's missing and could still be supplied. Each price is more than what's left. Which fields are taken, and that a price is right, are only tested.
 - A value comes from you or from a source that was declared to give it, and is never replaced.
 - A catalog is refused only for a repeated name, a negative cost, or costs whose total overflows. Otherwise it has just the sources that you declared.
 - No call panics or loops forever. No index is out of range, and no sum of costs overflows.
 
 ### Where the proofs stop
 
-- They're checked for values of type Text and Int, and the one about the whole loop for Text.
+- They're checked for values of type Text and Int, and those about a whole run of calls for Text.
 - They're about one gathering, and not copies of it.
 - They don't cover running out of memory, or say how long a call takes.
 - They take the standard library's word that a sort asks only for the keys of its own items.
@@ -104,6 +149,14 @@ These are compared with a slow model after each step of thousands of random gath
 - That a gap's causes are the ones that bear on its field, and that none is missing.
 - The order of the record, the gaps, their causes and each round.
 
+Budgets are compared with the same model, in 1,200 gatherings of 9 sources whose budgets keep changing, at search limits from 0 to the default:
+
+- That the fields taken are the ones that the rule gives, if the plan is called the cheapest, and that `finish` names those that are missing.
+- That each price is the cost of a real way to its field, and is the lowest if it says so.
+- The order of the fields that are passed over or over budget.
+
+The fields taken and the prices are also compared with the exact answer for up to 100 sources that share 10 fields. That the plan with no budget is followed when it fits is tested against a twin with no budget, on 60 sources.
+
 A plan that's called the cheapest is compared with every subset of up to 10 sources, and with the exact answer for up to 100 sources that share 10 fields, at costs of every size. With 30 fields, it's only compared with the plans for the same sources in other orders. Which reason a refused catalog is given, and the wording of messages, rest on examples.
 
-`stet test --scripts` also takes catalogs of 10,000 sources through failures, times the planner on sources with thousands of fields and keys, and releases programs that have added the package.
+`stet test --scripts` also takes catalogs of 10,000 sources through failures and budgets, times the planner on sources with thousands of fields and keys, and releases programs that have added the package.
