@@ -3,6 +3,7 @@
 ## Open questions about the spec
 - **Does the search for the plan with no budget count toward a choice's limit?** We say no. That plan has to be followed if it fits, so it's looked for with the whole limit, just as it is with no budget. If it doesn't fit, all of the fields and prices share the limit once more. Counting both together would leave a large catalog no steps to choose with.
 - **What if a field turns out to fit once the taken ones have all come?** That takes a search that stopped early. Its price wouldn't be more than what's left, so we choose again at that point, and the rounds go on. A field that a plan passed over may then be bought with no setback and no new budget.
+- **May `Outcome` and `Plan` gain fields?** We say yes, with defaults, since the outcome has to give what was spent. A program that reads or builds them compiles as before. But a pattern that lists all of the old fields now needs `..`, and `==` on a whole outcome now compares `spent` too.
 
 ## Rules that must always hold
 1. I'm never asked to make a lookup before all of its keys are known.
