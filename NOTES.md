@@ -1,9 +1,9 @@
 # Notes
 
 ## Open questions about the spec
-- **Does the search for the plan with no budget count toward a choice's limit?** We say no. That plan has to be followed if it fits, so it's looked for with the whole limit, just as it is with no budget. If it doesn't fit, all of the fields and prices share the limit once more. Counting both together would leave a large catalog no steps to choose with.
-- **What if a field turns out to fit once the taken ones have all come?** That takes a search that stopped early. Its price wouldn't be more than what's left, so we choose again at that point, and the rounds go on. A field that a plan passed over may then be bought with no setback and no new budget.
-- **May `Outcome` and `Plan` gain fields?** We say yes, with defaults, since the outcome has to give what was spent. A program that reads or builds them compiles as before. But a pattern that lists all of the old fields now needs `..`, and `==` on a whole outcome now compares `spent` too.
+- **May a budget be set below what the lookups that are out could still charge?** We say no, since a match would then break it. The cost of a lookup that's paid per match is *held* while it's out: it isn't spent, but nothing else can use it. So `set_budget(spent())` is refused while one is out, and the lowest budget is `spent() + held()`.
+- **Should `finish` wait for money that's held?** We say no, since a lookup that's out is expected to succeed. If one is out that no taken field needs, an outcome may call a field over budget that would fit once that lookup has missed. Answer every lookup before you finish, and that can't happen.
+- **May `Source` gain a field?** We say yes, with a default, as `Outcome` and `Plan` did. A program that reads or builds one compiles as before. But a pattern that lists all of the old fields now needs `..`, and a printed `Source` shows the new one.
 
 ## Rules that must always hold
 1. I'm never asked to make a lookup before all of its keys are known.
@@ -13,9 +13,10 @@
 5. The record has only the fields that I asked for, with the values that I or the sources gave.
 6. No plan has a lookup that it could do without, so no key is bought just for a field that's passed over. A plan that's called the cheapest is, and passes over no field that would fit.
 7. No call panics or hangs, whatever I declare, ask for or answer.
-8. The lookups that a gathering hands out never cost more in all than its budget, whatever the sources answer and whatever the search limit.
-9. A price in an outcome is the cost of a real way to get that field, and is more than what's left. One that's called the lowest is.
+8. The lookups that a gathering hands out never charge me more in all than its budget, whatever the sources answer and whatever the search limit. That's so even if every lookup that's out matches.
+9. A price in an outcome is the cost of a real way to get that field, and is more than what's left, which is the budget less what's spent or held. One that's called the lowest is.
 10. If the plan that would be followed with no budget fits what's left, it's followed.
+11. A source that's paid per match adds its cost to the total once if it matches, and never otherwise. Any other adds its cost once, when it's handed out.
 
 ## Other rules
 - The same catalog and request, with the same calls of `next_round`, `answer` and `set_budget` in the same order, always give the same lookups. Answering a whole round before asking for the next can be cheaper, since one source may then cover for several. Which of several equally cheap plans is chosen isn't promised, so give a preferred source a lower cost.
@@ -32,4 +33,7 @@
 - A wanted field that a lookup is bringing, or that a planned one would give anyway, is always taken.
 - A price counts on the lookups that are still out. Each is for its field alone, so two fields that share a key cost less than their prices' sum.
 - The plan with no budget is kept through a change of budget, unless a lookup outside it has been handed out. It's then looked for afresh at the next choice.
-- An answer that lacks only a key for a field that's passed over leaves the plan as it is, unless the plan with no budget now fits. If that field has become unreachable, it's no longer named as passed over.
+- An answer that lacks only a key for a field that's passed over leaves the plan as it is, unless it frees money or the plan with no budget now fits. If that field has become unreachable, it's no longer named as passed over.
+- A miss that frees money has the fields chosen again from the first, even if the plan no longer needed that lookup.
+- A match is charged even if its fields have already come from another source, or the record has been finished.
+- A plan's cost and a price leave out the lookups that are out, including those whose cost is only held.
