@@ -10,6 +10,8 @@ pub data Source {
   gives: List<Text>,
   // The price of one lookup, in any unit that all of the sources share.
   cost: Int = 1,
+  // Whether it charges only for a lookup that's answered as found.
+  is_paid_per_match: Bool = false,
 }
 
 pub type CatalogError = repeated_name(Text) | negative_cost(Text) | costs_overflow

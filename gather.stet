@@ -82,6 +82,8 @@ pub type Gathering<V: Owned + Copy> {
   values: Map<Text, V>,
   asked: Set<Text> = Set(),
   total_spent: Int = 0,
+  // What counts against the budget.
+  committed: Int = 0,
   budget: Int? = none,
   // How each answered lookup ended. The rest of those asked are still out.
   endings: Map<Text, Ending> = Map(),
@@ -135,12 +137,13 @@ pub fn Gathering.set_budget(edit self, budget: Int) fails BudgetTooLow {
     identical(self, Gathering { ..old self, budget, course: :undecided })
   }
 
-  if budget < @total_spent { fail BudgetTooLow { budget, spent: @total_spent } }
+  if budget < @committed { fail BudgetTooLow { budget, spent: @total_spent } }
   @budget = budget
   @course = :undecided
 }
 
-// Returns the cost of all the lookups that have been handed out, whatever they answered.
+// Returns what has been charged so far. A lookup is charged for when it's handed out, or if its
+// source is paid per match, when it's answered as found.
 pub fn Gathering.spent(self) -> Int {
   claim result == @asked.keys().sum(name => @catalog.price(name))
 
@@ -198,7 +201,7 @@ fn Gathering.decide(self, expected: Set<Text>) -> (Choice, Course) {
   }
 
   budget = @budget else return (whole, :in_full)
-  left = left_of(budget, @total_spent)
+  left = left_of(budget, @committed)
   if whole.cost_left(@catalog, @asked) <= left { return (whole, :in_full) }
   if @course is :in_part(selection) and not @has_used_up(selection) { return (whole, @course) }
   (whole, :in_part(@select(expected, whole, left)))
@@ -322,7 +325,8 @@ pub fn Gathering.next_round(edit self) -> List<Lookup<V>>? {
     @asked.add(name)
     proof asking_pays(@catalog, planned, earlier, @asked, name)
     proof catalogs.prices_fit(@catalog, @asked.keys())
-    spend(edit @total_spent, source.cost)
+    add_cost(edit @committed, source.cost)
+    if not source.is_paid_per_match { add_cost(edit @total_spent, source.cost) }
     lookups.push(Lookup { source: name, keys: pick(@values, source.needs) })
   }
 
@@ -372,7 +376,12 @@ pub fn Gathering.answer(edit self, source: Str, take answer: Answer<V>) fails An
   if not @asked.has(source) { fail :not_asked(source) }
   if @endings.has(source) { fail :already_answered(source) }
 
-  promised = @catalog.source(source).gives
+  declared = @catalog.source(source)
+  if declared.is_paid_per_match and answer is :found(_) {
+    add_cost(edit @total_spent, declared.cost)
+  }
+
+  promised = declared.gives
   @endings[source] = match take answer {
     :found(fields) => {
       add_new(edit @values, fields, promised)
@@ -485,10 +494,10 @@ fn Gathering.price_all(self, fields: [Text]) -> List<OverBudget> fails Unfinishe
 }
 
 // Generic code has to do its arithmetic by these two, for the reason given at `Catalog.source`.
-fn spend(edit spent: Int, cost: Int) {
-  proved require cost >= 0 and spent + cost <= Int.max_value()
+fn add_cost(edit total: Int, cost: Int) {
+  proved require cost >= 0 and total + cost <= Int.max_value()
 
-  spent += cost
+  total += cost
 }
 
 fn left_of(budget: Int, spent: Int) -> Int {

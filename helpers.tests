@@ -8,5 +8,9 @@ pub fn source(name: Str, needs: Str, gives: Str, cost: Int = 1) -> Source {
   Source { name, needs: names(needs), gives: names(gives), cost }
 }
 
+pub fn per_match(name: Str, needs: Str, gives: Str, cost: Int) -> Source {
+  Source { ..source(name, needs, gives, cost), is_paid_per_match: true }
+}
+
 // Writes rounds as in "a b, c".
 pub fn shown(rounds: [List<Text>]) -> Text { rounds.map(round => round.join(" ")).join(", ") }

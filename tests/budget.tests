@@ -1,7 +1,8 @@
 // Examples of gatherings with a budget, through the public interface.
 
-import gather { BudgetTooLow, Catalog, Gathering, OverBudget, Plan, Source, Unfinished }
-import /helpers { names, shown, source }
+import gather { BudgetTooLow, OverBudget, Plan, Source, Unfinished }
+import /helpers { shown, source }
+import ./run { Run }
 
 fn services() -> List<Source> {
   [
@@ -13,41 +14,8 @@ fn services() -> List<Source> {
   ]
 }
 
-// A gathering, and the sources that answer it.
-type Run { catalog: Catalog, gathering: Gathering<Int> }
-
 fn start(wanted: Str, budget: Int?, sources: [Source] = services()) -> Run {
-  catalog = Catalog.new(sources)
-  var gathering = Gathering<Int>.new(catalog, names(wanted), Map.of_pairs([("id", 7)]))
-  if budget is some(amount) { gathering.set_budget(amount) }
-  Run { catalog, gathering }
-}
-
-fn Run.ask(edit self) -> Text {
-  (@gathering.next_round() else []).map(lookup => lookup.source).join(" ")
-}
-
-fn Run.answer(edit self, source: Str, without: Str = "") {
-  fields = @catalog.sources[source].gives.filter(field => field != without)
-  @gathering.answer(source, :found(Map.of(fields, field => (field, 0))))
-}
-
-// Answers every round in full, and returns them as in "a b, c".
-fn Run.rounds(edit self) -> Text {
-  var rounds = List<List<Text>>()
-  while @gathering.next_round() is some(round) {
-    rounds.push(round.map(lookup => lookup.source))
-    for lookup in round { @answer(lookup.source) }
-  }
-
-  shown(rounds)
-}
-
-// Writes an outcome as its record, what was spent, and a line for each other field.
-fn Run.outcome(self) -> Text {
-  outcome = @gathering.finish()
-  lines = outcome.unreachable.map(gap => "\n{gap}") + outcome.over_budget.map(price => "\n{price}")
-  "{outcome.record.keys().join(" ")} for {outcome.spent}{lines.join("")}"
+  Run.new(sources, wanted, budget)
 }
 
 test "a field that doesn't fit is priced, and is bought once the budget covers that price" {

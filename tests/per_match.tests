@@ -1,0 +1,85 @@
+// Examples of sources that are paid per match, through the public interface.
+
+import gather { Plan, Source }
+import /helpers { per_match, source }
+import ./run { Run }
+
+fn vendors() -> List<Source> {
+  [
+    source("crm", "id", "name email", 2),
+    per_match("finder", "email", "phone", 30),
+    per_match("broker", "email", "phone", 40),
+    source("bureau", "name", "score", 35),
+  ]
+}
+
+// Goes as far as handing out the lookup from finder.
+fn with_finder_out(wanted: Str = "phone", budget: Int? = none) -> Run {
+  var run = Run.new(vendors(), wanted, budget)
+  expect run.ask() == "crm"
+  run.answer("crm")
+  expect run.ask() == "finder"
+  run
+}
+
+test "a match is planned at its full cost, and is charged once, when it's answered" {
+  var run = Run.new(vendors(), "phone", none)
+  expect run.gathering.plan() == Plan { rounds: [["crm"], ["finder"]], cost: 32, is_cheapest: true }
+  expect run.ask() == "crm" and run.gathering.spent() == 2
+  run.answer("crm")
+  expect run.ask() == "finder" and run.gathering.spent() == 2
+  run.answer("finder")
+  expect run.gathering.spent() == 32 and run.outcome() == "phone for 32"
+
+  expect run.gathering.answer(
+    "finder",
+    each(:found(Map()), :not_found, :failed("late")),
+  ) fails :already_answered("finder")
+  expect run.gathering.answer("broker", :found(Map())) fails :not_asked("broker")
+  expect run.gathering.spent() == 32 and run.outcome() == "phone for 32"
+}
+
+test "a lookup that finds nothing or fails is free, and can't be turned into a match" {
+  var run = with_finder_out()
+  run.gathering.answer("finder", each(:not_found, :failed("timed out")))
+  expect run.answer("finder") fails :already_answered("finder")
+  expect run.rounds() == "broker" and run.outcome() == "phone for 42"
+}
+
+test "a field that every vendor misses is explained as usual" {
+  var run = with_finder_out()
+  run.gathering.answer("finder", :not_found)
+  expect run.ask() == "broker"
+  run.gathering.answer("broker", :failed("timed out"))
+  expect run.outcome()
+    == " for 2\nphone is unreachable: "
+      + "finder found nothing for phone; broker failed to give phone (timed out)"
+}
+
+test "an answer that's found is a match, even with no fields" {
+  var run = with_finder_out()
+  run.gathering.answer("finder", :found(Map()))
+  expect run.gathering.spent() == 32
+  expect run.rounds() == "broker" and run.outcome() == "phone for 72"
+}
+
+test "a source that's paid per match gets no preference, and the others are charged for a miss" {
+  var run = Run.new(vendors() + [source("directory", "email", "phone", 29)], "phone", none)
+  expect run.gathering.plan()
+    == Plan { rounds: [["crm"], ["directory"]], cost: 31, is_cheapest: true }
+  expect run.ask() == "crm"
+  run.answer("crm")
+  expect run.ask() == "directory"
+  run.gathering.answer("directory", :not_found)
+  expect run.rounds() == "finder" and run.outcome() == "phone for 61"
+}
+
+test "a match is charged even if it comes after the record was finished" {
+  sources = [per_match("finder", "id", "phone", 30), source("crm", "id", "name", 2)]
+  var run = Run.new(sources + [source("archive", "id", "name phone", 50)], "phone name", none)
+  expect run.ask() == "finder crm"
+  run.gathering.answer("crm", :not_found)
+  expect run.rounds() == "archive" and run.outcome() == "phone name for 52"
+  run.answer("finder")
+  expect run.outcome() == "phone name for 82"
+}

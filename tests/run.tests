@@ -1,0 +1,41 @@
+// Takes a gathering through an example, in which id is known at the start.
+
+import gather { Catalog, Gathering, Source }
+import /helpers { names, shown }
+
+// A gathering, and the sources that answer it.
+pub data Run { catalog: Catalog, gathering: Gathering<Int> }
+
+pub fn Run.new(sources: [Source], wanted: Str, budget: Int?) -> Run {
+  catalog = Catalog.new(sources)
+  var gathering = Gathering<Int>.new(catalog, names(wanted), Map.of_pairs([("id", 7)]))
+  if budget is some(amount) { gathering.set_budget(amount) }
+  Run { catalog, gathering }
+}
+
+pub fn Run.ask(edit self) -> Text {
+  (@gathering.next_round() else []).map(lookup => lookup.source).join(" ")
+}
+
+pub fn Run.answer(edit self, source: Str, without: Str = "") {
+  fields = @catalog.sources[source].gives.filter(field => field != without)
+  @gathering.answer(source, :found(Map.of(fields, field => (field, 0))))
+}
+
+// Answers every round in full, and returns them as in "a b, c".
+pub fn Run.rounds(edit self) -> Text {
+  var rounds = List<List<Text>>()
+  while @gathering.next_round() is some(round) {
+    rounds.push(round.map(lookup => lookup.source))
+    for lookup in round { @answer(lookup.source) }
+  }
+
+  shown(rounds)
+}
+
+// Writes an outcome as its record, what was spent, and a line for each other field.
+pub fn Run.outcome(self) -> Text {
+  outcome = @gathering.finish()
+  lines = outcome.unreachable.map(gap => "\n{gap}") + outcome.over_budget.map(price => "\n{price}")
+  "{outcome.record.keys().join(" ")} for {outcome.spent}{lines.join("")}"
+}
