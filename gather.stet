@@ -48,11 +48,17 @@ pub AnswerError is Shown {
   }
 }
 
-// A budget can't be below what's already spent.
+// A budget can't be below what's already spent, together with what's held.
 pub data BudgetTooLow { budget: Int, spent: Int }
 
 pub BudgetTooLow is Shown {
-  fn text(self) -> Text { "a budget of {@budget} is below the {@spent} already spent" }
+  fn text(self) -> Text {
+    if @budget < @spent {
+      return "a budget of {@budget} is below the {@spent} already spent"
+    }
+
+    "a budget of {@budget} doesn't cover the {@spent} already spent and the lookups that are out"
+  }
 }
 
 // Each wanted field is in exactly one of the first three, in the order that they were asked for.
@@ -82,7 +88,8 @@ pub type Gathering<V: Owned + Copy> {
   values: Map<Text, V>,
   asked: Set<Text> = Set(),
   total_spent: Int = 0,
-  // What counts against the budget.
+  // What's spent, and what's held for the lookups that are out and may still match. The rest of the
+  // budget is what's left.
   committed: Int = 0,
   budget: Int? = none,
   // How each answered lookup ended. The rest of those asked are still out.
@@ -149,6 +156,10 @@ pub fn Gathering.spent(self) -> Int {
 
   @total_spent
 }
+
+// Returns what the lookups that are out will still be charged if they all match. A budget keeps
+// that much back for them.
+pub fn Gathering.held(self) -> Int { left_of(@committed, @total_spent) }
 
 // Returns the lookups that are still to be requested, if every source from now on answers in full.
 pub fn Gathering.plan(self) -> Plan {
@@ -377,8 +388,14 @@ pub fn Gathering.answer(edit self, source: Str, take answer: Answer<V>) fails An
   if @endings.has(source) { fail :already_answered(source) }
 
   declared = @catalog.source(source)
-  if declared.is_paid_per_match and answer is :found(_) {
-    add_cost(edit @total_spent, declared.cost)
+  if declared.is_paid_per_match {
+    if answer is :found(_) {
+      add_cost(edit @total_spent, declared.cost)
+    } else if declared.cost > 0 {
+      // What was held is free again, so a field that was passed over may now fit.
+      @committed = left_of(@committed, declared.cost)
+      if @course is :in_part(_) { @course = :undecided }
+    }
   }
 
   promised = declared.gives

@@ -1,7 +1,7 @@
 // Examples of sources that are paid per match, through the public interface.
 
-import gather { Plan, Source }
-import /helpers { per_match, source }
+import gather { BudgetTooLow, Plan, Source }
+import /helpers { per_match, shown, source }
 import ./run { Run }
 
 fn vendors() -> List<Source> {
@@ -82,4 +82,75 @@ test "a match is charged even if it comes after the record was finished" {
   expect run.rounds() == "archive" and run.outcome() == "phone name for 52"
   run.answer("finder")
   expect run.outcome() == "phone name for 82"
+}
+
+test "a miss leaves its money for the next vendor" {
+  var run = with_finder_out(budget: 42)
+  run.gathering.answer("finder", each(:not_found, :failed("timed out")))
+  expect run.rounds() == "broker" and run.outcome() == "phone for 42"
+
+  run = with_finder_out(budget: 41)
+  run.gathering.answer("finder", :not_found)
+  expect run.rounds() == ""
+    and run.outcome() == " for 2\nphone is over budget: it would cost 40 more"
+}
+
+test "a miss leaves its money for a field that was passed over" {
+  plan = Run.new(vendors(), "phone score", 40).gathering.plan()
+  expect shown(plan.rounds) == "crm, finder" and plan.passed_over == ["score"]
+
+  var run = with_finder_out("phone score", 40)
+  run.gathering.answer("finder", :not_found)
+  expect run.rounds() == "bureau"
+  expect run.outcome() == "score for 37\nphone is over budget: it would cost 40 more"
+}
+
+test "nothing else can use the money for a lookup that may still match" {
+  var run = with_finder_out("phone score", 40)
+  expect run.gathering.spent() == 2 and run.gathering.held() == 30
+  run.gathering.set_budget(66)
+  expect run.ask() == "" and run.gathering.plan().passed_over == ["score"]
+  run.answer("finder")
+  expect run.gathering.spent() == 32 and run.gathering.held() == 0
+  expect run.rounds() == ""
+  expect run.outcome() == "phone for 32\nscore is over budget: it would cost 35 more"
+}
+
+test "a budget that a match would break is refused, until that lookup has missed" {
+  var run = with_finder_out()
+  expect run.gathering.set_budget(31) fails BudgetTooLow { budget: 31, spent: 2 }
+  expect run.gathering.set_budget(2) fails BudgetTooLow { budget: 2, spent: 2 }
+  expect "{BudgetTooLow { budget: 2, spent: 2 }}"
+    == "a budget of 2 doesn't cover the 2 already spent and the lookups that are out"
+
+  run.gathering.set_budget(32)
+  run.gathering.answer("finder", :not_found)
+  expect run.gathering.held() == 0
+  run.gathering.set_budget(2)
+}
+
+test "a miss frees its money even if its field has come from elsewhere" {
+  sources = [
+    per_match("finder", "id", "phone", 30),
+    source("crm", "id", "name", 2),
+    source("archive", "id", "name phone", 50),
+    source("bureau", "name", "score", 25),
+  ]
+
+  var run = Run.new(sources, "phone name score", 82)
+  expect run.ask() == "finder crm"
+  run.gathering.answer("crm", :not_found)
+  expect run.rounds() == "archive"
+  expect run.outcome() == "phone name for 52\nscore is over budget: it would cost 25 more"
+  run.gathering.answer("finder", each(:not_found, :failed("timed out")))
+  expect run.rounds() == "bureau" and run.outcome() == "phone name score for 77"
+}
+
+test "a miss and a match with costs as large as an Int don't overflow" {
+  most = Int.max_value()
+  sources = [per_match("a", "id", "goal", most / 2), per_match("b", "id", "goal", most / 2 + 1)]
+  var run = Run.new(sources, "goal", most / 2 + 1)
+  expect run.ask() == "a"
+  run.gathering.answer("a", :not_found)
+  expect run.rounds() == "b" and run.outcome() == "goal for {most / 2 + 1}"
 }
