@@ -1,7 +1,8 @@
 // Runs whole gatherings through the public interface, against a slow model written from the spec.
 
 import gather {
-  Answer, BudgetTooLow, Catalog, Cause, Gathering, Lookup, OverBudget, Plan, Source, Unfinished,
+  Answer, BudgetTooLow, Catalog, Cause, Gathering, Lookup, Outcome, OverBudget, Plan, Source,
+  Unfinished,
 }
 import random { Rng }
 import tasks
@@ -57,11 +58,23 @@ fn Model.missing_after(self, chosen: [Int]) -> List<Text> {
 fn Model.unreachable(self) -> List<Text> { @missing_after(@having(:unasked)) }
 
 fn Model.spent(self) -> Int {
-  @sources.sum(source => source.cost) - @having(:unasked).sum(at => @sources[at].cost)
+  var total = 0
+  for at, source in @sources {
+    status = @statuses[at]
+    if status == :found or (status != :unasked and not source.is_paid_per_match) {
+      total += source.cost
+    }
+  }
+
+  total
+}
+
+fn Model.held(self) -> Int {
+  @having(:out).filter(at => @sources[at].is_paid_per_match).sum(at => @sources[at].cost)
 }
 
 fn Model.fits(self, cost: Int) -> Bool {
-  if @budget is some(budget) { @spent() + cost <= budget } else { true }
+  if @budget is some(budget) { @spent() + @held() + cost <= budget } else { true }
 }
 
 // The cost of each set of sources that would supply all of these fields.
@@ -186,7 +199,7 @@ fn without_repeats(names: [Text]) -> List<Text> {
 fn Model.check_state(self, gathering: Gathering<Int>) {
   plan = gathering.plan()
   @check_plan(plan)
-  expect gathering.spent() == @spent() and @fits(0)
+  expect gathering.spent() == @spent() and gathering.held() == @held() and @fits(0)
   record = @wanted.filter(field => @values.has(field)).map(field => (field, @values[field]))
   expect gathering.record().into_list() == record
 
@@ -228,9 +241,9 @@ fn Model.take_round(edit self, edit gathering: Gathering<Int>) {
 
 // Sets a budget that leaves up to `most`, or now and then one that's refused.
 fn Model.change_budget(edit self, edit gathering: Gathering<Int>, edit rng: Rng, most: Size) {
-  budget = @spent() - 1 + rng.below(most + 2)
-  if budget < @spent() {
-    expect gathering.set_budget(budget) fails BudgetTooLow { .. }
+  budget = @spent() - 1 + rng.below(@held() + most + 2)
+  if budget < @spent() + @held() {
+    expect gathering.set_budget(budget) fails BudgetTooLow { spent, .. } and spent == @spent()
   } else {
     gathering.set_budget(budget)
     @budget = budget
@@ -260,6 +273,12 @@ fn Model.answer_one(edit self, edit gathering: Gathering<Int>, edit rng: Rng) {
       gathering.answer(source.name, :found(fields))
       @statuses[at] = :found
     }
+  }
+
+  // Money that's freed changes nothing if the plan is known to be the cheapest for every field.
+  is_freed = source.is_paid_per_match and source.cost > 0 and @statuses[at] != :found
+  if is_freed and @budget is not none and not (@is_exact and @left_out.is_empty()) {
+    @following = none
   }
 
   if source.gives.any(field => not @values.has(field)) { @was_short = true }
@@ -305,15 +324,27 @@ fn Model.run(edit self, edit gathering: Gathering<Int>, edit rng: Rng, most_left
   expect outcome.record.size + outcome.unreachable.size + outcome.over_budget.size == @wanted.size
 }
 
-fn run_small_world(seed: u64, search_limit: Size) {
+// Which of a catalog's sources are paid per match.
+type Billing = per_lookup | mixed | per_match
+
+fn billed(take sources: List<Source>, billing: Billing) -> List<Source> {
+  for at, edit source in sources {
+    source.is_paid_per_match = billing == :per_match or (billing == :mixed and at % 2 == 0)
+  }
+
+  sources
+}
+
+fn run_small_world(seed: u64, search_limit: Size, billing: Billing) {
   var rng = random.new(seed)
-  sources = List.filled_by(rng.below(small + 1), at => Source {
+  drawn = List.filled_by(rng.below(small + 1), at => Source {
     name: "s{at}",
     needs: some_fields(edit rng, 9, 0, 2),
     gives: some_fields(edit rng, 9, 0, 4),
     cost: rng.below(6),
   })
 
+  sources = billed(drawn, billing)
   wanted = some_fields(edit rng, 9, 1, 6)
   known = Map.of(some_fields(edit rng, 9, 0, 2), field => (field, rng.below(1000)))
   var gathering = Gathering.new(Catalog.new(sources), wanted, known, search_limit)
@@ -325,9 +356,10 @@ fn run_small_world(seed: u64, search_limit: Size) {
 
 test "gatherings agree with the model, whatever is answered and in whatever order" {
   set_time_limit(120s)
+  billing = each(Billing.per_lookup, Billing.mixed)
   for seed in 0..2000 {
-    run_small_world(u64(seed), gather.default_search_limit)
-    run_small_world(u64(seed), 0)
+    run_small_world(u64(seed), gather.default_search_limit, billing)
+    run_small_world(u64(seed), 0, billing)
   }
 }
 
@@ -348,9 +380,10 @@ fn run_with_budgets(
   field_count: Size,
   most_left: Size,
   search_limit: Size,
+  billing: Billing,
 ) -> Model {
   var rng = random.new(seed)
-  sources = tangle(edit rng, size, field_count)
+  sources = billed(tangle(edit rng, size, field_count), billing)
     .map(source => { Source { ..source, cost: source.cost / 3 } })
 
   wanted = some_fields(edit rng, field_count, field_count / 3, field_count)
@@ -365,12 +398,11 @@ fn run_with_budgets(
   model
 }
 
-test "gatherings with a changing budget agree with the model, at any search limit" {
-  set_time_limit(120s)
+fn check_changing_budgets(billing: Billing) {
   var unaffordable = 0
   for seed in 0..400 {
     for limit in [0, 1 + seed % 80, gather.default_search_limit] {
-      model = run_with_budgets(u64(seed), small, 6 + seed % 6, 7, limit)
+      model = run_with_budgets(u64(seed), small, 6 + seed % 6, 7, limit, billing)
       if not model.open_fields().is_empty() { unaffordable += 1 }
     }
   }
@@ -379,10 +411,26 @@ test "gatherings with a changing budget agree with the model, at any search limi
   expect unaffordable >= 200
 }
 
+test "gatherings with a changing budget agree with the model, at any search limit" {
+  set_time_limit(120s)
+  check_changing_budgets(:per_lookup)
+}
+
+test "budgets agree with the model when some sources are paid per match" {
+  set_time_limit(120s)
+  check_changing_budgets(:mixed)
+}
+
+test "budgets agree with the model when every source is paid per match" {
+  set_time_limit(120s)
+  check_changing_budgets(:per_match)
+}
+
 test "larger gatherings keep within a changing budget when their searches stop early" {
   set_time_limit(120s)
+  billing = each(Billing.per_lookup, Billing.mixed)
   for seed in 0..60 {
-    _ = run_with_budgets(u64(seed), 60, 40, 15, [0, 300, 3000][seed % 3])
+    _ = run_with_budgets(u64(seed), 60, 40, 15, [0, 300, 3000][seed % 3], billing)
   }
 }
 
@@ -588,6 +636,40 @@ test "the plan with no budget is followed whenever it fits, however short the se
     }
 
     expect capped.finish() == free.finish()
+  }
+}
+
+// The twins differ in how their sources are paid, and in that one has a budget. Each step gives it
+// just enough for the other's plan.
+test "paying per match changes no plan or lookup, so long as the plan fits" {
+  set_time_limit(120s)
+  for seed in 0..200 {
+    var rng = random.new(u64(seed))
+    sources = tangle(edit rng, 60, 30)
+    catalog = Catalog.new(billed(sources, :mixed))
+    wanted = some_fields(edit rng, 30, 8, 20)
+    limit = [0, 1000][seed % 2]
+    var plain = Gathering<Int>.new(Catalog.new(sources), wanted, Map(), limit)
+    var matched = Gathering<Int>.new(catalog, wanted, Map(), limit)
+    var out = List<Text>(), saved = 0
+    loop {
+      plan = plain.plan()
+      matched.set_budget(plain.spent() - saved + plan.cost)
+      expect matched.plan() == plan
+      round = plain.next_round()
+      expect matched.next_round() == round
+      out += (round else []).map(lookup => lookup.source)
+      rng.shuffle(edit out)
+      source = catalog.sources[out.pop() else break]
+      is_match = rng.below(4) > 0
+      fields = Map.of(source.gives, field => (field, 0))
+      answer: Answer<Int> = if is_match { :found(fields) } else { :not_found }
+      plain.answer(source.name, answer)
+      matched.answer(source.name, answer)
+      if source.is_paid_per_match and not is_match { saved += source.cost }
+    }
+
+    expect matched.finish() == Outcome { ..plain.finish(), spent: plain.spent() - saved }
   }
 }
 
