@@ -48,5 +48,9 @@ fn main() {
     for size in [30, 100, 300, 1000, 10_000] {
       for workload in [wide(size), tangle(size)] { measure(workload, failing, budget_percent: 50) }
     }
+
+    for size in [1000, 10_000] {
+      measure(tangle(size).partly_per_match(), failing, budget_percent: 50)
+    }
   }
 }

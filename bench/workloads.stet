@@ -5,6 +5,13 @@ import random
 
 pub data Workload { title: Text, sources: List<Source>, wanted: List<Text> }
 
+// The same catalog, with every second source paid per match.
+pub fn Workload.partly_per_match(self) -> Workload {
+  var sources = copy @sources
+  for at, edit source in sources { source.is_paid_per_match = at % 2 == 0 }
+  Workload { title: "{@title}, partly paid per match,", sources, wanted: @wanted }
+}
+
 // Each source needs the field that the one after it gives, so a plan has a round for each.
 pub fn chain(size: Size) -> Workload {
   sources = List.filled_by(size, at => Source {

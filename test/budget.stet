@@ -22,8 +22,9 @@ fn run(workload: Workload, search_limit: Size, budget: Int?, failing: Size = 0) 
     for lookup in round {
       source = catalog.sources[lookup.source]
       lookups += 1
-      paid += source.cost
-      if failing > 0 and lookups % failing == 0 {
+      is_down = failing > 0 and lookups % failing == 0
+      if not (is_down and source.is_paid_per_match) { paid += source.cost }
+      if is_down {
         gathering.answer(source.name, :failed("down"))
       } else {
         gathering.answer(source.name, :found(Map.of(source.gives, field => (field, 0))))
@@ -50,6 +51,7 @@ fn check(workload: Workload, search_limit: Size) -> Duration {
   free = run(workload, search_limit, none)
   ensure(run(workload, search_limit, cost) == free, "a budget that just fits changes nothing")
   _ = run(workload, search_limit, cost / 2, failing: 10)
+  _ = run(workload.partly_per_match(), search_limit, cost / 2, failing: 10)
 
   started = Clock.monotonic()
   half = run(workload, search_limit, cost / 2).outcome

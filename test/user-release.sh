@@ -37,12 +37,21 @@ fn main() {
   var capped = Gathering<$1>.new(catalog, ["score"], Map.of_pairs([("id", value)]))
   capped.set_budget(10)
   for quote in capped.finish().over_budget { Console.print("{quote}, with {capped.spent()} spent") }
+
+  vendors = Catalog.new([Source { ..bureau, is_paid_per_match: true }])
+  var billed = Gathering<$1>.new(vendors, ["score"], Map.of_pairs([("id", value)]))
+  _ = billed.next_round()
+  Console.print("{billed.held()} held")
+  billed.answer("bureau", :not_found)
+  Console.print("{billed.spent()} spent on a miss")
 }
 EOF
   stet release
   test "$(out/main)" = "cost 1
 email; 1 unreachable
-score is over budget: it would cost 150 more, with 0 spent"
+score is over budget: it would cost 150 more, with 0 spent
+150 held
+0 spent on a miss"
 }
 
 release_with Text '"ada"'
