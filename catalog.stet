@@ -125,6 +125,14 @@ internal spec fn Catalog.has_each_once(self, names: [Text]) -> Bool {
 
 internal spec fn Catalog.price(self, name: Text) -> Int { @sources.get(name)?.cost else 0 }
 
+internal spec fn Catalog.pays_per_match(self, name: Text) -> Bool {
+  @sources.get(name) is some(source) and source.is_paid_per_match
+}
+
+internal spec fn Catalog.price_to_ask(self, name: Text) -> Int {
+  if @pays_per_match(name) { 0 } else { @price(name) }
+}
+
 internal proof fn prices_fit(catalog: Catalog, names: [Text]) {
   require catalog.has_each_once(names)
   claim names.sum(name => catalog.price(name)) <= Int.max_value()

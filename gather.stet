@@ -14,7 +14,7 @@ must terminate
 import ./catalog as catalogs
 import ./gaps { Ending }
 import ./planning { Choice, Reached, Selection, unpaid }
-import ./proofs/lists { keys_of_map, keys_of_set }
+import ./proofs/lists { has_no_repeats, keys_of_map, keys_of_set, part_costs_less }
 import ./reach
 
 part proofs/gather
@@ -105,8 +105,9 @@ pub type Gathering<V: Owned + Copy> {
     @catalog.sources.get(name) is some(source) and every key in source.needs { @values.has(key) }
   }
   claim every name, _ in @endings { @asked.has(name) }
-  claim @total_spent == @asked.keys().sum(name => @catalog.price(name))
-  claim @total_spent >= 0 and @can_afford(0)
+  claim @total_spent == @asked.keys().sum(name => charge(@catalog, @endings, name))
+  claim @committed == @total_spent + @asked.keys().sum(name => hold(@catalog, @endings, name))
+  claim 0 <= @total_spent <= @committed and @can_afford(0)
   // The plan with no budget leads to every wanted field that can still be had, and is followed only
   // if it fits.
   claim if @choice is some(choice) { @is_whole(choice) }
@@ -138,7 +139,7 @@ pub fn Gathering.new(
 
 // Sets the most that the whole gathering may spend, and has the fields chosen again from the first.
 pub fn Gathering.set_budget(edit self, budget: Int) fails BudgetTooLow {
-  claim succeeds == (budget >= old @total_spent)
+  claim succeeds == (budget >= old @committed)
   claim if fails { identical(self, old self) }
   claim if succeeds {
     identical(self, Gathering { ..old self, budget, course: :undecided })
@@ -152,14 +153,18 @@ pub fn Gathering.set_budget(edit self, budget: Int) fails BudgetTooLow {
 // Returns what has been charged so far. A lookup is charged for when it's handed out, or if its
 // source is paid per match, when it's answered as found.
 pub fn Gathering.spent(self) -> Int {
-  claim result == @asked.keys().sum(name => @catalog.price(name))
+  claim result == @asked.keys().sum(name => charge(@catalog, @endings, name))
 
   @total_spent
 }
 
 // Returns what the lookups that are out will still be charged if they all match. A budget keeps
 // that much back for them.
-pub fn Gathering.held(self) -> Int { left_of(@committed, @total_spent) }
+pub fn Gathering.held(self) -> Int {
+  claim result == @asked.keys().sum(name => hold(@catalog, @endings, name))
+
+  left_of(@committed, @total_spent)
+}
 
 // Returns the lookups that are still to be requested, if every source from now on answers in full.
 pub fn Gathering.plan(self) -> Plan {
@@ -253,9 +258,7 @@ fn Gathering.choose(self, expected: Set<Text>) -> Choice {
 }
 
 fn Gathering.select(self, expected: Set<Text>, whole: Choice, left: Int) -> Selection {
-  proved require @is_expected(expected)
-    and @budget is some(budget)
-    and left == budget - @total_spent
+  proved require @is_expected(expected) and @budget is some(budget) and left == budget - @committed
   claim @can_follow(result) and not @has_used_up(result)
 
   selection = planning.select(@catalog, @missing(), expected, @asked, whole, left, @search_limit)
@@ -296,9 +299,10 @@ pub fn Gathering.next_round(edit self) -> List<Lookup<V>>? {
       or (result is some(round) and any lookup in round { lookup.source == source })
   }
 
-  // What's spent is the cost of what's handed out.
+  // All that's handed out counts against the budget, and is spent unless it's paid per match.
+  claim @committed == old @committed + (result else []).sum(lookup => @catalog.price(lookup.source))
   claim @total_spent
-    == old @total_spent + (result else []).sum(lookup => @catalog.price(lookup.source))
+    == old @total_spent + (result else []).sum(lookup => @catalog.price_to_ask(lookup.source))
 
   claim identical(@values, old @values) and identical(@endings, old @endings)
   claim @budget == old @budget
@@ -322,12 +326,14 @@ pub fn Gathering.next_round(edit self) -> List<Lookup<V>>? {
       @asked.has(each) or any key in @catalog.sources[each].needs { not @values.has(key) }
     }
 
-    invariant @total_spent == @asked.keys().sum(each => @catalog.price(each))
+    invariant @total_spent == @asked.keys().sum(each => charge(@catalog, @endings, each))
+    invariant @committed == @total_spent + @asked.keys().sum(each => hold(@catalog, @endings, each))
+    invariant @committed == before.committed + lookups.sum(lookup => @catalog.price(lookup.source))
     invariant @total_spent
-      == before.total_spent + lookups.sum(lookup => @catalog.price(lookup.source))
-    invariant @total_spent >= before.total_spent
-    invariant @total_spent + unpaid(@catalog, planned, @asked)
-      == before.total_spent + unpaid(@catalog, planned, before.asked)
+      == before.total_spent + lookups.sum(lookup => @catalog.price_to_ask(lookup.source))
+    invariant 0 <= @total_spent <= @committed and @committed >= before.committed
+    invariant @committed + unpaid(@catalog, planned, @asked)
+      == before.committed + unpaid(@catalog, planned, before.asked)
 
     if @asked.has(name) { continue }
     source = @catalog.source(name)
@@ -335,7 +341,7 @@ pub fn Gathering.next_round(edit self) -> List<Lookup<V>>? {
     spec earlier = @asked
     @asked.add(name)
     proof asking_pays(@catalog, planned, earlier, @asked, name)
-    proof catalogs.prices_fit(@catalog, @asked.keys())
+    proof totals_fit(@catalog, @endings, @asked.keys())
     add_cost(edit @committed, source.cost)
     if not source.is_paid_per_match { add_cost(edit @total_spent, source.cost) }
     lookups.push(Lookup { source: name, keys: pick(@values, source.needs) })
@@ -367,6 +373,15 @@ pub fn Gathering.answer(edit self, source: Str, take answer: Answer<V>) fails An
   claim every name, ending in old @endings { @endings.get(name) == ending }
   claim identical(@asked, old @asked) and @budget == old @budget
 
+  // An answer is charged for only if it's a match, and its source is paid per match.
+  claim @total_spent
+    == old @total_spent
+      + if succeeds and @catalog.pays_per_match(source) and old answer is :found(_) {
+        @catalog.price(source)
+      } else {
+        0
+      }
+
   // The only new values are this answer's, for fields that its source gives.
   claim if succeeds {
     every field: Text {
@@ -388,6 +403,7 @@ pub fn Gathering.answer(edit self, source: Str, take answer: Answer<V>) fails An
   if @endings.has(source) { fail :already_answered(source) }
 
   declared = @catalog.source(source)
+  proof holds_cover(@catalog, @endings, @asked.keys(), source)
   if declared.is_paid_per_match {
     if answer is :found(_) {
       add_cost(edit @total_spent, declared.cost)
@@ -409,6 +425,7 @@ pub fn Gathering.answer(edit self, source: Str, take answer: Answer<V>) fails An
   }
 
   lacking = promised.filter(field => not @values.has(field))
+  proof answering_settles(@catalog, before.endings, @endings, @asked.keys(), source)
   proof lost_stays_lost(before, source, @values, @endings)
   proof answering_keeps_plans(before, source, @values, @endings, lacking)
   if @choice is some(choice) and choice.relies_on_any(lacking) { @choice = none }
@@ -575,7 +592,18 @@ internal spec fn Gathering.is_under(self, catalog: Catalog, budget: Int?) -> Boo
 }
 
 spec fn Gathering.can_afford(self, cost: Int) -> Bool {
-  if @budget is some(budget) { @total_spent + cost <= budget }
+  if @budget is some(budget) { @committed + cost <= budget }
+}
+
+// What a source that's been asked has charged so far.
+spec fn charge(catalog: Catalog, endings: Map<Text, Ending>, name: Text) -> Int {
+  is_due = not catalog.pays_per_match(name) or endings.get(name) is some(:found)
+  if is_due { catalog.price(name) } else { 0 }
+}
+
+// What it may still charge.
+spec fn hold(catalog: Catalog, endings: Map<Text, Ending>, name: Text) -> Int {
+  if catalog.pays_per_match(name) and not endings.has(name) { catalog.price(name) } else { 0 }
 }
 
 // Whether every wanted field is known or unreachable, or else none of the others was taken.

@@ -27,29 +27,50 @@ pub fn sources_asked(edit gathering: Gathering<Text>, calls: [Call]) -> List<Tex
   sources
 }
 
-// Whatever the sources answer, and whatever the search limit, the lookups that are handed out cost
-// no more in all than the last budget that was accepted. This returns their sources, and that
-// budget.
+// The sources that have charged, what the gathering says it has spent, and the last budget that it
+// accepted.
+pub data Account { invoices: List<Text>, spent: Int, budget: Int? }
+
+// Keeps the invoices as the sources would: one for each lookup that's handed out, or if its source
+// is paid per match, for each that's answered as found. Whatever the sources answer, and whatever
+// the search limit, the total spent is their sum, and is within the budget. That covers lookups
+// that are out, since the calls could go on to answer them.
 pub fn paid_with_budget(
   catalog: Catalog,
   wanted: [Text],
   known: Map<Text, Text>,
   search_limit: Size,
   calls: [Call],
-) -> (List<Text>, Int?) {
-  claim if result.1 is some(budget) { result.0.sum(source => catalog.price(source)) <= budget }
+) -> Account {
+  claim result.spent == result.invoices.sum(source => catalog.price(source))
+  claim if result.budget is some(budget) {
+    result.invoices.sum(source => catalog.price(source)) <= budget
+  }
 
   var gathering = Gathering.new(catalog, wanted, known, search_limit)
-  var sources = List<Text>(), accepted: Int? = none
+  var invoices = List<Text>(), accepted: Int? = none
   for call in calls {
     invariant gathering.is_under(catalog, accepted)
-    invariant gathering.spent() == sources.sum(source => catalog.price(source))
+    invariant gathering.spent() == invoices.sum(source => catalog.price(source))
 
     match call {
       :next_round => if gathering.next_round() is some(round) {
-        sources.append(round.map(lookup => lookup.source))
+        asked = round.map(lookup => lookup.source)
+        proof only_the_rest_charge(catalog, asked)
+        due = asked.filter(source => not is_per_match(catalog, source))
+        prove asked.sum(source => catalog.price_to_ask(source))
+          == round.sum(lookup => catalog.price_to_ask(lookup.source))
+        prove due.sum(source => catalog.price(source))
+          == asked.sum(source => catalog.price_to_ask(source))
+        prove gathering.spent()
+          == invoices.sum(source => catalog.price(source))
+            + due.sum(source => catalog.price(source))
+        invoices.append(due)
       }
-      :answer(source, answer) => gathering.answer(source, answer) catch _ { continue }
+      :answer(source, answer) => {
+        gathering.answer(source, answer) catch _ { continue }
+        if answer is :found(_) and is_per_match(catalog, source) { invoices.push(source) }
+      }
       :set_budget(budget) => {
         gathering.set_budget(budget) catch _ { continue }
         accepted = budget
@@ -57,7 +78,20 @@ pub fn paid_with_budget(
     }
   }
 
-  (sources, accepted)
+  Account { invoices, spent: gathering.spent(), budget: accepted }
+}
+
+fn is_per_match(catalog: Catalog, name: Str) -> Bool {
+  catalog.sources.get(name) is some(source) and source.is_paid_per_match
+}
+
+proof fn only_the_rest_charge(catalog: Catalog, asked: [Text]) {
+  claim asked.sum(source => catalog.price_to_ask(source))
+    == asked
+      .filter(source => not is_per_match(catalog, source))
+      .sum(source => catalog.price(source))
+
+  if asked.size > 0 { only_the_rest_charge(catalog, asked[..asked.size - 1]) }
 }
 
 // The README's loop comes to an end, every answer is accepted, and then the record can be finished.

@@ -29,7 +29,7 @@ spec fn Gathering.is_whole(self, choice: Choice) -> Bool {
 // Whether a selection fits the budget and leads to the fields taken, or has priced all the others.
 spec fn Gathering.can_follow(self, selection: Selection) -> Bool {
   @budget is some(budget)
-    and selection.is_within(@catalog, @asked, budget - @total_spent)
+    and selection.is_within(@catalog, @asked, budget - @committed)
     and (every field in selection.taken { @is_coming(selection.choice.sources, field) })
     and if selection.taken.is_empty() {
       every field in @wanted { selection.prices.has(field) or not @is_open(field) }
@@ -109,6 +109,58 @@ proof fn asking_pays(
 
   if planned.size > 0 {
     asking_pays(catalog, planned[..planned.size - 1], before, after, name)
+  }
+}
+
+// What's spent and held is no more than the cost of all that's been asked, so it fits in an Int.
+proof fn totals_fit(catalog: Catalog, endings: Map<Text, Ending>, asked: [Text]) {
+  require catalog.has_each_once(asked)
+  claim asked.sum(name => charge(catalog, endings, name))
+      + asked.sum(name => hold(catalog, endings, name))
+    <= Int.max_value()
+
+  catalogs.prices_fit(catalog, asked)
+  prove asked.sum(name => charge(catalog, endings, name))
+      + asked.sum(name => hold(catalog, endings, name))
+    <= asked.sum(name => catalog.price(name))
+}
+
+// There's enough held to pay for any one match, or to free for a miss.
+proof fn holds_cover(catalog: Catalog, endings: Map<Text, Ending>, asked: [Text], source: Text) {
+  require asked.has(source)
+  claim hold(catalog, endings, source) <= asked.sum(name => hold(catalog, endings, name))
+
+  part_costs_less([source], asked, name => hold(catalog, endings, name))
+}
+
+// An answer changes only what its own source has charged and may still charge.
+proof fn answering_settles(
+  catalog: Catalog,
+  before: Map<Text, Ending>,
+  after: Map<Text, Ending>,
+  asked: [Text],
+  source: Text,
+) {
+  require has_no_repeats(asked), asked.has(source)
+  require every name: Text { name == source or after.get(name) == before.get(name) }
+  claim asked.sum(name => charge(catalog, after, name)) - charge(catalog, after, source)
+    == asked.sum(name => charge(catalog, before, name)) - charge(catalog, before, source)
+  claim asked.sum(name => hold(catalog, after, name)) - hold(catalog, after, source)
+    == asked.sum(name => hold(catalog, before, name)) - hold(catalog, before, source)
+
+  if asked.find(source) is some(at) {
+    sum_differs_at(
+      asked,
+      at,
+      name => charge(catalog, after, name),
+      name => charge(catalog, before, name),
+    )
+    sum_differs_at(
+      asked,
+      at,
+      name => hold(catalog, after, name),
+      name => hold(catalog, before, name),
+    )
   }
 }
 
