@@ -14,7 +14,7 @@ must terminate
 import ./catalog as catalogs
 import ./gaps { Ending }
 import ./planning { Choice, Reached, Selection, unpaid }
-import ./proofs/lists { has_no_repeats, keys_of_map, keys_of_set, part_costs_less }
+import ./proofs/lists { has_no_repeats, keys_of_map, keys_of_set }
 import ./reach
 
 part proofs/gather

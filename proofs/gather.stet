@@ -129,8 +129,6 @@ proof fn totals_fit(catalog: Catalog, endings: Map<Text, Ending>, asked: [Text])
 proof fn holds_cover(catalog: Catalog, endings: Map<Text, Ending>, asked: [Text], source: Text) {
   require asked.has(source)
   claim hold(catalog, endings, source) <= asked.sum(name => hold(catalog, endings, name))
-
-  part_costs_less([source], asked, name => hold(catalog, endings, name))
 }
 
 // An answer changes only what its own source has charged and may still charge.
@@ -182,7 +180,6 @@ proof fn asking_keeps_coming<V: Owned + Copy>(
   }
 
   keys_of_set(before.asked)
-  keys_of_set(asked)
   spec were_to_answer = (before.asked.keys() + planned).filter(name => not answered.has(name))
   spec to_answer = (asked.keys() + planned).filter(name => not answered.has(name))
   prove every name in were_to_answer { to_answer.has(name) }
@@ -293,11 +290,6 @@ proof fn answering_keeps_plans<V: Owned + Copy>(
     lost_stays_lost(before, source, values, endings)
     if before.choice is some(kept) {
       answering_keeps_coming(before, source, values, endings, kept.sources)
-      prove every field in before.wanted {
-        if reach.could_supply(catalog, values.keys(), endings.keys(), field) {
-          before.is_coming(kept.sources, field) and not lacking.has(field)
-        }
-      }
     }
   }
 
@@ -309,7 +301,7 @@ proof fn answering_keeps_plans<V: Owned + Copy>(
   } by {
     if before.course is :in_part(kept) {
       answering_keeps_coming(before, source, values, endings, kept.choice.sources)
-      prove every field in kept.taken { not lacking.has(field) } by { keys_of_set(kept.taken) }
+      prove every field in kept.taken { not lacking.has(field) }
     }
   }
 }
@@ -357,9 +349,7 @@ proof fn answering_keeps_coming<V: Owned + Copy>(
   } by {
     // The fields that were left out would have let no other planned source go ahead.
     spec in_full = Reached { fields: reached.fields + gives }
-    prove every field: Text { before.is_bringing(source, field) == gives.has(field) }
     prove every field, _ in values { reached.fields.has(field) }
-    prove every name in to_answer { before.asked.has(name) or planned.has(name) }
     prove every name in before.asked {
       catalog.sources.get(name) is some(each)
         and every key in each.needs { reached.fields.has(key) }
