@@ -68,8 +68,22 @@ The CRM failed, and going around it didn't fit in 4, so the email wasn't bought 
 
 - Each wanted field in turn is taken if some plan for it and those already taken fits what's left. Otherwise it's passed over. The plan is the cheapest for the fields taken.
 - After a setback or a new budget, the fields are chosen again from the first. Nothing is held back for fallbacks.
-- A lookup's cost is spent when it's handed out, whatever it answers.
+- A lookup's cost is spent when it's handed out, whatever it answers, unless its source is paid per match.
 - A field's `price` is the lowest further cost of getting it alone, with its keys. If the search stopped early, `is_lowest` is false, and the text says "at most".
+
+## Paying per match
+
+If a vendor bills only for lookups that find something, declare it with `is_paid_per_match`:
+
+```stet
+Source { name: "finder", needs: ["email"], gives: ["phone"], cost: 30, is_paid_per_match: true }
+```
+
+- Its cost is spent when you answer `:found`, even with none of its fields. `:not_found` and `:failed` cost nothing.
+- Plans and prices count it at its full cost, and it gets no preference.
+- While its lookup is out, its cost is *held*. It isn't spent, but other lookups can't use it, so a match never breaks the budget. What's left is the budget less `spent()` and `held()`.
+- A miss frees that money, and the fields are chosen again from the first.
+- An outcome has what's been charged so far. To be sure that it's final, answer every lookup before you call `finish`.
 
 ## Calls
 
@@ -77,8 +91,9 @@ The CRM failed, and going around it didn't fit in 4, so the email wasn't bought 
 |-|-|
 | `Catalog.new(sources)` | Checks the sources. A source needs all of its `needs`, and its `cost` is 1 unless you say otherwise. It fails on a repeated name, a negative cost, or costs whose total overflows an Int. One catalog can serve many gatherings. |
 | `Gathering<V>.new(catalog, wanted, known)` | Starts on one record, from the values that you already have. |
-| `set_budget(budget)` | Sets or changes the budget, at any time. It fails with `BudgetTooLow`, and changes nothing, if that's below what's spent. |
-| `spent()` | Returns the cost of all the lookups that have been handed out. |
+| `set_budget(budget)` | Sets or changes the budget, at any time. It fails with `BudgetTooLow`, and changes nothing, if that's below `spent() + held()`. |
+| `spent()` | Returns what has been charged so far. |
+| `held()` | Returns what the lookups that are out will still be charged if they all match. It's 0 unless a source is paid per match. |
 | `plan()` | Shows the `rounds` that are still to come and their `cost`, if every source answers in full, and the fields that are `passed_over`. Each lookup is in the earliest round that it could be made in. |
 | `next_round()` | Hands out the lookups that can be made now, or none. You can make them at the same time, and call it again before they've all been answered. |
 | `answer(source, answer)` | Takes `:found(fields)`, `:not_found` or `:failed(reason)`. Some fields may be missing, and those that the source wasn't declared to give are ignored. It fails unless that lookup is out. If you want to retry a call, do so before you answer. |
@@ -89,7 +104,7 @@ A gathering is a value, so a copy of one doesn't know what the original has aske
 
 ## Costs
 
-A plan has the lowest total cost that the search finds, counting a source once however many fields or keys it gives. Finding the lowest is NP-hard, so the search stops after about `search_limit` steps, an optional last argument of `Gathering.new`. A source with many fields counts for more steps, so the default allows some tens of milliseconds however wide the sources are. The first plan is found whatever the limit, and its time comes on top. If the search stopped early, `plan().is_cheapest` is false, and a plan with no budget still covers every field that can be reached. Once `next_round` has started on a plan, a new search is made only after an answer lacks a field that's wanted, or that a planned lookup needs as a key.
+A plan has the lowest total cost that the search finds, counting a source once however many fields or keys it gives. Finding the lowest is NP-hard, so the search stops after about `search_limit` steps, an optional last argument of `Gathering.new`. A source with many fields counts for more steps, so the default allows some tens of milliseconds however wide the sources are. The first plan is found whatever the limit, and its time comes on top. If the search stopped early, `plan().is_cheapest` is false, and a plan with no budget still covers every field that can be reached. Once `next_round` has started on a plan, a new search is made only after an answer lacks a field that's wanted, or that a planned lookup needs as a key, or frees money when the budget is short.
 
 These are the times for a whole gathering in bench/main.stet, with sources that overlap at random and no failures:
 
@@ -111,6 +126,8 @@ These are the times for a whole gathering and its outcome on the same catalogs, 
 | 1,000 | 200 | 30 ms | 65 ms | 0.16 s | best found | lowest |
 | 10,000 | 2,000 | 80 ms | 0.2 s | 0.4 s | best found | lowest |
 
+They take about as long when every second source is paid per match.
+
 Very long chains are costly:
 
 - A search's time grows with the square of the plan's length, so a single chain of 10,000 sources takes 6 s. Pricing every field of such a chain takes about half as long again.
@@ -121,7 +138,8 @@ Very long chains are costly:
 
 - A lookup is never requested before its keys are known, and it carries just those keys' values.
 - No source is asked twice in one gathering, whatever it answered.
-- The lookups that are handed out never cost more in all than the budget, whatever the sources answer and whatever the search limit. `spent` is their cost, and a budget is refused exactly when it's below that.
+- A source that's paid per match adds its cost to `spent` once if it's answered as found, and never otherwise. Any other adds its cost once, when it's handed out. `held` is the cost of the lookups that are out and paid per match.
+- What's spent and held is never more than the budget, whatever the sources answer and whatever the search limit. A budget is refused exactly when it's below that.
 - The rounds go on until the record can be finished. `next_round` returns none only if `finish` would succeed or a lookup is still out. So a loop like the one above ends, has every answer accepted and gets its outcome, whatever the sources answer, the budget and the search limit.
 - A wanted field is reported as unreachable exactly when it isn't known and no chain of sources that haven't yet answered could supply it, at any cost. No later answer makes it reachable again.
 - A gap has at least one cause, and each is true: it says how that source's lookup really ended, or names keys that the source needs and that can't be had.
@@ -149,13 +167,13 @@ These are compared with a slow model after each step of thousands of random gath
 - That a gap's causes are the ones that bear on its field, and that none is missing.
 - The order of the record, the gaps, their causes and each round.
 
-Budgets are compared with the same model, in 1,200 gatherings of 9 sources whose budgets keep changing, at search limits from 0 to the default:
+Budgets are compared with the same model, in 3,600 gatherings of 9 sources whose budgets keep changing, at search limits from 0 to the default, with none, half or all of the sources paid per match:
 
 - That the fields taken are the ones that the rule gives, if the plan is called the cheapest, and that `finish` names those that are missing.
 - That each price is the cost of a real way to its field, and is the lowest if it says so.
 - The order of the fields that are passed over or over budget.
 
-The fields taken and the prices are also compared with the exact answer for up to 100 sources that share 10 fields. That the plan with no budget is followed when it fits is tested against a twin with no budget, on 60 sources.
+The fields taken and the prices are also compared with the exact answer for up to 100 sources that share 10 fields. That the plan with no budget is followed when it fits is tested against a twin with no budget, on 60 sources. So is that paying per match changes no plan or lookup while that plan fits.
 
 A plan that's called the cheapest is compared with every subset of up to 10 sources, and with the exact answer for up to 100 sources that share 10 fields, at costs of every size. With 30 fields, it's only compared with the plans for the same sources in other orders. Which reason a refused catalog is given, and the wording of messages, rest on examples.
 
