@@ -138,24 +138,25 @@ Very long chains are costly:
 
 - A lookup is never requested before its keys are known, and it carries just those keys' values.
 - No source is asked twice in one gathering, whatever it answered.
-- A source that's paid per match adds its cost to `spent` once if it's answered as found, and never otherwise. Any other adds its cost once, when it's handed out. `held` is the cost of the lookups that are out and paid per match.
-- What's spent and held is never more than the budget, whatever the sources answer and whatever the search limit. A budget is refused exactly when it's below that.
-- The rounds go on until the record can be finished. `next_round` returns none only if `finish` would succeed or a lookup is still out. So a loop like the one above ends, has every answer accepted and gets its outcome, whatever the sources answer, the budget and the search limit.
+- A source that's paid per match adds its cost to `spent` once if it's answered as found, and never otherwise. Any other adds its cost once, when it's handed out. `held` is the total cost of the lookups that are paid per match and haven't been answered.
+- What's spent and held is never more than the budget, whatever the sources answer and whatever the search limit. A new budget is refused exactly when it's below what's spent and held.
+- The rounds go on until the record can be finished. `next_round` returns none only if `finish` would succeed or a lookup is still out. So the loop in the first example always ends with an outcome, and none of its answers is refused. That's so with any answers, budget and search limit.
 - A wanted field is reported as unreachable exactly when it isn't known and no chain of sources that haven't yet answered could supply it, at any cost. No later answer makes it reachable again.
-- A gap has at least one cause, and each is true: it says how that source's lookup really ended, or names keys that the source needs and that can't be had.
+- A gap has at least one cause, and each is true: it says how a source's lookup really ended, names keys that a source needs and that can't be had, or says that no source gives a field.
 - With no budget, `finish` succeeds exactly when every wanted field is known or unreachable.
-- An outcome has each wanted field in just one place. The record has those that are known and no others, and a field is over budget exactly when it's missing and could still be supplied. Each price is more than what's left. Which fields are taken, and that a price is right, are only tested.
+- An outcome has each wanted field in just one place. The record has those that are known, and no others. Those that are lost for good are listed as unreachable, and the rest as over budget, each with a price that's more than what's left.
 - A value comes from you or from a source that was declared to give it, and is never replaced.
 - A catalog is refused only for a repeated name, a negative cost, or costs whose total overflows. Otherwise it has just the sources that you declared.
 - No call panics or loops forever. No index is out of range, and no sum of costs overflows.
 
 ### Where the proofs stop
 
-- They're checked for values of type Text and Int, and those about a whole run of calls for Text.
+- They don't show that your money is well spent. It's only tested that a plan is the cheapest, that fields are taken in your order, that a price is right, and that a field that's called over budget really wouldn't fit.
+- The rules about one call are proved for values of type Text and Int. Those about a series of calls are proved just for Text.
 - They're about one gathering, and not copies of it.
 - They don't cover running out of memory, or say how long a call takes.
-- They take the standard library's word that a sort asks only for the keys of its own items.
-- The planner's indexes are still tested at run time, though they're proved not to fail. If your own code says `must not panic`, Stet counts those tests against it, so use `must only panic explicitly` there.
+- They trust a few parts of Stet's standard library, such as sorting, to work as documented.
+- The package still checks some indexes at run time, though those checks are proved never to fail. Stet counts them as possible panics in your own code, so write `must only panic explicitly` there, and not `must not panic`.
 
 ## What's only tested
 
