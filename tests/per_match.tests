@@ -154,3 +154,70 @@ test "a miss and a match with costs as large as an Int don't overflow" {
   run.gathering.answer("a", :not_found)
   expect run.rounds() == "b" and run.outcome() == "goal for {most / 2 + 1}"
 }
+
+// Only dialer has a use for finder's phone, and it needs crm's email too.
+fn with_dialer(take finder: Source = per_match("finder", "id", "phone", 30)) -> List<Source> {
+  [
+    source("crm", "id", "name email", 2),
+    finder,
+    source("dialer", "phone email", "carrier", 1),
+    source("bureau", "name", "score", 35),
+  ]
+}
+
+const no_carrier =
+  "carrier is unreachable: dialer needs email to give carrier; crm answered without email"
+
+fn with_finder_not_needed() -> Run {
+  var run = Run.new(with_dialer(), "carrier score", 40)
+  expect run.ask() == "crm finder" and run.refusal() == "still gathering carrier"
+  run.answer("crm", without: "email")
+  expect run.ask() == "" and run.refusal() == "still waiting for finder"
+  run
+}
+
+test "finishing waits for money that's held, so the total has a late match" {
+  var run = with_finder_not_needed()
+  run.answer("finder")
+  expect run.outcome() == " for 32\n{no_carrier}\nscore is over budget: it would cost 35 more"
+}
+
+test "finishing waits for money that's held, so a late miss can buy a field" {
+  var run = with_finder_not_needed()
+  run.gathering.answer("finder", :not_found)
+  expect run.rounds() == "bureau" and run.outcome() == "score for 37\n{no_carrier}"
+}
+
+fn with_carrier_lost(finder: Source) -> Run {
+  var run = Run.new(with_dialer(finder), "carrier", none)
+  expect run.ask() == "crm finder"
+  run.answer("crm", without: "email")
+  run
+}
+
+test "with no budget too, finishing waits for just those lookups that hold money" {
+  var run = with_carrier_lost(per_match("finder", "id", "phone", 30))
+  expect run.refusal() == "still waiting for finder"
+  run.gathering.answer("finder", :failed("down"))
+  expect run.gathering.finish().spent == 2
+
+  expect with_carrier_lost(source("finder", "id", "phone", 30)).gathering.finish().spent == 32
+  expect with_carrier_lost(per_match("finder", "id", "phone", 0)).gathering.finish().spent == 2
+}
+
+test "the lookups that hold money are named in the order declared, not the order handed out" {
+  sources = [
+    per_match("late", "key", "a", 3),
+    per_match("early", "id", "b", 4),
+    source("login", "id", "key"),
+    source("crm", "id", "c"),
+    source("joiner", "a b c", "goal"),
+  ]
+
+  var run = Run.new(sources, "goal", none)
+  expect run.ask() == "early login crm"
+  run.answer("login")
+  expect run.ask() == "late"
+  run.gathering.answer("crm", :not_found)
+  expect run.refusal() == "still waiting for late, early"
+}

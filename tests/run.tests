@@ -39,3 +39,9 @@ pub fn Run.outcome(self) -> Text {
   lines = outcome.unreachable.map(gap => "\n{gap}") + outcome.over_budget.map(price => "\n{price}")
   "{outcome.record.keys().join(" ")} for {outcome.spent}{lines.join("")}"
 }
+
+// Returns the words with which finishing is refused.
+pub fn Run.refusal(self) -> Text? {
+  _ = @gathering.finish() catch e { return "{e}" }
+  none
+}
