@@ -481,7 +481,7 @@ pub fn Gathering.finish(self) -> Outcome<V> fails Unfinished {
   // After a setback or a new budget, it may take a new choice to learn that nothing more fits.
   claim if @budget is none or @is_decided() { succeeds == @can_finish() }
   claim succeeds or not @can_finish()
-  claim if succeeds { result.spent == @total_spent }
+  claim if succeeds { result.spent == @total_spent and @held() == 0 }
   claim if succeeds { is_part_of(result.record, @values, @wanted) }
   claim if succeeds {
     every gap in result.unreachable { not @could_supply(gap.field) and @is_truly_explained(gap) }

@@ -120,6 +120,23 @@ pub fn run_to_the_end(
   gathering.finish()
 }
 
+// Once there's an outcome, no answer to a lookup that's still out changes its total.
+pub fn totals_around(
+  take gathering: Gathering<Text>,
+  late_answers: [(Text, Answer<Text>)],
+) -> (Int, Int) {
+  claim if succeeds { result.0 == result.1 }
+
+  total = gathering.finish().spent
+  for (source, answer) in late_answers {
+    invariant gathering.spent() == total and gathering.held() == 0
+
+    gathering.answer(source, answer) catch _ { continue }
+  }
+
+  (total, gathering.spent())
+}
+
 // Whatever happens on the way, a finished record has only fields that were asked for, and every
 // other field that was asked for is reported as either unreachable or over budget.
 pub fn outcome_after(

@@ -6,6 +6,7 @@ import gather {
 }
 import random { Rng }
 import tasks
+import ./run { refusal_of }
 
 type Status = unasked | out | found | not_found | failed
 
@@ -69,9 +70,11 @@ fn Model.spent(self) -> Int {
   total
 }
 
-fn Model.held(self) -> Int {
-  @having(:out).filter(at => @sources[at].is_paid_per_match).sum(at => @sources[at].cost)
+fn Model.holders(self) -> List<Source> {
+  @having(:out).map(at => @sources[at]).filter(each => each.is_paid_per_match and each.cost > 0)
 }
+
+fn Model.held(self) -> Int { @holders().sum(source => source.cost) }
 
 fn Model.fits(self, cost: Int) -> Bool {
   if @budget is some(budget) { @spent() + @held() + cost <= budget } else { true }
@@ -209,14 +212,18 @@ fn Model.check_state(self, gathering: Gathering<Int>) {
   for gap in gaps { expect gap.causes == @causes(gap.field) }
 
   awaited = @open_fields().filter(field => not plan.passed_over.has(field))
-  if awaited.is_empty() {
+  if not awaited.is_empty() {
+    expect gathering.finish() fails Unfinished { fields } and fields == awaited
+    expect refusal_of(gathering) == "still gathering {awaited.join(", ")}"
+  } else if @held() > 0 {
+    names = @holders().map(source => source.name)
+    expect refusal_of(gathering) == "still waiting for {names.join(", ")}"
+  } else {
     outcome = gathering.finish()
     expect outcome.record.into_list() == record and outcome.unreachable == gaps
     expect outcome.spent == @spent()
     expect outcome.over_budget.map(quote => quote.field) == plan.passed_over
     for quote in outcome.over_budget { @check_price(quote) }
-  } else {
-    expect gathering.finish() fails Unfinished { fields } and fields == awaited
   }
 }
 

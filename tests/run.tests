@@ -40,8 +40,10 @@ pub fn Run.outcome(self) -> Text {
   "{outcome.record.keys().join(" ")} for {outcome.spent}{lines.join("")}"
 }
 
+pub fn Run.refusal(self) -> Text? { refusal_of(@gathering) }
+
 // Returns the words with which finishing is refused.
-pub fn Run.refusal(self) -> Text? {
-  _ = @gathering.finish() catch e { return "{e}" }
+pub fn refusal_of(gathering: Gathering<Int>) -> Text? {
+  _ = gathering.finish() catch e { return "{e}" }
   none
 }
