@@ -1,9 +1,7 @@
 # Notes
 
 ## Open questions about the spec
-- **May a budget be set below what the lookups that are out could still charge?** We say no, since a match would then break it. The cost of a lookup that's paid per match is *held* while it's out: it isn't spent, but nothing else can use it. So `set_budget(spent())` is refused while one is out, and the lowest budget is `spent() + held()`.
-- **Should `finish` wait for money that's held?** We say no, since a lookup that's out is expected to succeed. If one is out that no taken field needs, an outcome may call a field over budget that would fit once that lookup has missed. Answer every lookup before you finish, and that can't happen.
-- **May `Source` gain a field?** We say yes, with a default, as `Outcome` and `Plan` did. A program that reads or builds one compiles as before. But a pattern that lists all of the old fields now needs `..`, and a printed `Source` shows the new one.
+None.
 
 ## Rules that must always hold
 1. I'm never asked to make a lookup before all of its keys are known.
@@ -17,6 +15,7 @@
 9. A price in an outcome is the cost of a real way to get that field, and is more than what's left, which is the budget less what's spent or held. One that's called the lowest is.
 10. If the plan that would be followed with no budget fits what's left, it's followed.
 11. A source that's paid per match adds its cost to the total once if it matches, and never otherwise. Any other adds its cost once, when it's handed out.
+12. No answer to a lookup that's already out changes an outcome's total.
 
 ## Other rules
 - The same catalog and request, with the same calls of `next_round`, `answer` and `set_budget` in the same order, always give the same lookups. Answering a whole round before asking for the next can be cheaper, since one source may then cover for several. Which of several equally cheap plans is chosen isn't promised, so give a preferred source a lower cost.
@@ -35,5 +34,6 @@
 - The plan with no budget is kept through a change of budget, unless a lookup outside it has been handed out. It's then looked for afresh at the next choice.
 - An answer that lacks only a key for a field that's passed over leaves the plan as it is, unless it frees money or the plan with no budget now fits. If that field has become unreachable, it's no longer named as passed over.
 - A miss that frees money has the fields chosen again from the first, even if the plan no longer needed that lookup.
-- A match is charged even if its fields have already come from another source, or the record has been finished.
+- A match is charged even if its fields have already come from another source.
+- A public record may gain a field, with a default. A program that reads or builds one compiles as before, but a pattern that lists all of the old fields then needs `..`.
 - A plan's cost and a price leave out the lookups that are out, including those whose cost is only held.

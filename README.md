@@ -83,7 +83,7 @@ Source { name: "finder", needs: ["email"], gives: ["phone"], cost: 30, is_paid_p
 - Plans and prices count it at its full cost, and it gets no preference.
 - While its lookup is out, its cost is *held*. It isn't spent, but other lookups can't use it, so a match never breaks the budget. What's left is the budget less `spent()` and `held()`.
 - A miss frees that money, and the fields are chosen again from the first.
-- An outcome has what's been charged so far. To be sure that it's final, answer every lookup before you call `finish`.
+- `finish` is refused while any money is held, as in "still waiting for finder", so no late answer changes an outcome's total. To give up on a lookup, answer `:failed`.
 
 ## Calls
 
@@ -98,7 +98,7 @@ Source { name: "finder", needs: ["email"], gives: ["phone"], cost: 30, is_paid_p
 | `next_round()` | Hands out the lookups that can be made now, or none. You can make them at the same time, and call it again before they've all been answered. |
 | `answer(source, answer)` | Takes `:found(fields)`, `:not_found` or `:failed(reason)`. Some fields may be missing, and those that the source wasn't declared to give are ignored. It fails unless that lookup is out. If you want to retry a call, do so before you answer. |
 | `record()`, `unreachable()` | Return the wanted fields that are known so far, and a `Gap` for each that's lost. A gap's `causes` trace it through the missing keys to the sources at fault. |
-| `finish()` | Returns both, with the fields that are `over_budget` and what was `spent`. It fails with `Unfinished` while a field that's taken is missing. With no budget, every field that can be reached is taken. |
+| `finish()` | Returns both, with the fields that are `over_budget` and what was `spent`. It fails with `Unfinished` while a field that's taken is missing, and names those `fields`. Otherwise it fails while money is held, and names the lookups that it's `waiting_for`. With no budget, every field that can be reached is taken. |
 
 A gathering is a value, so a copy of one doesn't know what the original has asked since, and will ask it again. Its spending is its own too. Pass yours with `edit`. Stet copies it silently if you pass it with `take` and go on using it.
 
@@ -143,7 +143,8 @@ Very long chains are costly:
 - The rounds go on until the record can be finished. `next_round` returns none only if `finish` would succeed or a lookup is still out. So the loop in the first example always ends with an outcome, and none of its answers is refused. That's so with any answers, budget and search limit.
 - A wanted field is reported as unreachable exactly when it isn't known and no chain of sources that haven't yet answered could supply it, at any cost. No later answer makes it reachable again.
 - A gap has at least one cause, and each is true: it says how a source's lookup really ended, names keys that a source needs and that can't be had, or says that no source gives a field.
-- With no budget, `finish` succeeds exactly when every wanted field is known or unreachable.
+- With no budget, `finish` succeeds exactly when every wanted field is known or unreachable, and no money is held.
+- With or without a budget, `finish` never succeeds while money is held, and no later answer changes the total that it gave.
 - An outcome has each wanted field in just one place. The record has those that are known, and no others. Those that are lost for good are listed as unreachable, and the rest as over budget, each with a price that's more than what's left.
 - A value comes from you or from a source that was declared to give it, and is never replaced.
 - A catalog is refused only for a repeated name, a negative cost, or costs whose total overflows. Otherwise it has just the sources that you declared.

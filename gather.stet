@@ -69,11 +69,18 @@ pub data Outcome<V: Owned> {
   spent: Int = 0,
 }
 
-// These wanted fields aren't known yet, and could still be supplied within the budget.
-pub data Unfinished { fields: List<Text> }
+pub data Unfinished {
+  // The wanted fields that aren't known yet, and could still be supplied within the budget.
+  fields: List<Text>,
+  // If there are none, the sources whose lookups hold money, in the order that they were declared.
+  waiting_for: List<Text> = [],
+}
 
 pub Unfinished is Shown {
-  fn text(self) -> Text { "still gathering {@fields.join(", ")}" }
+  fn text(self) -> Text {
+    if @fields.is_empty() { return "still waiting for {@waiting_for.join(", ")}" }
+    "still gathering {@fields.join(", ")}"
+  }
 }
 
 // Whether the plan with no budget is followed in full, or just a selection of the fields is
@@ -350,6 +357,7 @@ pub fn Gathering.next_round(edit self) -> List<Lookup<V>>? {
   proof asking_keeps_coming(before, @asked, planned)
   proof asking_keeps_coming(before, @asked, before.choice?.sources else [])
   proof nothing_more_is_coming(before, planned)
+  proof only_lookups_out_hold(@catalog, @endings, @asked)
   prove unpaid(@catalog, planned, @asked) >= 0
   if lookups.is_empty() { none } else { lookups }
 }
@@ -476,7 +484,7 @@ fn Gathering.explain(self, field: Str, reachable: Set<Text>) -> Gap {
 }
 
 // Returns the finished record. It fails while a wanted field isn't known, unreachable or over
-// budget.
+// budget, and while any money is held.
 pub fn Gathering.finish(self) -> Outcome<V> fails Unfinished {
   // After a setback or a new budget, it may take a new choice to learn that nothing more fits.
   claim if @budget is none or @is_decided() { succeeds == @can_finish() }
@@ -502,14 +510,22 @@ pub fn Gathering.finish(self) -> Outcome<V> fails Unfinished {
   unreachable = @unreachable()
   lost = Set.of(unreachable.map(gap => gap.field))
   over_budget = @price_all(@missing().filter(field => not lost.has(field)))
+  if @held() > 0 { fail Unfinished { fields: [], waiting_for: @holders() } }
   Outcome { record: @record(), unreachable, over_budget, spent: @total_spent }
+}
+
+fn Gathering.holders(self) -> List<Text> {
+  @catalog.sources.keys().filter(name => {
+    source = @catalog.source(name)
+    source.is_paid_per_match and source.cost > 0 and @asked.has(name) and not @endings.has(name)
+  })
 }
 
 // Prices the missing fields that can be reached, or fails with those of them that are taken.
 fn Gathering.price_all(self, fields: [Text]) -> List<OverBudget> fails Unfinished {
   proved require every field: Text { fields.has(field) == @is_open(field) }
-  claim if @budget is none or @is_decided() { succeeds == @can_finish() }
-  claim succeeds or not @can_finish()
+  claim if @budget is none or @is_decided() { succeeds == @has_all_taken() }
+  claim succeeds or not @has_all_taken()
   claim if succeeds {
     (every field in fields { result.any(quote => quote.field == field) })
       and every quote in result { fields.has(quote.field) and not @can_afford(quote.price) }
@@ -606,8 +622,12 @@ spec fn hold(catalog: Catalog, endings: Map<Text, Ending>, name: Text) -> Int {
   if catalog.pays_per_match(name) and not endings.has(name) { catalog.price(name) } else { 0 }
 }
 
-// Whether every wanted field is known or unreachable, or else none of the others was taken.
 internal spec fn Gathering.can_finish(self) -> Bool {
+  @has_all_taken() and @committed == @total_spent
+}
+
+// Whether every wanted field is known or unreachable, or else none of the others was taken.
+spec fn Gathering.has_all_taken(self) -> Bool {
   (every field in @wanted { not @is_open(field) })
     or (@choice is not none and @course is :in_part(selection) and selection.taken.is_empty())
 }

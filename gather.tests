@@ -121,7 +121,7 @@ test "a field is unreachable only once its last chain is broken, and is traced t
   gathering.answer("crm", found([("name", 1)]))
   expect gathering.ask() == "billing"
   expect gathering.unreachable().is_empty()
-  expect gathering.finish() fails Unfinished { fields: ["tier"] }
+  expect gathering.finish() fails Unfinished { fields: ["tier"], waiting_for: [] }
 
   gathering.answer("billing", :failed("timeout"))
   expect gathering.next_round() is none

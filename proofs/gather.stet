@@ -131,6 +131,11 @@ proof fn holds_cover(catalog: Catalog, endings: Map<Text, Ending>, asked: [Text]
   claim hold(catalog, endings, source) <= asked.sum(name => hold(catalog, endings, name))
 }
 
+proof fn only_lookups_out_hold(catalog: Catalog, endings: Map<Text, Ending>, asked: Set<Text>) {
+  claim asked.keys().sum(name => hold(catalog, endings, name)) == 0
+    or any name in asked { not endings.has(name) }
+}
+
 // An answer changes only what its own source has charged and may still charge.
 proof fn answering_settles(
   catalog: Catalog,

@@ -30,7 +30,7 @@ test "a field that doesn't fit is priced, and is bought once the budget covers t
   run.gathering.set_budget(152)
   expect run.rounds() == ""
   run.gathering.set_budget(153)
-  expect run.gathering.finish() fails Unfinished { fields: ["score"] }
+  expect run.gathering.finish() fails Unfinished { fields: ["score"], waiting_for: [] }
   expect run.rounds() == "bureau"
   expect run.outcome() == "score phone tier for 153"
 }
@@ -96,7 +96,7 @@ test "lookups that are out are paid for, and a budget below that is refused" {
   expect run.gathering.set_budget(6) fails BudgetTooLow { budget: 6, spent: 7 }
   expect run.gathering.set_budget(-1) fails BudgetTooLow { budget: -1, spent: 7 }
   run.answer("billing")
-  expect run.gathering.finish() fails Unfinished { fields: ["phone"] }
+  expect run.gathering.finish() fails Unfinished { fields: ["phone"], waiting_for: [] }
   run.gathering.answer("crm", :not_found)
   expect run.rounds() == ""
   expect run.outcome() == "balance for 7\nphone is over budget: it would cost 40 more"

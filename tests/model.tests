@@ -213,7 +213,7 @@ fn Model.check_state(self, gathering: Gathering<Int>) {
 
   awaited = @open_fields().filter(field => not plan.passed_over.has(field))
   if not awaited.is_empty() {
-    expect gathering.finish() fails Unfinished { fields } and fields == awaited
+    expect gathering.finish() fails Unfinished { fields, .. } and fields == awaited
     expect refusal_of(gathering) == "still gathering {awaited.join(", ")}"
   } else if @held() > 0 {
     names = @holders().map(source => source.name)

@@ -74,12 +74,13 @@ test "a source that's paid per match gets no preference, and the others are char
   expect run.rounds() == "finder" and run.outcome() == "phone for 61"
 }
 
-test "a match is charged even if it comes after the record was finished" {
+test "a match is waited for and charged, even if its field has come from elsewhere" {
   sources = [per_match("finder", "id", "phone", 30), source("crm", "id", "name", 2)]
   var run = Run.new(sources + [source("archive", "id", "name phone", 50)], "phone name", none)
   expect run.ask() == "finder crm"
   run.gathering.answer("crm", :not_found)
-  expect run.rounds() == "archive" and run.outcome() == "phone name for 52"
+  expect run.rounds() == "archive" and run.refusal() == "still waiting for finder"
+  expect run.gathering.record().keys() == ["phone", "name"] and run.gathering.spent() == 52
   run.answer("finder")
   expect run.outcome() == "phone name for 82"
 }
@@ -141,7 +142,8 @@ test "a miss frees its money even if its field has come from elsewhere" {
   expect run.ask() == "finder crm"
   run.gathering.answer("crm", :not_found)
   expect run.rounds() == "archive"
-  expect run.outcome() == "phone name for 52\nscore is over budget: it would cost 25 more"
+  expect run.refusal() == "still waiting for finder"
+  expect run.gathering.spent() == 52 and run.gathering.plan().passed_over == ["score"]
   run.gathering.answer("finder", each(:not_found, :failed("timed out")))
   expect run.rounds() == "bureau" and run.outcome() == "phone name score for 77"
 }
@@ -165,9 +167,6 @@ fn with_dialer(take finder: Source = per_match("finder", "id", "phone", 30)) -> 
   ]
 }
 
-const no_carrier =
-  "carrier is unreachable: dialer needs email to give carrier; crm answered without email"
-
 fn with_finder_not_needed() -> Run {
   var run = Run.new(with_dialer(), "carrier score", 40)
   expect run.ask() == "crm finder" and run.refusal() == "still gathering carrier"
@@ -179,13 +178,18 @@ fn with_finder_not_needed() -> Run {
 test "finishing waits for money that's held, so the total has a late match" {
   var run = with_finder_not_needed()
   run.answer("finder")
-  expect run.outcome() == " for 32\n{no_carrier}\nscore is over budget: it would cost 35 more"
+  expect run.outcome()
+    == " for 32\ncarrier is unreachable: dialer needs email to give carrier; "
+      + "crm answered without email\nscore is over budget: it would cost 35 more"
 }
 
 test "finishing waits for money that's held, so a late miss can buy a field" {
   var run = with_finder_not_needed()
   run.gathering.answer("finder", :not_found)
-  expect run.rounds() == "bureau" and run.outcome() == "score for 37\n{no_carrier}"
+  expect run.rounds() == "bureau"
+  expect run.outcome()
+    == "score for 37\ncarrier is unreachable: dialer needs phone and email to give carrier; "
+      + "finder found nothing for phone; crm answered without email"
 }
 
 fn with_carrier_lost(finder: Source) -> Run {
