@@ -20,6 +20,8 @@ type Model {
   values: Map<Text, Int>,
   // The rest of the plan that's being followed, until an answer lacks a field that has a use.
   following: Set<Text>? = none,
+  // The rest of the last plan that a lookup was handed out from, whatever has happened since.
+  begun: Set<Text> = Set(),
   budget: Int? = none,
   // The fields that the plan being followed passed over, and whether an answer has lacked any field
   // since the last round.
@@ -90,6 +92,22 @@ fn Model.costs_of(self, fields: [Text]) -> List<Int> {
   })
 }
 
+// The separate cost of each field that can be reached. It's lowered until no source can lower it.
+fn Model.separate_costs(self) -> Map<Text, Int> {
+  var costs = Map.of(@known_after([]).keys(), field => (field, 0))
+  loop {
+    before = copy costs
+    for at in @having(:unasked) {
+      Source { needs, gives, cost, .. } = @sources[at]
+      if not needs.all(key => costs.has(key)) { continue }
+      total = cost + without_repeats(needs).sum(key => costs[key])
+      for field in gives { costs[field] = min(costs.get(field) else total, total) }
+    }
+
+    if costs == before { return costs }
+  }
+}
+
 // The wanted fields that are neither known nor unreachable.
 fn Model.open_fields(self) -> List<Text> {
   lost = @unreachable()
@@ -132,6 +150,11 @@ fn Model.check_plan(self, plan: Plan) {
   expect plan.passed_over.is_empty() or @budget is not none
   expect chosen.all(spare => @missing_after(chosen.filter(at => at != spare)) != missing)
   expect plan.cost == chosen.sum(at => @sources[at].cost) and @fits(plan.cost)
+  if Set.of(planned) != @begun {
+    costs = @separate_costs()
+    expect plan.cost <= open.filter(field => not missing.has(field)).sum(field => costs[field])
+  }
+
   expect plan.is_cheapest or not @is_exact
   if plan.is_cheapest and @sources.size <= small {
     expect plan.passed_over == @passed_over()
@@ -242,6 +265,7 @@ fn Model.take_round(edit self, edit gathering: Gathering<Int>) {
   }
 
   @following = Set.of(planned).difference(Set.of(ready))
+  if not ready.is_empty() { @begun = Set.of(planned).difference(Set.of(ready)) }
   @left_out = plan.passed_over
   @was_short = false
 }
@@ -438,6 +462,41 @@ test "larger gatherings keep within a changing budget when their searches stop e
   billing = each(Billing.per_lookup, Billing.mixed)
   for seed in 0..60 {
     _ = run_with_budgets(u64(seed), 60, 40, 15, [0, 300, 3000][seed % 3], billing)
+  }
+}
+
+// Each field can be bought directly, or for less with a key that it shares with others. A key may
+// or may not be worth its price, and may need an earlier one.
+fn market(edit rng: Rng, field_count: Size, key_count: Size) -> List<Source> {
+  var sources = List.filled_by(key_count, at => Source {
+    name: "k{at}",
+    needs: if at > 0 and rng.below(4) == 0 { ["k{rng.below(at)}"] } else { [] },
+    gives: ["k{at}"],
+    cost: rng.below(80),
+  })
+
+  for at in 0..field_count {
+    direct = Source { name: "direct{at}", gives: ["f{at}"], cost: 5 + rng.below(10) }
+    key = "k{at * key_count / field_count}"
+    sources += [direct, Source { ..direct, name: "keyed{at}", needs: [key], cost: rng.below(3) }]
+  }
+
+  sources
+}
+
+test "no plan that's chosen costs more than its fields do separately, whatever its keys cost" {
+  set_time_limit(120s)
+  for seed in 0..200 {
+    var rng = random.new(u64(seed))
+    sources = billed(market(edit rng, 24, 2 + seed % 3), Billing.all[seed % 2])
+    wanted = List.filled_by(24, at => "f{at}")
+    var gathering = Gathering<Int>.new(Catalog.new(sources), wanted, Map(), [0, 0, 2000][seed % 3])
+    var model = model_of(sources, wanted, Map())
+    if seed % 5 == 0 { model.run(edit gathering, edit rng) }
+    for most_left in [100, 300] {
+      model.change_budget(edit gathering, edit rng, most_left)
+      model.run(edit gathering, edit rng, most_left)
+    }
   }
 }
 
