@@ -1,7 +1,7 @@
 # Notes
 
 ## Open questions about the spec
-None.
+- **Is the rest of a plan that's being followed a plan that's "chosen"?** We say no, even after a new budget that it fits, since rule 10 has it followed just as it would be with no budget. So rule 13 holds of the whole plan, though its rest may cost more than the remaining fields would separately. A plan that's taken up again after a budget has bought only part of it does count as chosen.
 
 ## Rules that must always hold
 1. I'm never asked to make a lookup before all of its keys are known.
@@ -16,6 +16,7 @@ None.
 10. If the plan that would be followed with no budget fits what's left, it's followed.
 11. A source that's paid per match adds its cost to the total once if it matches, and never otherwise. Any other adds its cost once, when it's handed out.
 12. No answer to a lookup that's already out changes an outcome's total.
+13. No plan that's chosen costs more than buying its fields separately, at any search limit, with or without a budget.
 
 ## Other rules
 - The same catalog and request, with the same calls of `next_round`, `answer` and `set_budget` in the same order, always give the same lookups. Answering a whole round before asking for the next can be cheaper, since one source may then cover for several. Which of several equally cheap plans is chosen isn't promised, so give a preferred source a lower cost.
@@ -31,7 +32,7 @@ None.
 - Names are compared exactly, including their case.
 - A wanted field that a lookup is bringing, or that a planned one would give anyway, is always taken.
 - A price counts on the lookups that are still out. Each is for its field alone, so two fields that share a key cost less than their prices' sum.
-- The plan with no budget is kept through a change of budget, unless a lookup outside it has been handed out. It's then looked for afresh at the next choice.
+- The plan with no budget is kept through a change of budget, unless a lookup outside it has been handed out, or the budget has bought part of it and left a rest that costs more than its fields do separately. It's then looked for afresh at the next choice.
 - An answer that lacks only a key for a field that's passed over leaves the plan as it is, unless it frees money or the plan with no budget now fits. If that field has become unreachable, it's no longer named as passed over.
 - A miss that frees money has the fields chosen again from the first, even if the plan no longer needed that lookup.
 - A match is charged even if its fields have already come from another source.

@@ -106,6 +106,8 @@ A gathering is a value, so a copy of one doesn't know what the original has aske
 
 A plan has the lowest total cost that the search finds, counting a source once however many fields or keys it gives. Finding the lowest is NP-hard, so the search stops after about `search_limit` steps, an optional last argument of `Gathering.new`. A source with many fields counts for more steps, so the default allows some tens of milliseconds however wide the sources are. The first plan is found whatever the limit, and its time comes on top. If the search stopped early, `plan().is_cheapest` is false, and a plan with no budget still covers every field that can be reached. Once `next_round` has started on a plan, a new search is made only after an answer lacks a field that's wanted, or that a planned lookup needs as a key, or frees money when the budget is short.
 
+Whatever the limit and the budget, a plan that's chosen costs no more than buying each of its fields separately. A field's *separate cost* is 0 if it's known or on its way. Otherwise it's the lowest, over the sources that give it and haven't been asked, of the source's cost plus its keys' separate costs.
+
 These are the times for a whole gathering in bench/main.stet, with sources that overlap at random and no failures:
 
 | Sources | Time | Plan |
@@ -164,6 +166,7 @@ Very long chains are costly:
 These are compared with a slow model after each step of thousands of random gatherings of up to 9 sources, and a few of 200 to 400, one of whose searches stops at the default limit:
 
 - What `plan()` shows: that it has no lookup to spare, that its cost is right, and that each lookup is in its earliest round.
+- That a plan that's chosen costs no more than its fields do separately. That's also checked under budgets, and on catalogs whose shared keys may not be worth their price.
 - That `next_round` hands out just the planned lookups that are ready, even while others are out.
 - That a plan is kept until an answer lacks a field that it relies on.
 - That a gap's causes are the ones that bear on its field, and that none is missing.

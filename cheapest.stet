@@ -3,8 +3,9 @@
 // Picking the cheapest route to each field by itself would miss a source that serves several. The
 // whole problem includes set cover, so it's NP-hard, and the search has a limit.
 
-import ./problem { Fields, Problem, Supply }
+import ./problem { Fields, Problem, Supply, cost_fits, solution_is_supplied }
 import ./proofs/lists { are_positions, some_positions_cost_less }
+import ./routes
 
 part proofs/cheapest
 
@@ -17,30 +18,35 @@ type Decision = open | taken | refused
 // time of a step about the same, however wide the sources are.
 const fields_per_step = 16
 
-// Returns the best solution found in about `limit` steps. The first is found whatever the limit.
+// Returns the best solution found in about `limit` steps. The first branch is tried whatever the
+// limit. The one to beat has the cheap route to each goal, so none that's dearer is returned.
 pub fn solve(problem: Problem, limit: Size) -> Solution {
   proved require problem.is_solution(range_list(0, problem.offers.size))
   claim are_positions(result.chosen, problem.offers.size) and problem.is_solution(result.chosen)
 
+  cheap_routes = routes.cheap(problem)
+  proof solution_is_supplied(problem, cheap_routes, range_list(0, problem.offers.size))
+  separate = problem.trace_back(cheap_routes)
+  proof cost_fits(problem, separate)
   var search = Search {
     branches: [List.filled(problem.offers.size, Decision.open)],
+    best: separate,
     steps_per_pass: steps_per_pass(problem),
   }
 
   // Each branch takes at least a step.
-  for explored in 0..limit + 1 {
-    // The best so far is always a solution, and the first branch finds one.
-    invariant search.is_sound(problem) and search.ceiling == Int.max_value()
-    invariant search.best is not none
-      or (explored == 0 and search.branches is [first] and every each in first { each == :open })
+  for _ in 0..limit + 1 {
+    invariant search.is_sound(problem) and search.best is not none
 
     decisions = search.branches.pop() else break
     search.explore(problem, decisions)
     if search.steps >= limit { break }
   }
 
+  // The routes may have offers to spare. Finding those is slow, so it waits until they've won.
+  best = search.best else never
   Solution {
-    chosen: search.best else never,  // The first branch has every solution.
+    chosen: if best == separate { problem.solution_in(cheap_routes) } else { best },
     is_cheapest: search.branches.is_empty(),
   }
 }

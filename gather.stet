@@ -106,6 +106,8 @@ pub type Gathering<V: Owned + Copy> {
   // might not find it again when the budget is raised.
   choice: Choice? = none,
   course: Course = :undecided,
+  // Whether the latest lookups were handed out for just a selection of the fields.
+  was_in_part: Bool = false,
 }
   // Only a declared source whose keys are known has been asked, and only those have answered.
   claim every name in @asked {
@@ -217,7 +219,7 @@ fn Gathering.decide(self, expected: Set<Text>) -> (Choice, Course) {
 
   if @is_decided() and @choice is some(choice) { return (choice, @course) }
 
-  whole = if @choice is some(kept) and not kept.was_departed_from(@asked) {
+  whole = if @choice is some(kept) and @can_take_up(kept, expected) {
     kept
   } else {
     @choose(expected)
@@ -228,6 +230,16 @@ fn Gathering.decide(self, expected: Set<Text>) -> (Choice, Course) {
   if whole.cost_left(@catalog, @asked) <= left { return (whole, :in_full) }
   if @course is :in_part(selection) and not @has_used_up(selection) { return (whole, @course) }
   (whole, :in_part(@select(expected, whole, left)))
+}
+
+// A selection may have bought just the bargains of a plan that isn't the cheapest, and left a rest
+// that costs more than its fields do separately.
+fn Gathering.can_take_up(self, kept: Choice, expected: Set<Text>) -> Bool {
+  proved require @catalog.has_each_once(kept.sources)
+
+  if kept.was_departed_from(@asked) { return false }
+  if kept.is_cheapest or not @was_in_part { return true }
+  kept.cost_left(@catalog, @asked) <= planning.separate_cost(@catalog, @wanted, expected, @asked)
 }
 
 // The fields that are known or on their way. A plan counts on the lookups that are out, so that no
@@ -359,7 +371,9 @@ pub fn Gathering.next_round(edit self) -> List<Lookup<V>>? {
   proof nothing_more_is_coming(before, planned)
   proof only_lookups_out_hold(@catalog, @endings, @asked)
   prove unpaid(@catalog, planned, @asked) >= 0
-  if lookups.is_empty() { none } else { lookups }
+  if lookups.is_empty() { return none }
+  @was_in_part = @course is :in_part(_)
+  lookups
 }
 
 // Records what came of a lookup. It ignores fields that the source wasn't declared to give, and

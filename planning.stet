@@ -6,6 +6,7 @@ import ./cheapest
 import ./problem { Fields, Offer, Problem }
 import ./proofs/lists { are_positions, has_no_repeats, keys_of_set }
 import ./reach { could_supply, is_exhausted }
+import ./routes
 
 part proofs/planning
 
@@ -127,6 +128,11 @@ pub fn choose(
     is_cheapest: solution.is_cheapest,
     asked_before: spent.size,
   }
+}
+
+// What it would cost to buy each of those fields separately.
+pub fn separate_cost(catalog: Catalog, wanted: [Text], known: Set<Text>, spent: Set<Text>) -> Int {
+  routes.separate_cost(pose(catalog, wanted, known, spent).problem)
 }
 
 // Takes each missing field in turn if it fits in what's left, along with those already taken. One

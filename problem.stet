@@ -133,7 +133,7 @@ fn Problem.is_solved_by(self, chosen: [Int]) -> Bool {
 }
 
 // Returns the offers that supplied the goals, those that supplied their keys, and so on.
-fn Problem.trace_back(self, supply: Supply) -> List<Int> {
+pub fn Problem.trace_back(self, supply: Supply) -> List<Int> {
   proved require supply.is_complete(self) and every goal in @goals { supply.gave(goal) }
   claim are_positions(result, @offers.size) and @is_solution(result)
   claim every offer in result { supply.allowed.has(offer) }

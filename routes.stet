@@ -20,6 +20,15 @@ pub fn through(problem: Problem, preferred: Set<Int>) -> Supply {
   in_order_of(problem, List.filled_by(problem.offers.size, offer => Int(not preferred.has(offer))))
 }
 
+// Returns what the goals cost if each pays for all of its own keys. That may stop at the largest
+// Int, which no solution is above.
+pub fn separate_cost(problem: Problem) -> Int {
+  costs = estimate(problem, (a, b) => a.saturating_add(b)).fields
+  var total = 0
+  for goal in problem.goals { total = total.saturating_add(costs[goal]) }
+  total
+}
+
 // Returns a cost for each field that no way to it is below, by counting just its dearest keys.
 pub fn floors(problem: Problem) -> List<Int> {
   claim result.size == problem.givers.size

@@ -25,6 +25,12 @@ test "a route keeps to the preferred offers, and takes others where those don't 
   expect through(two_keys(), Set.of([0])).suppliers == [2, 3, 0, none]
 }
 
+test "a separate cost counts a key again for each goal that it leads to" {
+  var problem = two_keys()
+  problem.aim_at([1, 2])
+  expect separate_cost(problem) == 4 + 7
+}
+
 test "a floor counts only the dearest key" {
   expect floors(two_keys()) == [2, 4, 5, Int.max_value()]
 }
