@@ -84,3 +84,29 @@ pub fn hub(size: Size) -> Workload {
 
   Workload { title: "hub", sources: sources + bypass, wanted }
 }
+
+// Every field comes through one of five dear lookups, and then through sources that each need one
+// field and give up to `width`. `top` is their highest price, and only sets how finely the same
+// prices are written.
+pub fn gated(size: Size, width: Size, top: Size) -> Workload {
+  var rng = random.new(1)
+  vendors = List.filled_by(size, at => Source {
+    name: "s{at}",
+    needs: ["f{rng.below(size / 2)}"],
+    gives: List.filled_by(1 + rng.below(width), _ => "f{rng.below(size / 2)}"),
+    cost: 1 + rng.below(1_000_000) * top / 1_000_000,
+  })
+
+  entries = List.filled_by(5, at => Source {
+    name: "crm{at}",
+    gives: List.filled_by(5, back => "f{size / 2 - 1 - back}"),
+    cost: 2 * top + at,
+    is_paid_per_match: true,
+  })
+
+  Workload {
+    title: "gated (up to {width} fields, prices up to {top})",
+    sources: vendors + entries,
+    wanted: ["f0", "f1", "f2"],
+  }
+}
