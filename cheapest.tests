@@ -124,3 +124,33 @@ test "a search stops at a solution that's cheap enough" {
   expect settled.chosen?.size == 2 and not settled.is_final
   expect solve_within(triangle(), 9, 3, no_limit).steps > settled.steps
 }
+
+// Only one dear offer needs no key, so a bound has to pay its way through most of the others.
+fn deep_problem(seed: u64, top: Int) -> Problem {
+  var rng = random.new(seed)
+  most_keys = 1 + rng.below(3)
+  offers = List.filled_by(600, _ => Offer {
+    needs: Set.of(List.filled_by(1 + rng.below(most_keys), _ => rng.below(200))).into_list(),
+    gives: Set.of(List.filled_by(1 + rng.below(12), _ => rng.below(200))).into_list(),
+    cost: 1 + rng.below(1_000_000) * top / 1_000_000,
+  })
+
+  way_in = Offer { needs: [], gives: List.filled_by(20, at => 199 - at), cost: 3 * top }
+  Problem.new(200, offers + [way_in], [0, 1, 2])
+}
+
+test "a search runs over its limit by just a pass, a reading of the offers and one tidying" {
+  for seed in 0..20 {
+    for top in [20, 10_000, 1_000_000_000] {
+      problem = deep_problem(u64(seed), top)
+      reading = problem.offers.sum(offer => offer.gives.size)
+      for limit in [1, 5000, 50_000] {
+        finding = solve_within(problem, Int.max_value(), -1, limit)
+
+        // Tidying a solution takes a pass for each of its offers, and none here has 40.
+        tidying = if finding.chosen is none { 0 } else { 40 }
+        expect finding.steps <= limit + reading + (1 + tidying) * steps_per_pass(problem)
+      }
+    }
+  }
+}

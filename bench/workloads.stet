@@ -12,6 +12,13 @@ pub fn Workload.partly_per_match(self) -> Workload {
   Workload { title: "{@title}, partly paid per match,", sources, wanted: @wanted }
 }
 
+// The same catalog, with its prices written in millionths, so that hardly any two are equal.
+pub fn Workload.finely_priced(self) -> Workload {
+  var rng = random.new(2), sources = copy @sources
+  for edit source in sources { source.cost = source.cost * 1_000_000 - rng.below(1_000_000) }
+  Workload { title: "{@title}, finely priced,", sources, wanted: @wanted }
+}
+
 // Each source needs the field that the one after it gives, so a plan has a round for each.
 pub fn chain(size: Size) -> Workload {
   sources = List.filled_by(size, at => Source {
@@ -109,4 +116,31 @@ pub fn gated(size: Size, width: Size, top: Size) -> Workload {
     sources: vendors + entries,
     wanted: ["f0", "f1", "f2"],
   }
+}
+
+// There are thirty chains to the one wanted field.
+pub fn lanes(size: Size) -> Workload {
+  sources = List.filled_by(size, at => Source {
+    name: "s{at}",
+    needs: if at < 30 { [] } else { ["f{at - 30}"] },
+    gives: [if at < size - 30 { "f{at}" } else { "goal" }],
+  })
+
+  Workload { title: "lanes", sources, wanted: ["goal"] }
+}
+
+// Each vendor of the one wanted field needs two keys of its own. One is cheap, and the other comes
+// through a dear login.
+pub fn pairs(size: Size) -> Workload {
+  var rng = random.new(1)
+  var sources: List<Source> = [Source { name: "login", gives: ["session"], cost: 100 }]
+  for at in 0..size / 3 {
+    sources += [
+      Source { name: "s{at}", needs: ["a{at}", "b{at}"], gives: ["goal"] },
+      Source { name: "a{at}", gives: ["a{at}"], cost: 1 + rng.below(20) },
+      Source { name: "b{at}", needs: ["session"], gives: ["b{at}"] },
+    ]
+  }
+
+  Workload { title: "pairs", sources, wanted: ["goal"] }
 }

@@ -1,8 +1,9 @@
-// Checks that no shape of catalog takes far longer to plan than the README says. Each time is
-// compared with another from the same run, so that the machine's speed doesn't matter.
+// Checks that no shape of catalog takes far longer to plan than the README says, however finely its
+// prices are written. Each time is compared with another from the same run, so that the machine's
+// speed doesn't matter.
 
 import gather { Catalog, Gathering, default_search_limit }
-import /bench/workloads { Workload, broad, chain, hub, ladder, tangle, wide }
+import /bench/workloads { Workload, broad, chain, gated, hub, ladder, lanes, pairs, tangle, wide }
 
 // This leaves room for a noisy machine. Work that isn't counted costs a hundred times as much.
 const leeway = 15
@@ -50,8 +51,13 @@ fn is_near(workload: Workload, job: Str, took: Duration, usual: Duration) -> Boo
   took <= usual * leeway
 }
 
+fn at_both_prices(workloads: [Workload]) -> List<Workload> {
+  workloads.flat_map(workload => [workload, workload.finely_priced()])
+}
+
 fn main() {
-  var workloads: List<Workload> = [wide(2000), tangle(2000), hub(2000)]
+  var workloads: List<Workload> = [wide(2000), tangle(2000), hub(2000), lanes(9000), pairs(10_000)]
+  for width in [5, 200] { workloads.push(gated(10_000, width, top: 20)) }
   for size in [60, 200] {
     for field_count in [100, 1000, 10_000] {
       for key_count in [0, 100, 3000] { workloads.push(broad(size, field_count, key_count)) }
@@ -61,7 +67,7 @@ fn main() {
   // A limit should buy about the same time, however many sources, fields and keys there are.
   usual_search = time_to_plan(tangle(1000), default_search_limit) - time_to_plan(tangle(1000), 0)
   var too_slow = 0
-  for workload in workloads {
+  for workload in at_both_prices(workloads) {
     start = time_to_plan(workload, 0)
     search = time_to_plan(workload, default_search_limit) - start
     if not is_near(workload, "the first plan", start, usual_time_to_start(workload)) {
@@ -73,13 +79,15 @@ fn main() {
 
   // However many fields are wanted, they share one limit. Two choices are timed, and each may use
   // the limit for the plan with no budget, and again for the fields.
-  for workload in [
+  for workload in at_both_prices([
     wide(2000),
     tangle(2000),
     ladder(1000),
     broad(200, 10_000, 3000),
     broad(60, 1000, 100),
-  ] {
+    pairs(10_000),
+    gated(10_000, 200, top: 20),
+  ]) {
     start = time_to_choose(workload, 0)
     search = time_to_choose(workload, default_search_limit) - start
     if not is_near(workload, "a first choice", start / 2, usual_time_to_start(workload)) {
