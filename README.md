@@ -104,7 +104,7 @@ A gathering is a value, so a copy of one doesn't know what the original has aske
 
 ## Costs
 
-A plan has the lowest total cost that the search finds, counting a source once however many fields or keys it gives. Finding the lowest is NP-hard, so the search stops after about `search_limit` steps, an optional last argument of `Gathering.new`. A source with many fields counts for more steps, so the default allows some tens of milliseconds however wide the sources are. The first plan is found whatever the limit, and its time comes on top. If the search stopped early, `plan().is_cheapest` is false, and a plan with no budget still covers every field that can be reached. Once `next_round` has started on a plan, a new search is made only after an answer lacks a field that's wanted, or that a planned lookup needs as a key, or frees money when the budget is short.
+A plan has the lowest total cost that the search finds, counting a source once however many fields or keys it gives. Finding the lowest is NP-hard, so the search stops after about `search_limit` steps, an optional last argument of `Gathering.new`. A source with many fields counts for more steps, so the default allows some tens of milliseconds however wide the sources are, and however finely prices are written. The first plan is found whatever the limit, and its time comes on top. That's a few readings of the catalog, or more if the plan is long. If the search stopped early, `plan().is_cheapest` is false, and a plan with no budget still covers every field that can be reached. Once `next_round` has started on a plan, a new search is made only after an answer lacks a field that's wanted, or that a planned lookup needs as a key, or frees money when the budget is short.
 
 Whatever the limit and the budget, a plan that's chosen costs no more than buying each of its fields separately. A field's *separate cost* is 0 if it's known or on its way. Otherwise it's the lowest, over the sources that give it and haven't been asked, of the source's cost plus its keys' separate costs.
 
@@ -182,4 +182,4 @@ The fields taken and the prices are also compared with the exact answer for up t
 
 A plan that's called the cheapest is compared with every subset of up to 10 sources, and with the exact answer for up to 100 sources that share 10 fields, at costs of every size. With 30 fields, it's only compared with the plans for the same sources in other orders. Which reason a refused catalog is given, and the wording of messages, rest on examples.
 
-`stet test --scripts` also takes catalogs of 10,000 sources through failures and budgets, times the planner on sources with thousands of fields and keys, and releases programs that have added the package.
+`stet test --scripts` also takes catalogs of 10,000 sources through failures and budgets, times the planner on sources with thousands of fields and keys, and with prices of up to a million, and releases programs that have added the package.

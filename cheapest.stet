@@ -3,7 +3,7 @@
 // Picking the cheapest route to each field by itself would miss a source that serves several. The
 // whole problem includes set cover, so it's NP-hard, and the search has a limit.
 
-import ./problem { Fields, Problem, Supply, cost_fits, solution_is_supplied }
+import ./problem { Problem, Supply, cost_fits, solution_is_supplied }
 import ./proofs/lists { are_positions, some_positions_cost_less }
 import ./routes
 
@@ -18,8 +18,15 @@ type Decision = open | taken | refused
 // time of a step about the same, however wide the sources are.
 const fields_per_step = 16
 
-// Returns the best solution found in about `limit` steps. The first branch is tried whatever the
-// limit. The one to beat has the cheap route to each goal, so none that's dearer is returned.
+// A sweep takes this many more steps for each offer that it has to keep track of.
+const steps_per_entry = 4
+
+// Whatever the limit, the first bound may take this many passes over the offers, and one more for
+// each offer of the solution to beat. That's enough for several sweeps of the widest sources.
+const first_passes = 64
+
+// Returns the best solution found in about `limit` steps. The one to beat has the cheap route to
+// each goal, so none that's dearer is returned. The first branch has steps of its own.
 pub fn solve(problem: Problem, limit: Size) -> Solution {
   proved require problem.is_solution(range_list(0, problem.offers.size))
   claim are_positions(result.chosen, problem.offers.size) and problem.is_solution(result.chosen)
@@ -28,27 +35,19 @@ pub fn solve(problem: Problem, limit: Size) -> Solution {
   proof solution_is_supplied(problem, cheap_routes, range_list(0, problem.offers.size))
   separate = problem.trace_back(cheap_routes)
   proof cost_fits(problem, separate)
-  var search = Search {
-    branches: [List.filled(problem.offers.size, Decision.open)],
-    best: separate,
-    steps_per_pass: steps_per_pass(problem),
+  var search = Search { branches: [], best: separate, steps_per_pass: steps_per_pass(problem) }
+  first_limit = search.steps_per_pass.saturating_mul(first_passes + separate.size)
+  search.explore(problem, List.filled(problem.offers.size, Decision.open), first_limit)
+
+  // The routes may have offers to spare. Finding those is slow, so it's done only if they've won.
+  if search.best == separate {
+    tidied = problem.solution_in(cheap_routes)
+    proof cost_fits(problem, tidied)
+    search.best = tidied
   }
 
-  // Each branch takes at least a step.
-  for _ in 0..limit + 1 {
-    invariant search.is_sound(problem) and search.best is not none
-
-    decisions = search.branches.pop() else break
-    search.explore(problem, decisions)
-    if search.steps >= limit { break }
-  }
-
-  // The routes may have offers to spare. Finding those is slow, so it waits until they've won.
-  best = search.best else never
-  Solution {
-    chosen: if best == separate { problem.solution_in(cheap_routes) } else { best },
-    is_cheapest: search.branches.is_empty(),
-  }
+  search.run(problem, enough: -1, limit: limit)
+  Solution { chosen: search.best else never, is_cheapest: search.branches.is_empty() }
 }
 
 pub data Finding {
@@ -69,14 +68,7 @@ pub fn solve_within(problem: Problem, ceiling: Int, enough: Int, limit: Size) ->
     ceiling,
   }
 
-  // Each branch takes at least a step.
-  for _ in 0..limit {
-    decisions = search.branches.pop() else break
-    search.explore(problem, decisions)
-    if search.steps >= limit { break }
-    if search.best is some(best) and problem.cost_of(best) <= enough { break }
-  }
-
+  search.run(problem, enough, limit)
   Finding { is_final: search.branches.is_empty(), chosen: search.best, steps: search.steps }
 }
 
@@ -101,30 +93,44 @@ type Search {
   steps_per_pass: Int,
 }
 
-// Tries one solution from a branch, and splits the branch in two if it may hold a better one.
-fn Search.explore(edit self, problem: Problem, take decisions: List<Decision>) {
+// Explores branches until the steps reach `limit`, or the best solution costs `enough` or less.
+fn Search.run(edit self, problem: Problem, enough: Int, limit: Size) {
+  proved require @is_sound(problem)
+  claim @is_sound(problem) and @ceiling == old @ceiling
+  claim if old @best is not none { @best is not none }
+
+  // Each branch takes at least a step.
+  for _ in 0..limit {
+    if @steps >= limit or (@best is some(best) and problem.cost_of(best) <= enough) { break }
+    decisions = @branches.pop() else break
+    @explore(problem, decisions, limit)
+  }
+}
+
+// Tries one solution from a branch, and splits the branch in two if it may hold a better one. If
+// the steps reach `limit` before there's a solution to try, the branch is put back.
+fn Search.explore(edit self, problem: Problem, take decisions: List<Decision>, limit: Int) {
   proved require @is_sound(problem) and decisions.size == problem.offers.size
   claim @is_sound(problem) and @ceiling == old @ceiling
-  claim if old @best is not none
-      or (@ceiling == Int.max_value()
-        and allows(old decisions, problem, range_list(0, problem.offers.size))) {
-    @best is not none
-  }
+  claim if old @best is not none { @best is not none }
 
   @steps = @steps.saturating_add(@steps_per_pass)
-  bound = lower_bound(problem, decisions, edit @steps) else return
-  if not @could_beat_best(problem, bound.cost) { return }
+  bound = lower_bound(problem, decisions, @most(problem), limit, edit @steps) else return
+  if not problem.goals.all(goal => bound.supply.has(goal)) {
+    @branches.push(decisions)
+    return
+  }
 
   chosen = problem.solution_in(bound.supply)
   @steps = @steps.saturating_add(chosen.size.saturating_mul(@steps_per_pass))
-  if @could_beat_best(problem, problem.cost_of(chosen)) { @best = chosen }
-  if not @could_beat_best(problem, bound.cost) { return }
+  if problem.cost_of(chosen) <= @most(problem) { @best = chosen }
+  if bound.cost > @most(problem) { return }
 
   proof some_is_not_taken(problem, decisions, chosen)
   spec before = decisions
 
   // A solution that uses an offer costs at least the bound plus what's unpaid of that offer.
-  room = (if @best is some(best) { problem.cost_of(best) - 1 } else { @ceiling }) - bound.cost
+  room = @most(problem) - bound.cost
   for offer, unpaid in bound.unpaid {
     invariant decisions.size == before.size
     invariant every each in chosen { decisions[each] == before[each] }
@@ -142,16 +148,13 @@ fn Search.explore(edit self, problem: Problem, take decisions: List<Decision>) {
   }
 }
 
-fn Search.could_beat_best(self, problem: Problem, cost: Int) -> Bool {
+// The most that a solution can cost and still be of use.
+fn Search.most(self, problem: Problem) -> Int {
   proved require @is_sound(problem)
   claim result
-    == if @best is some(best) {
-      cost < best.sum(offer => problem.price(offer))
-    } else {
-      cost <= @ceiling
-    }
+    == if @best is some(best) { best.sum(offer => problem.price(offer)) - 1 } else { @ceiling }
 
-  if @best is some(best) { cost < problem.cost_of(best) } else { cost <= @ceiling }
+  if @best is some(best) { problem.cost_of(best) - 1 } else { @ceiling }
 }
 
 data Bound {
@@ -159,31 +162,33 @@ data Bound {
   cost: Int,
   // The part of each offer's cost that the bound doesn't count.
   unpaid: List<Int>,
-  // What the offers that are fully paid for supply, which includes every goal.
+  // What the offers that are fully paid for supply.
   supply: Supply,
 }
 
-// Bounds a branch by dual ascent, or returns none if it has no solution. It keeps finding a cut,
-// which is a set of offers that every solution uses one of, and pays off the cheapest of them. That
-// payment is taken off all of the cut's offers, so no part of a cost is counted twice.
-fn lower_bound(problem: Problem, decisions: [Decision], edit steps: Int) -> Bound? {
+// Bounds a branch by dual ascent, or returns none if it has no solution for `most` or less. The
+// bound's supply has every goal, unless the steps reached `limit` first.
+fn lower_bound(
+  problem: Problem,
+  decisions: [Decision],
+  most: Int,
+  limit: Int,
+  edit steps: Int,
+) -> Bound? {
   proved require decisions.size == problem.offers.size
-  claim if result is some(bound) {
-    bound.is_sound(problem, decisions) and every goal in problem.goals { bound.supply.gave(goal) }
-  }
-
-  claim if allows(decisions, problem, range_list(0, problem.offers.size)) { result is not none }
+  claim if result is some(bound) { bound.is_sound(problem, decisions) and bound.cost <= most }
 
   var bound = first_bound(problem, decisions)
+  if bound.cost > most { return none }
   for goal in problem.goals {
     while not bound.supply.has(goal) {
-      // Every payment raises the bound, which never passes the total of all the costs.
-      invariant bound.is_sound(problem, decisions)
-      decreases Int.max_value() - bound.cost
+      invariant bound.is_sound(problem, decisions) and bound.cost <= most
+      decreases Int.max_value() - steps
 
-      cut = find_cut(problem, decisions, bound, goal, edit steps)
-      payment = try cut.map(offer => bound.unpaid[offer]).min()
-      bound.pay(problem, proof_only(decisions), cut, payment)
+      if steps >= limit { return bound }
+      steps += 1
+      sweep = try bound.sweep_from(goal, problem, decisions, most - bound.cost, edit steps)
+      bound.pay(problem, proof_only(decisions), sweep)
     }
   }
 
@@ -208,117 +213,133 @@ fn first_bound(problem: Problem, decisions: [Decision]) -> Bound {
   Bound { cost, unpaid, supply: Supply.of(problem, paid_for) }
 }
 
-// Takes a payment off each offer of a cut, and counts it once.
-fn Bound.pay(
-  edit self,
-  problem: Problem,
-  decisions: ProofOnly<[Decision]>,
-  cut: [Int],
-  payment: Int,
-) {
-  require payment > 0
-  proved require every offer in cut { @unpaid.get(offer) is some(amount) and payment <= amount }
-  proved require @is_sound(problem, decisions) and @are_unpaid(decisions, cut) and cut.size > 0
-  claim @cost == old @cost + payment
-  claim @is_sound(problem, decisions)
-  claim every field in 0..problem.givers.size {
-    @supply.gave(field) or not (old @supply).gave(field)
-  }
-
-  @cost += payment
-  for at, offer in cut {
-    invariant every each, amount in old @unpaid {
-      @unpaid[each] == if cut[..at].has(each) { amount - payment } else { amount }
-    }
-
-    invariant @unpaid.sum() <= (old @unpaid).sum() - if at > 0 { payment } else { 0 }
-
-    @unpaid[offer] -= payment
-  }
-
-  @supply.allow(problem, cut.filter(offer => @unpaid[offer] == 0))
+// A run of payments toward one goal.
+//
+// The zone is a set of fields that has the goal. A solution has to get its first field in the zone
+// from an offer that needs none of them, and those offers are the cut. So a payment can be counted
+// once and taken off all of the cut's offers, and no part of a cost is counted twice.
+data Sweep {
+  total: Int = 0,
+  // The most that the total may come to.
+  room: Int,
+  // The zone's fields and the offers that give them, each with the total at which it was added. An
+  // offer is in the cut from then until it needs a field of the zone.
+  zone: Map<Int, Int> = Map(),
+  entries: Map<Int, Int> = Map(),
+  // The offers that there's room to pay off, each after the total that would do it.
+  queue: Heap<(Int, Int)> = Heap(),
 }
 
-// Returns offers that aren't paid for, one of which is in every solution of the branch.
+fn is_sooner(a: (Int, Int), b: (Int, Int)) -> Bool { a < b }
+
+// Pays off the cut's offers in turn. Each adds a key that it lacks to the zone, until one lacks
+// none. It returns none if that would take more than `room`.
 //
-// It grows a zone of unsupplied fields back from the goal, until each paid offer that gives one of
-// them also needs one. A solution has to get its first field in the zone from an offer that needs
-// none of them, and those offers are the cut.
-fn find_cut(
+// As in Dijkstra's algorithm, each offer is queued just once. So the work doesn't grow with the
+// number of payments, which is far higher when prices are finer.
+fn Bound.sweep_from(
+  self,
+  goal: Int,
   problem: Problem,
   decisions: [Decision],
-  bound: Bound,
-  goal: Int,
+  room: Int,
   edit steps: Int,
-) -> List<Int> {
-  proved require bound.is_sound(problem, decisions)
-  proved require problem.goals.has(goal) and not bound.supply.gave(goal)
-  claim bound.are_unpaid(decisions, result)
-  claim if allows(decisions, problem, range_list(0, problem.offers.size)) { result.size > 0 }
-
-  var zone = Set.of([goal]), entries = Set<Int>(), wide_seen = Set<Int>(), next = 0
-  while next < zone.size {
-    invariant 0 <= next <= zone.size and zone.has(goal)
-    invariant every field in zone {
-      0 <= field < problem.givers.size and not bound.supply.gave(field)
-    }
-
-    invariant every offer in entries { bound.is_unpaid(decisions, offer) }
-    invariant every offer in wide_seen { is_fenced(problem, decisions, zone, entries, offer) }
-    invariant every field in zone.keys()[..next] {
-      every offer in problem.givers[field] { is_fenced(problem, decisions, zone, entries, offer) }
-    }
-
-    decreases Size.largest() - next
-
-    spec start = zone.keys()
-    givers = problem.givers[zone.key_at(next)]
-    steps = steps.saturating_add(givers.size)
-    for at, offer in givers {
-      invariant start.is_prefix_of(zone.keys()) and zone.has(goal)
-      invariant every field in zone {
-        0 <= field < problem.givers.size and not bound.supply.gave(field)
-      }
-
-      invariant every each in entries { bound.is_unpaid(decisions, each) }
-      invariant every each in wide_seen { is_fenced(problem, decisions, zone, entries, each) }
-      invariant every field in start[..next] {
-        every each in problem.givers[field] { is_fenced(problem, decisions, zone, entries, each) }
-      }
-
-      invariant every each in givers[..at] { is_fenced(problem, decisions, zone, entries, each) }
-
-      // A long list of keys is read once, however many of the zone's fields its offer gives. A
-      // short one is quicker to read again than to remember.
-      needs = problem.offers[offer].needs
-      if needs.size >= fields_per_step and not wide_seen.add(offer) { continue }
-      steps = steps.saturating_add(needs.size / fields_per_step)
-      if decisions[offer] == :refused or needs.any(key => zone.has(key)) { continue }
-      if bound.unpaid[offer] > 0 {
-        entries.add(offer)
-      } else {
-        // A paid offer with all of its keys would have supplied its fields.
-        prove bound.supply.allowed.has(offer)
-        prove any field in problem.offers[offer].gives { not bound.supply.gave(field) }
-        missing = needs.first_where(key => not bound.supply.has(key))
-        zone.add(missing else never)
-      }
-    }
-
-    next += 1
+) -> Sweep? {
+  proved require @is_sound(problem, decisions) and problem.goals.has(goal) and room >= 0
+  claim steps >= old steps
+  claim if result is some(sweep) {
+    sweep.is_payable(problem, decisions, @unpaid) and sweep.total <= room
   }
 
-  cut = entries.keys().filter(offer => not problem.offers[offer].needs.any(key => zone.has(key)))
-  prove every at, offer in problem.offers {
-    every field in offer.gives {
-      if zone.has(field) { is_fenced(problem, decisions, zone, entries, at) }
+  var sweep = Sweep { room }
+  sweep.add_to_zone(goal, problem, decisions, @unpaid, edit steps)
+  for _ in problem.offers {
+    invariant sweep.is_sound(problem, decisions, @unpaid) and sweep.room == room
+    invariant sweep.has_lost_none(problem, @unpaid) and steps >= old steps
+
+    (total, offer) = sweep.queue.pop(is_sooner) else break
+    needs = problem.offers[offer].needs
+    if needs.any(key => sweep.zone.has(key)) { continue }
+    sweep.total = total
+    missing = needs.first_where(key => not @supply.has(key)) else return sweep
+    sweep.add_to_zone(missing, problem, decisions, @unpaid, edit steps)
+  }
+
+  none
+}
+
+fn Sweep.add_to_zone(
+  edit self,
+  field: Int,
+  problem: Problem,
+  decisions: [Decision],
+  unpaid: [Int],
+  edit steps: Int,
+) {
+  proved require @is_sound(problem, decisions, unpaid)
+  proved require 0 <= field < problem.givers.size and not @zone.has(field)
+  proved require every offer, _ in @entries {
+    @has_track_of(problem, unpaid, offer)
+      or (problem.offers[offer].needs.has(field) and @total == @due(unpaid, offer))
+  }
+
+  claim @is_sound(problem, decisions, unpaid) and @has_lost_none(problem, unpaid)
+  claim @room == old @room and steps >= old steps
+
+  @zone[field] = @total
+  steps = steps.saturating_add(problem.givers[field].size)
+  for offer in problem.givers[field] {
+    invariant @is_sound(problem, decisions, unpaid) and @has_lost_none(problem, unpaid)
+    invariant @room == old @room and steps >= old steps
+
+    if decisions[offer] == :refused or @entries.has(offer) { continue }
+    @entries[offer] = @total
+    key_steps = problem.offers[offer].needs.size / fields_per_step
+    steps = steps.saturating_add(steps_per_entry + key_steps)
+    if unpaid[offer] <= @room - @total { @queue.push((@total + unpaid[offer], offer), is_sooner) }
+  }
+}
+
+// What was paid while an offer was in the cut.
+fn Sweep.share_of(self, problem: Problem, offer: Int) -> Int {
+  proved require 0 <= offer < problem.offers.size
+    and @entries.get(offer) is some(added)
+    and added >= 0
+  claim 0 <= result <= max(@total - @entries[offer], 0)
+  claim every key in problem.offers[offer].needs {
+    if @zone.get(key) is some(added) { result <= max(added - @entries[offer], 0) }
+  }
+
+  var until = @total
+  for key in problem.offers[offer].needs {
+    if @zone.get(key) is some(added) { until = min(until, added) }
+  }
+
+  if until > @entries[offer] { until - @entries[offer] } else { 0 }
+}
+
+// Counts a sweep's total once, and takes each offer's share of it off that offer.
+fn Bound.pay(edit self, problem: Problem, decisions: ProofOnly<[Decision]>, sweep: Sweep) {
+  proved require @is_sound(problem, decisions) and sweep.is_payable(problem, decisions, @unpaid)
+  proved require @cost + sweep.total <= Int.max_value()
+  claim @cost == old @cost + sweep.total
+  claim @is_sound(problem, decisions)
+
+  @cost += sweep.total
+  var paid_for = List<Int>()
+  for offer, _ in sweep.entries {
+    invariant @unpaid.size == old @unpaid.size and are_positions(paid_for, @unpaid.size)
+    invariant every each in paid_for { sweep.entries.has(each) and not _rest.has(each) }
+    invariant every each, amount in old @unpaid {
+      0 <= @unpaid[each] <= amount
+        and paid_for.has(each) == (amount > 0 and @unpaid[each] == 0)
+        and if _rest.has(each) { @unpaid[each] == amount }
     }
+
+    if @unpaid[offer] == 0 { continue }
+    @unpaid[offer] -= sweep.share_of(problem, offer)
+    if @unpaid[offer] == 0 { paid_for.push(offer) }
   }
 
-  prove every at, offer in problem.offers {
-    if entries.has(at) and every key in offer.needs { not zone.has(key) } { cut.has(at) }
-  }
-
-  proof solution_enters_zone(problem, range_list(0, problem.offers.size), zone, goal)
-  cut
+  @supply.allow(problem, paid_for)
 }

@@ -78,8 +78,10 @@ test "the search agrees with trying every subset, at any limit" {
   for seed in 0..2000 {
     problem = random_problem(u64(seed))
     lowest = lowest_cost_of_any_subset(problem)
+    var with_less = Int.max_value()
     for limit in [0, 100, no_limit] {
       Solution { chosen, is_cheapest } = solve(problem, limit)
+      expect problem.cost_of(chosen) <= replace(edit with_less, problem.cost_of(chosen))
       expect is_solution(problem, chosen)
       expect not chosen.any(spare => is_solution(problem, chosen.filter(at => at != spare)))
       expect is_cheapest or limit != no_limit

@@ -1,15 +1,10 @@
-// The terms of the search's proof, and why it always has a cut to pay and an offer to branch on.
+// The terms of the search's proof, and why it always has an offer to branch on.
 
 part of cheapest
 
 spec fn Search.is_sound(self, problem: Problem) -> Bool {
   (every decisions in @branches { decisions.size == problem.offers.size })
     and if @best is some(best) { problem.is_solution_within(best, @ceiling) }
-}
-
-// Whether these offers are a solution, and the branch refuses none of them.
-spec fn allows(decisions: [Decision], problem: Problem, offers: [Int]) -> Bool {
-  problem.is_solution(offers) and every offer in offers { decisions.get(offer) != :refused }
 }
 
 spec fn taken_price(problem: Problem, decisions: [Decision], offer: Int) -> Int {
@@ -26,48 +21,55 @@ spec fn Bound.is_sound(self, problem: Problem, decisions: [Decision]) -> Bool {
     })
     and @cost >= range_list(0, decisions.size).sum(offer => taken_price(problem, decisions, offer))
     and @cost >= 0
-    and @cost + @unpaid.sum() <= Int.max_value()
 }
 
-spec fn Bound.is_unpaid(self, decisions: [Decision], offer: Int) -> Bool {
-  @unpaid.get(offer) is some(amount) and amount > 0 and decisions.get(offer) != :refused
+// The total that pays off an offer, if it stays in the cut.
+spec fn Sweep.due(self, unpaid: [Int], offer: Int) -> Int {
+  (@entries.get(offer) else 0) + (unpaid.get(offer) else 0)
 }
 
-spec fn Bound.are_unpaid(self, decisions: [Decision], offers: [Int]) -> Bool {
-  are_positions(offers, @unpaid.size) and every offer in offers { @is_unpaid(decisions, offer) }
+spec fn Sweep.has_open_entries(self, problem: Problem, decisions: [Decision]) -> Bool {
+  every offer, added in @entries {
+    0 <= offer < problem.offers.size and decisions.get(offer) != :refused and added >= 0
+  }
 }
 
-// Whether an offer is refused, needs a field in the zone, or has been noted as a way into it.
-spec fn is_fenced(
-  problem: Problem,
-  decisions: [Decision],
-  zone: Set<Int>,
-  entries: Set<Int>,
-  offer: Int,
-) -> Bool {
-  decisions.get(offer) == :refused
-    or entries.has(offer)
-    or (problem.offers.get(offer) is some(each) and any key in each.needs { zone.has(key) })
-}
-
-// Without an offer that leads into the zone from outside it, a solution would be stuck outside.
-proof fn solution_enters_zone(problem: Problem, offers: [Int], zone: Set<Int>, goal: Int) {
-  require problem.goals.has(goal), zone.has(goal)
-  claim if problem.is_solution(offers) {
-    any at, offer in problem.offers {
-      offers.has(at)
-        and (any field in offer.gives { zone.has(field) })
-        and every key in offer.needs { not zone.has(key) }
+// Whether the queue is in order, and the total has passed nothing in it.
+spec fn Sweep.is_sound(self, problem: Problem, decisions: [Decision], unpaid: [Int]) -> Bool {
+  decisions.size == problem.offers.size
+    and unpaid.size == problem.offers.size
+    and (every amount in unpaid { amount >= 0 })
+    and 0 <= @total <= @room
+    and @has_open_entries(problem, decisions)
+    and (every _, added in @zone { added <= @total })
+    and is_heap(@queue.items(), is_sooner)
+    and every item in @queue.items() {
+      @total <= item.0 <= @room and 0 <= item.1 < problem.offers.size
     }
-  }
+}
 
-  spec all = range_list(0, problem.givers.size)
-  spec outside = Fields { numbers: all.filter(field => not zone.has(field)) }
-  prove every field in 0..problem.givers.size {
-    all[field] == field and outside.numbers.has(field) == not zone.has(field)
+// Whether an offer left the cut before it could be overpaid.
+spec fn Sweep.has_let_go(self, problem: Problem, unpaid: [Int], offer: Int) -> Bool {
+  problem.offers.get(offer) is some(each) and any key in each.needs {
+    @zone.get(key) is some(added) and added <= @due(unpaid, offer)
   }
+}
 
-  prove if problem.is_solution(offers) { not problem.is_stuck(offers, outside) }
+spec fn Sweep.has_track_of(self, problem: Problem, unpaid: [Int], offer: Int) -> Bool {
+  @due(unpaid, offer) > @room
+    or (any item in @queue.items() { item.0 == @due(unpaid, offer) and item.1 == offer })
+    or @has_let_go(problem, unpaid, offer)
+}
+
+spec fn Sweep.has_lost_none(self, problem: Problem, unpaid: [Int]) -> Bool {
+  every offer, _ in @entries { @has_track_of(problem, unpaid, offer) }
+}
+
+// Whether no offer's share is more than what's unpaid of it.
+spec fn Sweep.is_payable(self, problem: Problem, decisions: [Decision], unpaid: [Int]) -> Bool {
+  @total >= 0 and @has_open_entries(problem, decisions) and every offer, _ in @entries {
+    @total <= @due(unpaid, offer) or @has_let_go(problem, unpaid, offer)
+  }
 }
 
 // Offers that cost more than the taken ones do in all can't all be taken.
