@@ -67,6 +67,7 @@ pub data Outcome<V: Owned> {
   unreachable: List<Gap>,
   over_budget: List<OverBudget> = [],
   spent: Int = 0,
+  is_sure: Bool = true,
 }
 
 pub data Unfinished {

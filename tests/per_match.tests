@@ -181,6 +181,7 @@ test "finishing waits for money that's held, so the total has a late match" {
   expect run.outcome()
     == " for 32\ncarrier is unreachable: dialer needs email to give carrier; "
       + "crm answered without email\nscore is over budget: it would cost 35 more"
+  expect run.gathering.finish().is_sure
 }
 
 test "finishing waits for money that's held, so a late miss can buy a field" {
@@ -190,6 +191,7 @@ test "finishing waits for money that's held, so a late miss can buy a field" {
   expect run.outcome()
     == "score for 37\ncarrier is unreachable: dialer needs phone and email to give carrier; "
       + "finder found nothing for phone; crm answered without email"
+  expect run.gathering.finish().is_sure
 }
 
 fn with_carrier_lost(finder: Source) -> Run {

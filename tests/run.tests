@@ -1,14 +1,20 @@
 // Takes a gathering through an example, in which id is known at the start.
 
-import gather { Catalog, Gathering, Source }
+import gather { Catalog, Gathering, Source, default_search_limit }
 import /helpers { names, shown }
 
 // A gathering, and the sources that answer it.
 pub data Run { catalog: Catalog, gathering: Gathering<Int> }
 
-pub fn Run.new(sources: [Source], wanted: Str, budget: Int?) -> Run {
+pub fn Run.new(
+  sources: [Source],
+  wanted: Str,
+  budget: Int?,
+  search_limit: Size = default_search_limit,
+) -> Run {
   catalog = Catalog.new(sources)
-  var gathering = Gathering<Int>.new(catalog, names(wanted), Map.of_pairs([("id", 7)]))
+  var gathering =
+    Gathering<Int>.new(catalog, names(wanted), Map.of_pairs([("id", 7)]), search_limit)
   if budget is some(amount) { gathering.set_budget(amount) }
   Run { catalog, gathering }
 }

@@ -1,7 +1,8 @@
 // Examples of plans that have to cost no more than buying each field separately.
 
-import gather { Catalog, Gathering, Source, default_search_limit }
+import gather { Source, default_search_limit }
 import /helpers { source }
+import ./run { Run }
 
 data Market { sources: List<Source> = [], wanted: List<Text> = [] }
 
@@ -16,18 +17,8 @@ fn Market.add_group(edit self, size: Size, key_cost: Int) {
   }
 }
 
-fn Market.start(self, search_limit: Size) -> Gathering<Int> {
-  Gathering.new(Catalog.new(@sources), @wanted, Map.of_pairs([("id", 7)]), search_limit)
-}
-
-fn Market.run(self, edit gathering: Gathering<Int>) {
-  catalog = Catalog.new(@sources)
-  while gathering.next_round() is some(round) {
-    for lookup in round {
-      fields = Map.of(catalog.sources[lookup.source].gives, field => (field, 0))
-      gathering.answer(lookup.source, :found(fields))
-    }
-  }
+fn Market.start(self, search_limit: Size, budget: Int? = none) -> Run {
+  Run.new(@sources, @wanted.join(" "), budget, search_limit)
 }
 
 fn groups(count: Size) -> Market {
@@ -37,29 +28,31 @@ fn groups(count: Size) -> Market {
 }
 
 test "many groups cost no more than their fields do directly, at any search limit" {
-  var gathering = groups(50).start(each(0, default_search_limit))
-  if each(none, 9000) is some(budget) { gathering.set_budget(budget) }
-  expect gathering.plan().cost <= 5500
-  groups(50).run(edit gathering)
-  outcome = gathering.finish()
+  var run = groups(50).start(each(0, default_search_limit), each(none, 9000))
+  expect run.gathering.plan().cost <= 5500
+  _ = run.rounds()
+  outcome = run.gathering.finish()
   expect outcome.record.size == 500 and outcome.spent <= 5500
+  expect outcome.spent == 5000 or not outcome.is_sure
 }
 
 test "one group gets its cheapest plan, or with no search, one that's no dearer than the direct" {
-  plan = groups(1).start(default_search_limit).plan()
+  var run = groups(1).start(default_search_limit)
+  plan = run.gathering.plan()
   expect plan.cost == 100 and plan.is_cheapest
-  expect groups(1).start(0).plan().cost <= 110
+  _ = run.rounds()
+  expect run.gathering.finish().is_sure
+  expect groups(1).start(0).gathering.plan().cost <= 110
 }
 
 test "a plan isn't taken up again if a budget has bought just its bargains" {
   var market = Market {}
   market.add_group(30, key_cost: 15)
   market.add_group(10, key_cost: 90)
-  var gathering = market.start(0)
-  gathering.set_budget(55)
-  market.run(edit gathering)
-  expect gathering.record().size == 30
+  var run = market.start(0, budget: 55)
+  _ = run.rounds()
+  expect run.gathering.record().size == 30
 
-  gathering.set_budget(10_000)
-  expect gathering.plan().cost <= 110
+  run.gathering.set_budget(10_000)
+  expect run.gathering.plan().cost <= 110
 }
