@@ -137,6 +137,39 @@ pub fn totals_around(
   (total, gathering.spent())
 }
 
+// What an outcome says of itself, and what a caller who looks at every plan would say of it.
+pub data Sureness { reported: Bool, seen: Bool }
+
+// When the rounds have ended, an outcome is sure exactly when each was from a plan that was called
+// the cheapest, and so is the plan that passes over any fields that are over budget.
+pub fn sureness_after(
+  catalog: Catalog,
+  wanted: [Text],
+  known: Map<Text, Text>,
+  search_limit: Size,
+  calls: [Call],
+) -> Sureness? {
+  claim if succeeds and result is some(sureness) { sureness.reported == sureness.seen }
+
+  var gathering = Gathering.new(catalog, wanted, known, search_limit), were_cheapest = true
+  for call in calls {
+    match call {
+      :next_round => if gathering.next_round() is not none and not gathering.plan().is_cheapest {
+        were_cheapest = false
+      }
+      :answer(source, answer) => gathering.answer(source, answer) catch _ { continue }
+      :set_budget(budget) => gathering.set_budget(budget) catch _ { continue }
+    }
+  }
+
+  if gathering.next_round() is not none { return none }
+  outcome = gathering.finish()
+  Sureness {
+    reported: outcome.is_sure,
+    seen: were_cheapest and (outcome.over_budget.is_empty() or gathering.plan().is_cheapest),
+  }
+}
+
 // Whatever happens on the way, a finished record has only fields that were asked for, and every
 // other field that was asked for is reported as either unreachable or over budget.
 pub fn outcome_after(

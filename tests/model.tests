@@ -22,6 +22,8 @@ type Model {
   following: Set<Text>? = none,
   // The rest of the last plan that a lookup was handed out from, whatever has happened since.
   begun: Set<Text> = Set(),
+  // Whether every lookup was handed out from a plan that was called the cheapest.
+  was_cheapest: Bool = true,
   budget: Int? = none,
   // The fields that the plan being followed passed over, and whether an answer has lacked any field
   // since the last round.
@@ -246,6 +248,7 @@ fn Model.check_state(self, gathering: Gathering<Int>) {
     expect outcome.record.into_list() == record and outcome.unreachable == gaps
     expect outcome.spent == @spent()
     expect outcome.over_budget.map(quote => quote.field) == plan.passed_over
+    expect outcome.is_sure == (@was_cheapest and (plan.passed_over.is_empty() or plan.is_cheapest))
     for quote in outcome.over_budget { @check_price(quote) }
   }
 }
@@ -265,7 +268,11 @@ fn Model.take_round(edit self, edit gathering: Gathering<Int>) {
   }
 
   @following = Set.of(planned).difference(Set.of(ready))
-  if not ready.is_empty() { @begun = Set.of(planned).difference(Set.of(ready)) }
+  if not ready.is_empty() {
+    @begun = Set.of(planned).difference(Set.of(ready))
+    @was_cheapest = @was_cheapest and plan.is_cheapest
+  }
+
   @left_out = plan.passed_over
   @was_short = false
 }
