@@ -17,6 +17,7 @@
 11. A source that's paid per match adds its cost to the total once if it matches, and never otherwise. Any other adds its cost once, when it's handed out.
 12. No answer to a lookup that's already out changes an outcome's total.
 13. No plan that's chosen costs more than buying its fields separately, at any search limit, with or without a budget.
+14. An outcome is sure only if every plan that was followed was the cheapest, and passed over no field that would have fitted.
 
 ## Other rules
 - The same catalog and request, with the same calls of `next_round`, `answer` and `set_budget` in the same order, always give the same lookups. Answering a whole round before asking for the next can be cheaper, since one source may then cover for several. Which of several equally cheap plans is chosen isn't promised, so give a preferred source a lower cost.
@@ -38,3 +39,4 @@
 - A match is charged even if its fields have already come from another source.
 - A public record may gain a field, with a default. A program that reads or builds one compiles as before, but a pattern that lists all of the old fields then needs `..`.
 - A plan's cost and a price leave out the lookups that are out, including those whose cost is only held.
+- Whether an outcome is sure says nothing about its prices. Each has its own `is_lowest`.

@@ -85,6 +85,21 @@ Source { name: "finder", needs: ["email"], gives: ["phone"], cost: 30, is_paid_p
 - A miss frees that money, and the fields are chosen again from the first.
 - `finish` is refused while any money is held, as in "still waiting for finder", so no late answer changes an outcome's total. To give up on a lookup, answer `:failed`.
 
+## When an outcome isn't sure
+
+On a catalog of a few hundred sources or more, a search may stop early. So look at `outcome.is_sure`. It's false if any lookup was handed out from a plan that wasn't called the cheapest, or if there are fields over budget and the plan that passes them over isn't called the cheapest. Only looking at a plan changes nothing.
+
+An outcome that isn't sure may have got these wrong:
+
+- It may have spent more than it had to.
+- A field that's called over budget might have fitted, and its money may have gone to fields that you wanted less.
+
+Its record, its unreachable fields and its total are still right, and it kept within the budget. Here's what you can do:
+
+- Before you spend, look at `plan().is_cheapest`. If it's false, start again with a higher `search_limit`, or with fewer fields or sources. A setback or a new budget can bring a new plan, so look again then.
+- If some fields matter most, gather just those first. Then start another gathering for the rest, with that record as known and the money that's left.
+- Afterward, you can raise the budget and go on, to get the fields that were passed over. But once a lookup has come from a plan that wasn't called the cheapest, that gathering's outcomes are never sure again.
+
 ## Calls
 
 | Call | What it does |
@@ -98,7 +113,7 @@ Source { name: "finder", needs: ["email"], gives: ["phone"], cost: 30, is_paid_p
 | `next_round()` | Hands out the lookups that can be made now, or none. You can make them at the same time, and call it again before they've all been answered. |
 | `answer(source, answer)` | Takes `:found(fields)`, `:not_found` or `:failed(reason)`. Some fields may be missing, and those that the source wasn't declared to give are ignored. It fails unless that lookup is out. If you want to retry a call, do so before you answer. |
 | `record()`, `unreachable()` | Return the wanted fields that are known so far, and a `Gap` for each that's lost. A gap's `causes` trace it through the missing keys to the sources at fault. |
-| `finish()` | Returns both, with the fields that are `over_budget` and what was `spent`. It fails with `Unfinished` while a field that's taken is missing, and names those `fields`. Otherwise it fails while money is held, and names the lookups that it's `waiting_for`. With no budget, every field that can be reached is taken. |
+| `finish()` | Returns both, with the fields that are `over_budget`, what was `spent` and whether it `is_sure`. It fails with `Unfinished` while a field that's taken is missing, and names those `fields`. Otherwise it fails while money is held, and names the lookups that it's `waiting_for`. With no budget, every field that can be reached is taken. |
 
 A gathering is a value, so a copy of one doesn't know what the original has asked since, and will ask it again. Its spending is its own too. Pass yours with `edit`. Stet copies it silently if you pass it with `take` and go on using it.
 
@@ -148,13 +163,14 @@ Very long chains are costly:
 - With no budget, `finish` succeeds exactly when every wanted field is known or unreachable, and no money is held.
 - With or without a budget, `finish` never succeeds while money is held, and no later answer changes the total that it gave.
 - An outcome has each wanted field in just one place. The record has those that are known, and no others. Those that are lost for good are listed as unreachable, and the rest as over budget, each with a price that's more than what's left.
+- Once `next_round` has returned none, an outcome is sure exactly when every lookup came from a plan that was called the cheapest, and so is the plan that passes over any fields that are over budget.
 - A value comes from you or from a source that was declared to give it, and is never replaced.
 - A catalog is refused only for a repeated name, a negative cost, or costs whose total overflows. Otherwise it has just the sources that you declared.
 - No call panics or loops forever. No index is out of range, and no sum of costs overflows.
 
 ### Where the proofs stop
 
-- They don't show that your money is well spent. It's only tested that a plan is the cheapest, that fields are taken in your order, that a price is right, and that a field that's called over budget really wouldn't fit.
+- They don't show that your money is well spent. It's only tested that a plan that's called the cheapest is, that none costs more than its fields do separately, that fields are taken in your order, that a price is right, and that a field that's called over budget really wouldn't fit.
 - The rules about one call are proved for values of type Text and Int. Those about a series of calls are proved just for Text.
 - They're about one gathering, and not copies of it.
 - They don't cover running out of memory, or say how long a call takes.
@@ -177,6 +193,7 @@ Budgets are compared with the same model, in 3,600 gatherings of 9 sources whose
 - That the fields taken are the ones that the rule gives, if the plan is called the cheapest, and that `finish` names those that are missing.
 - That each price is the cost of a real way to its field, and is the lowest if it says so.
 - The order of the fields that are passed over or over budget.
+- Whether an outcome is sure when you finish without asking for another round, and which lookups a refusal is waiting for.
 
 The fields taken and the prices are also compared with the exact answer for up to 100 sources that share 10 fields. That the plan with no budget is followed when it fits is tested against a twin with no budget, on 60 sources. So is that paying per match changes no plan or lookup while that plan fits.
 

@@ -67,6 +67,8 @@ pub data Outcome<V: Owned> {
   unreachable: List<Gap>,
   over_budget: List<OverBudget> = [],
   spent: Int = 0,
+  // This is false if a lookup was handed out from a plan that wasn't called the cheapest, or if
+  // such a plan passes over the fields that are over budget.
   is_sure: Bool = true,
 }
 
@@ -87,6 +89,10 @@ pub Unfinished is Shown {
 // Whether the plan with no budget is followed in full, or just a selection of the fields is
 // gathered, since that plan doesn't fit.
 type Course = undecided | in_full | in_part(Selection)
+
+fn Course.is_cheapest(self, whole: Choice) -> Bool {
+  if self is :in_part(selection) { selection.choice.is_cheapest } else { whole.is_cheapest }
+}
 
 // The work of filling one record, whose values have type V.
 pub type Gathering<V: Owned + Copy> {
@@ -109,6 +115,8 @@ pub type Gathering<V: Owned + Copy> {
   course: Course = :undecided,
   // Whether the latest lookups were handed out for just a selection of the fields.
   was_in_part: Bool = false,
+  // Whether every lookup was handed out from a plan that was called the cheapest.
+  were_cheapest: Bool = true,
 }
   // Only a declared source whose keys are known has been asked, and only those have answered.
   claim every name in @asked {
@@ -143,6 +151,7 @@ pub fn Gathering.new(
   claim every field: Text { result.wanted.has(field) == wanted.has(field) }
   claim identical(result.values, old known) and identical(result.catalog, old catalog)
   claim result.asked.is_empty() and result.endings.is_empty() and result.budget is none
+  claim result.were_cheapest
 
   Gathering { catalog, wanted: Set.of(wanted).into_list(), search_limit, values: known }
 }
@@ -178,6 +187,8 @@ pub fn Gathering.held(self) -> Int {
 
 // Returns the lookups that are still to be requested, if every source from now on answers in full.
 pub fn Gathering.plan(self) -> Plan {
+  claim if @is_decided() { result.is_cheapest == @keeps_the_cheapest() }
+
   expected = @expected()
   (choice, course) = @decide(expected)
   :in_part(selection) = course else return planning.schedule(@catalog, choice, expected, @asked)
@@ -216,7 +227,9 @@ fn Gathering.decide(self, expected: Set<Text>) -> (Choice, Course) {
     :in_part(selection) => @can_follow(selection) and not @has_used_up(selection)
   }
 
-  claim if @is_decided() { identical(result.1, @course) }
+  claim if @is_decided() {
+    identical(some(result.0), @choice) and identical(result.1, @course)
+  }
 
   if @is_decided() and @choice is some(choice) { return (choice, @course) }
 
@@ -326,6 +339,8 @@ pub fn Gathering.next_round(edit self) -> List<Lookup<V>>? {
 
   claim identical(@values, old @values) and identical(@endings, old @endings)
   claim @budget == old @budget
+  claim @is_decided()
+  claim @were_cheapest == (old @were_cheapest and (result is none or @keeps_the_cheapest()))
 
   if not @is_decided() {
     (choice, course) = @decide(@expected())
@@ -374,6 +389,7 @@ pub fn Gathering.next_round(edit self) -> List<Lookup<V>>? {
   prove unpaid(@catalog, planned, @asked) >= 0
   if lookups.is_empty() { return none }
   @was_in_part = @course is :in_part(_)
+  if @choice is some(choice) and not @course.is_cheapest(choice) { @were_cheapest = false }
   lookups
 }
 
@@ -395,6 +411,7 @@ pub fn Gathering.answer(edit self, source: Str, take answer: Answer<V>) fails An
 
   claim every name, ending in old @endings { @endings.get(name) == ending }
   claim identical(@asked, old @asked) and @budget == old @budget
+  claim @were_cheapest == old @were_cheapest
 
   // An answer is charged for only if it's a match, and its source is paid per match.
   claim @total_spent
@@ -522,11 +539,17 @@ pub fn Gathering.finish(self) -> Outcome<V> fails Unfinished {
     every quote in result.over_budget { not @can_afford(quote.price) }
   }
 
+  claim if succeeds and result.is_sure { @were_cheapest }
+  claim if succeeds and @is_decided() {
+    result.is_sure == (@were_cheapest and (result.over_budget.is_empty() or @keeps_the_cheapest()))
+  }
+
   unreachable = @unreachable()
   lost = Set.of(unreachable.map(gap => gap.field))
-  over_budget = @price_all(@missing().filter(field => not lost.has(field)))
+  (over_budget, is_exact) = @price_all(@missing().filter(field => not lost.has(field)))
   if @held() > 0 { fail Unfinished { fields: [], waiting_for: @holders() } }
-  Outcome { record: @record(), unreachable, over_budget, spent: @total_spent }
+  is_sure = @were_cheapest and is_exact
+  Outcome { record: @record(), unreachable, over_budget, spent: @total_spent, is_sure }
 }
 
 fn Gathering.holders(self) -> List<Text> {
@@ -536,17 +559,20 @@ fn Gathering.holders(self) -> List<Text> {
   })
 }
 
-// Prices the missing fields that can be reached, or fails with those of them that are taken.
-fn Gathering.price_all(self, fields: [Text]) -> List<OverBudget> fails Unfinished {
+// Prices the missing fields that can be reached, or fails with those of them that are taken. It
+// also returns whether it's certain that none would fit.
+fn Gathering.price_all(self, fields: [Text]) -> (List<OverBudget>, Bool) fails Unfinished {
   proved require every field: Text { fields.has(field) == @is_open(field) }
   claim if @budget is none or @is_decided() { succeeds == @has_all_taken() }
   claim succeeds or not @has_all_taken()
   claim if succeeds {
-    (every field in fields { result.any(quote => quote.field == field) })
-      and every quote in result { fields.has(quote.field) and not @can_afford(quote.price) }
+    (every field in fields { result.0.any(quote => quote.field == field) })
+      and every quote in result.0 { fields.has(quote.field) and not @can_afford(quote.price) }
   }
 
-  if fields.is_empty() { return [] }
+  claim if succeeds and @is_decided() { result.1 == (result.0.is_empty() or @keeps_the_cheapest()) }
+
+  if fields.is_empty() { return ([], true) }
   if @budget is none { fail Unfinished { fields } }
 
   (_, course) = @decide(@expected())
@@ -555,7 +581,7 @@ fn Gathering.price_all(self, fields: [Text]) -> List<OverBudget> fails Unfinishe
     fail Unfinished { fields: fields.filter(field => selection.taken.has(field)) }
   }
 
-  fields.filter_map(field => selection.prices.get(field))
+  (fields.filter_map(field => selection.prices.get(field)), selection.choice.is_cheapest)
 }
 
 // Generic code has to do its arithmetic by these two, for the reason given at `Catalog.source`.
@@ -620,6 +646,13 @@ internal spec fn Gathering.unasked_count(self) -> Int {
 
 internal spec fn Gathering.is_under(self, catalog: Catalog, budget: Int?) -> Bool {
   identical(@catalog, catalog) and @budget == budget
+}
+
+internal spec fn Gathering.has_followed_only_the_cheapest(self) -> Bool { @were_cheapest }
+
+// Whether the plan that was last decided on is called the cheapest.
+spec fn Gathering.keeps_the_cheapest(self) -> Bool {
+  @choice is some(whole) and @course.is_cheapest(whole)
 }
 
 spec fn Gathering.can_afford(self, cost: Int) -> Bool {

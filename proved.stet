@@ -153,6 +153,8 @@ pub fn sureness_after(
 
   var gathering = Gathering.new(catalog, wanted, known, search_limit), were_cheapest = true
   for call in calls {
+    invariant gathering.has_followed_only_the_cheapest() == were_cheapest
+
     match call {
       :next_round => if gathering.next_round() is not none and not gathering.plan().is_cheapest {
         were_cheapest = false
