@@ -87,7 +87,7 @@ Source { name: "finder", needs: ["email"], gives: ["phone"], cost: 30, is_paid_p
 
 ## When an outcome isn't sure
 
-On a catalog of a few hundred sources or more, a search may stop early. So look at `outcome.is_sure`. It's false if any lookup was handed out from a plan that wasn't called the cheapest, or if there are fields over budget and the plan that passes them over isn't called the cheapest. Only looking at a plan changes nothing.
+A search may stop early, as it often does from about 150 sources that overlap. So look at `outcome.is_sure`. It's false if any lookup was handed out from a plan that wasn't called the cheapest, or if there are fields over budget and the plan that passes them over isn't called the cheapest. Only looking at a plan changes nothing.
 
 An outcome that isn't sure may have got these wrong:
 
@@ -145,10 +145,25 @@ These are the times for a whole gathering and its outcome on the same catalogs, 
 
 They take about as long when every second source is paid per match.
 
-Very long chains are costly:
+### A customer that no source knows
 
-- A search's time grows with the square of the plan's length, so a single chain of 10,000 sources takes 6 s. Pricing every field of such a chain takes about half as long again.
-- The limit is for each search, and each setback can start another. A chain of 1,000 steps that falls back on a second source at every step takes 6 s too, and that grows with the cube of its length.
+This is far dearer than those tables suggest. Each miss may start a search, and each gap has all of its causes. These are the same catalogs in bench/unknown.stet, when every lookup finds nothing. Each cell has the time at the default search limit, then the time at a limit of 0, and the memory, which is the same at both:
+
+| Sources | No budget | A budget of 20 | A budget of 20, all paid per match |
+|-:|-|-|-|
+| 100 | 0.6 s, 3 ms, under 15 MB | 5 ms, 1 ms, under 15 MB | 0.2 s, 5 ms, under 15 MB |
+| 1,000 | 8 s, 0.4 s, 90 MB | 0.1 s, 10 ms, under 15 MB | 14 s, 0.8 s, under 15 MB |
+| 3,000 | 14 s, 5 s, 700 MB | 0.15 s, 40 ms, under 15 MB | 45 s, 12 s, under 15 MB |
+| 10,000 | 3.5 min, 3 min, 8.7 GB | under 1 s at either, under 15 MB | 8 min at either, under 15 MB |
+
+- A budget ends it after a few lookups, but only if misses are charged. Those that are paid per match use up none of it, so hundreds or thousands of sources are still asked.
+- A lower `search_limit` saves most of the time at 1,000 sources, where a limit of 500,000 takes 1 s with no budget, and 2 s when paying per match. It saves about two thirds at 3,000, and little at 10,000, where the time goes on first plans. It saves no memory, and plans may be dearer and outcomes less often sure.
+- The memory is for the gaps' causes, so it's small when most fields end up over budget and not unreachable.
+
+### Very long chains
+
+- A search's time grows with the square of the plan's length, so a single chain of 10,000 sources takes 2 s, whatever the limit. Pricing every field of such a chain takes about half as long again.
+- The limit is for each search, and each setback can start another. A chain of 1,000 steps that falls back on a second source at every step takes 3 s, and that grows with the cube of its length.
 - Each gap has its own copy of its causes. If every field of a broken chain is wanted, 1,000 of them take 90 MB to explain, and 4,000 take 1.5 GB.
 
 ## What's proved

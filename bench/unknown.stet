@@ -1,0 +1,34 @@
+// Times one gathering for a customer that no source knows. Run it under `time -v` for its memory.
+
+import gather { Catalog, Gathering, Source, default_search_limit }
+import ./workloads { tangle }
+
+const usage = "usage: unknown SOURCES none|BUDGET per-lookup|per-match default|SEARCH_LIMIT"
+
+type Usage {}
+
+Usage is Shown {
+  fn text(self) -> Text { usage }
+}
+
+fn size_from(word: Str) -> Size { Size.of(word.to_int() else fail Usage {}) else fail Usage {} }
+
+fn main() {
+  [size, budget, billing, limit] = Env.args().map(arg => "{arg}") else fail Usage {}
+  workload = tangle(size_from(size))
+  is_paid_per_match = billing == "per-match"
+  catalog = Catalog.new(workload.sources.map(source => Source { ..source, is_paid_per_match }))
+  search_limit = if limit == "default" { default_search_limit } else { size_from(limit) }
+  var gathering = Gathering<Int>.new(catalog, workload.wanted, Map(), search_limit), lookups = 0
+  if budget != "none" { gathering.set_budget(size_from(budget)) }
+
+  started = Clock.monotonic()
+  while gathering.next_round() is some(round) {
+    lookups += round.size
+    for lookup in round { gathering.answer(lookup.source, :not_found) }
+  }
+
+  outcome = gathering.finish()
+  causes = outcome.unreachable.sum(gap => gap.causes.size)
+  Console.print("{lookups} lookups, {causes} causes, {Clock.monotonic() - started}")
+}
