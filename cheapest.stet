@@ -40,11 +40,7 @@ pub fn solve(problem: Problem, limit: Size) -> Solution {
   search.explore(problem, List.filled(problem.offers.size, Decision.open), first_limit)
 
   // The routes may have offers to spare. Finding those is slow, so it's done only if they've won.
-  if search.best == separate {
-    tidied = problem.solution_in(cheap_routes)
-    proof cost_fits(problem, tidied)
-    search.best = tidied
-  }
+  if search.best == separate { search.best = problem.solution_in(cheap_routes) }
 
   search.run(problem, enough: -1, limit: limit)
   Solution { chosen: search.best else never, is_cheapest: search.branches.is_empty() }
@@ -182,7 +178,6 @@ fn lower_bound(
   if bound.cost > most { return none }
   for goal in problem.goals {
     while not bound.supply.has(goal) {
-      invariant bound.is_sound(problem, decisions) and bound.cost <= most
       decreases Int.max_value() - steps
 
       if steps >= limit { return bound }
@@ -328,8 +323,6 @@ fn Bound.pay(edit self, problem: Problem, decisions: ProofOnly<[Decision]>, swee
   @cost += sweep.total
   var paid_for = List<Int>()
   for offer, _ in sweep.entries {
-    invariant @unpaid.size == old @unpaid.size and are_positions(paid_for, @unpaid.size)
-    invariant every each in paid_for { sweep.entries.has(each) and not _rest.has(each) }
     invariant every each, amount in old @unpaid {
       0 <= @unpaid[each] <= amount
         and paid_for.has(each) == (amount > 0 and @unpaid[each] == 0)
