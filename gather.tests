@@ -45,18 +45,22 @@ test "it plans around a source that fails, finds nothing or leaves out a key" {
 
 test "a plan is kept when a source leaves out a field that nobody needs" {
   catalog = Catalog.new([
-    source("loyalty", "member", "tier email", 2),
-    source("badges", "tier", "tier name", 2),
-    source("crm", "", "member name", 4),
-    source("members", "", "member email nickname", 2),
+    source("loyalty", "email", "tier name", 3),
+    source("members", "member", "name email", 2),
+    source("badges", "", "tier", 4),
+    source("crm", "", "member name nickname", 5),
   ])
 
   // A second search that's cut as short as the first would find a dearer way to go on.
-  var gathering = Gathering<Int>.new(catalog, names("email name tier"), Map(), search_limit: 0)
-  expect shown(gathering.plan().rounds) == "members, loyalty, badges"
-  expect gathering.ask() == "members"
-  gathering.answer("members", found([("member", 1), ("email", 2)]))
-  expect shown(gathering.plan().rounds) == "loyalty, badges"
+  wanted = names("name tier member email")
+  known: Map<Text, Int> = Map.of_pairs([("member", 1), ("name", 2)])
+  expect Gathering.new(catalog, wanted, known, search_limit: 0).plan().cost == 6
+
+  var gathering = Gathering<Int>.new(catalog, wanted, Map(), search_limit: 0)
+  expect shown(gathering.plan().rounds) == "crm, members, loyalty"
+  expect gathering.ask() == "crm"
+  gathering.answer("crm", :found(known))
+  expect shown(gathering.plan().rounds) == "members, loyalty" and gathering.plan().cost == 5
 }
 
 test "a slow lookup holds up only what depends on it, and isn't duplicated" {
