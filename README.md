@@ -97,7 +97,7 @@ An outcome that isn't sure may have got these wrong:
 Its record, its unreachable fields and its total are still right, and it kept within the budget. Here's what you can do:
 
 - Before you spend, look at `plan().is_cheapest`. If it's false, start again with a higher `search_limit`, or with fewer fields or sources. A setback or a new budget can bring a new plan, so look again then.
-- If some fields matter most, gather just those first. Then start another gathering for the rest, with that record as known and the money that's left.
+- If some fields matter most, gather just those first. Then start another gathering for the rest, with that record as known and the money that's left. It won't know what the first one asked, so it may buy a key or try a source again.
 - Afterward, you can raise the budget and go on, to get the fields that were passed over. But once a lookup has come from a plan that wasn't called the cheapest, that gathering's outcomes are never sure again.
 
 ## Calls
