@@ -115,13 +115,15 @@ Its record, its unreachable fields and its total are still right, and it kept wi
 | `record()`, `unreachable()` | Return the wanted fields that are known so far, and a `Gap` for each that's lost. A gap's `causes` trace it through the missing keys to the sources at fault. |
 | `finish()` | Returns both, with the fields that are `over_budget`, what was `spent` and whether it `is_sure`. It fails with `Unfinished` while a field that's taken is missing, and names those `fields`. Otherwise it fails while money is held, and names the lookups that it's `waiting_for`. With no budget, every field that can be reached is taken. |
 
+A public record may gain a field, with a default, so end a pattern that lists its fields with `..`.
+
 A gathering is a value, so a copy of one doesn't know what the original has asked since, and will ask it again. Its spending is its own too. Pass yours with `edit`. Stet copies it silently if you pass it with `take` and go on using it.
 
 ## Costs
 
 A plan has the lowest total cost that the search finds, counting a source once however many fields or keys it gives. Finding the lowest is NP-hard, so the search stops after about `search_limit` steps, an optional last argument of `Gathering.new`. A source with many fields counts for more steps, so the default allows some tens of milliseconds however wide the sources are, and however finely prices are written. The first plan is found whatever the limit, and its time comes on top. That's a few readings of the catalog, or more if the plan is long. If the search stopped early, `plan().is_cheapest` is false, and a plan with no budget still covers every field that can be reached. Once `next_round` has started on a plan, a new search is made only after an answer lacks a field that's wanted, or that a planned lookup needs as a key, or frees money when the budget is short.
 
-Whatever the limit and the budget, a plan that's chosen costs no more than buying each of its fields separately. A field's *separate cost* is 0 if it's known or on its way. Otherwise it's the lowest, over the sources that give it and haven't been asked, of the source's cost plus its keys' separate costs.
+Whatever the limit and the budget, a plan that's chosen costs no more than buying each of its fields separately. A field's *separate cost* is 0 if it's known or on its way. Otherwise it's the lowest, over the sources that give it and haven't been asked, of the source's cost plus its keys' separate costs. The rest of a plan that's being followed isn't chosen again at a new budget that it fits, so it may cost more than its remaining fields would separately.
 
 These are the times for a whole gathering in bench/main.stet, with sources that overlap at random and no failures:
 
