@@ -141,3 +141,21 @@ test "costs and a budget as large as an Int don't overflow" {
   run.gathering.set_budget(most)
   expect run.rounds() == "a, b" and run.outcome() == "goal for {most}"
 }
+
+test "each price is for its field alone, so two that share a key cost less than their sum" {
+  sources = [
+    source("crm", "id", "name email", 2),
+    source("billing", "id", "email balance", 5),
+    source("loyalty", "email", "tier"),
+    source("bureau", "name", "score", 150),
+  ]
+
+  var run = start("tier score tier", 0, sources)
+  expect run.gathering.finish().over_budget == [
+    OverBudget { field: "tier", price: 3, is_lowest: true },
+    OverBudget { field: "score", price: 152, is_lowest: true },
+  ]
+
+  run.gathering.set_budget(153)
+  expect run.rounds() == "crm, loyalty bureau" and run.outcome() == "tier score for 153"
+}

@@ -1,18 +1,21 @@
 // Examples of plans that have to cost no more than buying each field separately.
 
 import gather { Source, default_search_limit }
-import /helpers { source }
+import /helpers { names, source }
 import ./run { Run }
 
 data Market { sources: List<Source> = [], wanted: List<Text> = [] }
 
 // Each field costs 11 directly, or 1 with its group's key.
-fn Market.add_group(edit self, size: Size, key_cost: Int) {
+fn Market.add_group(edit self, size: Size, key_cost: Int, needs: Str = "id") {
   key = "k{@wanted.size}"
-  @sources.push(source(key, "id", key, key_cost))
+  @sources.push(source(key, needs, key, key_cost))
   for _ in 0..size {
     field = "f{@wanted.size}"
-    @sources += [source("{field}_direct", "id", field, 11), source("{field}_by_key", key, field, 1)]
+    @sources += [
+      source("{field}_direct", needs, field, 11),
+      source("{field}_by_key", key, field, 1),
+    ]
     @wanted.push(field)
   }
 }
@@ -55,4 +58,22 @@ test "a plan isn't taken up again if a budget has bought just its bargains" {
 
   run.gathering.set_budget(10_000)
   expect run.gathering.plan().cost <= 110
+}
+
+test "the rest of a plan that's being followed isn't chosen again at a new budget that it fits" {
+  var market = Market { sources: [source("login", "id", "session")] }
+  market.add_group(30, key_cost: 15)
+  market.add_group(10, key_cost: 90, needs: "session")
+  var run = market.start(0)
+  expect run.gathering.plan().cost == 246
+  for name in names(run.ask()) { run.answer(name) }
+
+  // Its fields would cost 139 separately.
+  rest = run.gathering.plan()
+  expect rest.cost == 219
+  run.gathering.set_budget(10_000)
+  expect run.gathering.plan() == rest
+  _ = run.rounds()
+  outcome = run.gathering.finish()
+  expect outcome.record.size == 40 and outcome.spent == 246 and not outcome.is_sure
 }

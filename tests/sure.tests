@@ -71,3 +71,17 @@ test "a doubt about the fields that are over budget ends once they've been bough
   run.gathering.set_budget(5)
   expect run.rounds() == "a b, join" and run.gathering.finish().is_sure
 }
+
+test "an outcome can be sure though a price isn't known to be the lowest" {
+  sources = [
+    source("a", "id", "a", 2),
+    source("b", "id", "b", 2),
+    source("bundle", "id", "a b", 3),
+    source("join", "a b", "goal"),
+  ]
+
+  (search_limit, price) = each((0, "at most 4"), (default_search_limit, "4"))
+  var run = Run.new(sources, "goal", 1, search_limit)
+  expect run.ask() == "" and run.gathering.finish().is_sure
+  expect run.outcome() == " for 0\ngoal is over budget: it would cost {price} more"
+}
