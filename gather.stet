@@ -17,7 +17,7 @@ import ./planning { Choice, Reached, Selection, unpaid }
 import ./proofs/lists { has_no_repeats, keys_of_map, keys_of_set }
 import ./reach
 
-part proofs/gather
+part course, proofs/gather
 
 pub type Source = catalogs.Source
 pub type Catalog = catalogs.Catalog
@@ -86,14 +86,6 @@ pub Unfinished is Shown {
   }
 }
 
-// Whether the plan with no budget is followed in full, or just a selection of the fields is
-// gathered, since that plan doesn't fit.
-type Course = undecided | in_full | in_part(Selection)
-
-fn Course.is_cheapest(self, whole: Choice) -> Bool {
-  if self is :in_part(selection) { selection.choice.is_cheapest } else { whole.is_cheapest }
-}
-
 // The work of filling one record, whose values have type V.
 pub type Gathering<V: Owned + Copy> {
   catalog: Catalog,
@@ -108,13 +100,7 @@ pub type Gathering<V: Owned + Copy> {
   budget: Int? = none,
   // How each answered lookup ended. The rest of those asked are still out.
   endings: Map<Text, Ending> = Map(),
-  // The sources of the plan with no budget, including those already asked. It's dropped when an
-  // answer lacks a field that it relies on. It's kept while it doesn't fit, since a second search
-  // might not find it again when the budget is raised.
-  choice: Choice? = none,
-  course: Course = :undecided,
-  // Whether the latest lookups were handed out for just a selection of the fields.
-  was_in_part: Bool = false,
+  plans: Plans = Plans {},
   // Whether every lookup was handed out from a plan that was called the cheapest.
   were_cheapest: Bool = true,
 }
@@ -128,11 +114,11 @@ pub type Gathering<V: Owned + Copy> {
   claim 0 <= @total_spent <= @committed and @can_afford(0)
   // The plan with no budget leads to every wanted field that can still be had, and is followed only
   // if it fits.
-  claim if @choice is some(choice) { @is_whole(choice) }
-  claim if @course is :in_full and @choice is some(choice) {
-    @can_afford(unpaid(@catalog, choice.sources, @asked))
+  claim if @plans.unbudgeted is some(unbudgeted) { @is_whole(unbudgeted.choice.value) }
+  claim if @is_decided() and @plans.selection is none and @plans.unbudgeted is some(unbudgeted) {
+    @can_afford(unpaid(@catalog, unbudgeted.choice.sources, @asked))
   }
-  claim if @course is :in_part(selection) { @can_follow(selection) }
+  claim if @plans.selection is some(selection) { @can_follow(selection.value) }
   // A lookup is never forgotten, a value is never replaced, and the request never changes.
   claim every pub method {
     @asked.has_all(old @asked)
@@ -161,12 +147,16 @@ pub fn Gathering.set_budget(edit self, budget: Int) fails BudgetTooLow {
   claim succeeds == (budget >= old @committed)
   claim if fails { identical(self, old self) }
   claim if succeeds {
-    identical(self, Gathering { ..old self, budget, course: :undecided })
+    identical(self, Gathering {
+      ..old self,
+      budget,
+      plans: Plans { unbudgeted: old @plans.unbudgeted },
+    })
   }
 
   if budget < @committed { fail BudgetTooLow { budget, spent: @total_spent } }
   @budget = budget
-  @course = :undecided
+  @plans.note_budget()
 }
 
 // Returns what has been charged so far. A lookup is charged for when it's handed out, or if its
@@ -190,71 +180,16 @@ pub fn Gathering.plan(self) -> Plan {
   claim if @is_decided() { result.is_cheapest == @keeps_the_cheapest() }
 
   expected = @expected()
-  (choice, course) = @decide(expected)
-  :in_part(selection) = course else return planning.schedule(@catalog, choice, expected, @asked)
+  course = @course_in_force() else @decide(expected)
+  plan = planning.schedule(@catalog, course.followed(), expected, @asked)
+  selection = course.selection else return plan
 
   reachable = @reachable()
-  Plan {
-    ..planning.schedule(@catalog, selection.choice, expected, @asked),
-    passed_over: @missing()
-      .filter(field => reachable.has(field) and not selection.taken.has(field)),
-  }
+  passed_over = @missing().filter(field => reachable.has(field) and not selection.taken.has(field))
+  Plan { ..plan, passed_over }
 }
 
 fn Gathering.missing(self) -> List<Text> { @wanted.filter(field => not @values.has(field)) }
-
-// Whether the plan and the course that were last decided on still stand.
-fn Gathering.is_decided(self) -> Bool {
-  @choice is not none and match @course {
-    :undecided => false
-    :in_full => true
-    :in_part(selection) => not @has_used_up(selection)
-  }
-}
-
-// Once the fields that were taken have all come, another selection has to price the rest.
-fn Gathering.has_used_up(self, selection: Selection) -> Bool {
-  not selection.taken.is_empty() and selection.taken.all(field => @values.has(field))
-}
-
-// Returns the plan with no budget and the course to follow, and searches only for what's out of
-// date.
-fn Gathering.decide(self, expected: Set<Text>) -> (Choice, Course) {
-  proved require @is_expected(expected)
-  claim @is_whole(result.0) and match result.1 {
-    :undecided => false
-    :in_full => @can_afford(unpaid(@catalog, result.0.sources, @asked))
-    :in_part(selection) => @can_follow(selection) and not @has_used_up(selection)
-  }
-
-  claim if @is_decided() {
-    identical(some(result.0), @choice) and identical(result.1, @course)
-  }
-
-  if @is_decided() and @choice is some(choice) { return (choice, @course) }
-
-  whole = if @choice is some(kept) and @can_take_up(kept, expected) {
-    kept
-  } else {
-    @choose(expected)
-  }
-
-  budget = @budget else return (whole, :in_full)
-  left = left_of(budget, @committed)
-  if whole.cost_left(@catalog, @asked) <= left { return (whole, :in_full) }
-  if @course is :in_part(selection) and not @has_used_up(selection) { return (whole, @course) }
-  (whole, :in_part(@select(expected, whole, left)))
-}
-
-// A selection may have bought just the bargains of a plan that isn't the cheapest, and left a rest
-// that costs more than its fields do separately.
-fn Gathering.can_take_up(self, kept: Choice, expected: Set<Text>) -> Bool {
-  proved require @catalog.has_each_once(kept.sources)
-
-  if kept.was_departed_from(@asked) { return false }
-  if kept.is_cheapest or not @was_in_part { return true }
-  kept.cost_left(@catalog, @asked) <= planning.separate_cost(@catalog, @wanted, expected, @asked)
-}
 
 // The fields that are known or on their way. A plan counts on the lookups that are out, so that no
 // field is paid for twice.
@@ -279,24 +214,6 @@ fn Gathering.expected(self) -> Set<Text> {
   }
 
   expected
-}
-
-fn Gathering.choose(self, expected: Set<Text>) -> Choice {
-  proved require @is_expected(expected)
-  claim @is_whole(result)
-
-  choice = planning.choose(@catalog, @wanted, expected, @asked, @search_limit)
-  proof counting_on_is_safe(self, expected, choice.sources)
-  choice
-}
-
-fn Gathering.select(self, expected: Set<Text>, whole: Choice, left: Int) -> Selection {
-  proved require @is_expected(expected) and @budget is some(budget) and left == budget - @committed
-  claim @can_follow(result) and not @has_used_up(result)
-
-  selection = planning.select(@catalog, @missing(), expected, @asked, whole, left, @search_limit)
-  proof counting_on_is_safe(self, expected, selection.choice.sources)
-  selection
 }
 
 // Hands out the planned lookups whose keys are known, or returns none if there aren't any. They can
@@ -342,20 +259,10 @@ pub fn Gathering.next_round(edit self) -> List<Lookup<V>>? {
   claim @is_decided()
   claim @were_cheapest == (old @were_cheapest and (result is none or @keeps_the_cheapest()))
 
-  if not @is_decided() {
-    (choice, course) = @decide(@expected())
-    @choice = choice
-    @course = course
-  }
-
+  course = @course_in_force() else @decide(@expected())
+  planned = course.followed().sources
   spec before = self
   var lookups = List<Lookup<V>>()
-  planned = if @course is :in_part(selection) {
-    selection.choice.sources
-  } else {
-    @choice?.sources else []
-  }
-
   for at, name in planned {
     invariant every each in planned[..at] {
       @asked.has(each) or any key in @catalog.sources[each].needs { not @values.has(key) }
@@ -383,13 +290,13 @@ pub fn Gathering.next_round(edit self) -> List<Lookup<V>>? {
   }
 
   proof asking_keeps_coming(before, @asked, planned)
-  proof asking_keeps_coming(before, @asked, before.choice?.sources else [])
+  proof asking_keeps_coming(before, @asked, course.unbudgeted.choice.sources)
   proof nothing_more_is_coming(before, planned)
   proof only_lookups_out_hold(@catalog, @endings, @asked)
   prove unpaid(@catalog, planned, @asked) >= 0
+  if not lookups.is_empty() and not course.followed().is_cheapest { @were_cheapest = false }
+  @plans = course.after_round(@asked.size)
   if lookups.is_empty() { return none }
-  @was_in_part = @course is :in_part(_)
-  if @choice is some(choice) and not @course.is_cheapest(choice) { @were_cheapest = false }
   lookups
 }
 
@@ -444,15 +351,10 @@ pub fn Gathering.answer(edit self, source: Str, take answer: Answer<V>) fails An
 
   declared = @catalog.source(source)
   proof holds_cover(@catalog, @endings, @asked.keys(), source)
-  if declared.is_paid_per_match {
-    if answer is :found(_) {
-      add_cost(edit @total_spent, declared.cost)
-    } else if declared.cost > 0 {
-      // What was held is free again, so a field that was passed over may now fit.
-      @committed = left_of(@committed, declared.cost)
-      if @course is :in_part(_) { @course = :undecided }
-    }
-  }
+  is_match = answer is :found(_)
+  frees_money = declared.is_paid_per_match and not is_match and declared.cost > 0
+  if declared.is_paid_per_match and is_match { add_cost(edit @total_spent, declared.cost) }
+  if frees_money { @committed = left_of(@committed, declared.cost) }
 
   promised = declared.gives
   @endings[source] = match take answer {
@@ -468,8 +370,7 @@ pub fn Gathering.answer(edit self, source: Str, take answer: Answer<V>) fails An
   proof answering_settles(@catalog, before.endings, @endings, @asked.keys(), source)
   proof lost_stays_lost(before, source, @values, @endings)
   proof answering_keeps_plans(before, source, @values, @endings, lacking)
-  if @choice is some(choice) and choice.relies_on_any(lacking) { @choice = none }
-  if @course is :in_part(selection) and selection.relies_on_any(lacking) { @course = :undecided }
+  @plans.note_answer(lacking, frees_money)
 }
 
 // Returns the wanted fields that are known so far, in the order that they were asked for.
@@ -546,10 +447,28 @@ pub fn Gathering.finish(self) -> Outcome<V> fails Unfinished {
 
   unreachable = @unreachable()
   lost = Set.of(unreachable.map(gap => gap.field))
-  (over_budget, is_exact) = @price_all(@missing().filter(field => not lost.has(field)))
+  open = @missing().filter(field => not lost.has(field))
+  var over_budget = List<OverBudget>(), is_sure = @were_cheapest
+  if not open.is_empty() {
+    // Without a selection, every field that can be reached is taken.
+    selection = @selection() else fail Unfinished { fields: open }
+    if not selection.taken.is_empty() {
+      fail Unfinished { fields: open.filter(field => selection.taken.has(field)) }
+    }
+
+    over_budget = open.filter_map(field => selection.prices.get(field))
+    is_sure = is_sure and selection.choice.is_cheapest
+  }
+
   if @held() > 0 { fail Unfinished { fields: [], waiting_for: @holders() } }
-  is_sure = @were_cheapest and is_exact
   Outcome { record: @record(), unreachable, over_budget, spent: @total_spent, is_sure }
+}
+
+// Returns the selection to follow, if any. With no budget, it takes no search to say there's none.
+fn Gathering.selection(self) -> Frozen<Selection>? {
+  if @budget is none { return none }
+  course = @course_in_force() else @decide(@expected())
+  course.selection
 }
 
 fn Gathering.holders(self) -> List<Text> {
@@ -557,31 +476,6 @@ fn Gathering.holders(self) -> List<Text> {
     source = @catalog.source(name)
     source.is_paid_per_match and source.cost > 0 and @asked.has(name) and not @endings.has(name)
   })
-}
-
-// Prices the missing fields that can be reached, or fails with those of them that are taken. It
-// also returns whether it's certain that none would fit.
-fn Gathering.price_all(self, fields: [Text]) -> (List<OverBudget>, Bool) fails Unfinished {
-  proved require every field: Text { fields.has(field) == @is_open(field) }
-  claim if @budget is none or @is_decided() { succeeds == @has_all_taken() }
-  claim succeeds or not @has_all_taken()
-  claim if succeeds {
-    (every field in fields { result.0.any(quote => quote.field == field) })
-      and every quote in result.0 { fields.has(quote.field) and not @can_afford(quote.price) }
-  }
-
-  claim if succeeds and @is_decided() { result.1 == (result.0.is_empty() or @keeps_the_cheapest()) }
-
-  if fields.is_empty() { return ([], true) }
-  if @budget is none { fail Unfinished { fields } }
-
-  (_, course) = @decide(@expected())
-  :in_part(selection) = course else fail Unfinished { fields }
-  if not selection.taken.is_empty() {
-    fail Unfinished { fields: fields.filter(field => selection.taken.has(field)) }
-  }
-
-  (fields.filter_map(field => selection.prices.get(field)), selection.choice.is_cheapest)
 }
 
 // Generic code has to do its arithmetic by these two, for the reason given at `Catalog.source`.
@@ -650,11 +544,6 @@ internal spec fn Gathering.is_under(self, catalog: Catalog, budget: Int?) -> Boo
 
 internal spec fn Gathering.has_followed_only_the_cheapest(self) -> Bool { @were_cheapest }
 
-// Whether the plan that was last decided on is called the cheapest.
-spec fn Gathering.keeps_the_cheapest(self) -> Bool {
-  @choice is some(whole) and @course.is_cheapest(whole)
-}
-
 spec fn Gathering.can_afford(self, cost: Int) -> Bool {
   if @budget is some(budget) { @committed + cost <= budget }
 }
@@ -677,7 +566,7 @@ internal spec fn Gathering.can_finish(self) -> Bool {
 // Whether every wanted field is known or unreachable, or else none of the others was taken.
 spec fn Gathering.has_all_taken(self) -> Bool {
   (every field in @wanted { not @is_open(field) })
-    or (@choice is not none and @course is :in_part(selection) and selection.taken.is_empty())
+    or (@is_decided() and @plans.selection is some(selection) and selection.taken.is_empty())
 }
 
 spec fn Gathering.is_open(self, field: Str) -> Bool {

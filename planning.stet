@@ -30,8 +30,6 @@ pub data Choice {
   // complete, and opens no cheaper way.
   relies_on: Set<Text>,
   is_cheapest: Bool,
-  // How many sources had been asked when it was made.
-  asked_before: Size,
 }
 
 pub fn Choice.relies_on_any(self, fields: [Text]) -> Bool {
@@ -54,11 +52,6 @@ pub fn Choice.cost_left(self, catalog: Catalog, asked: Set<Text>) -> Int {
   }
 
   cost
-}
-
-// Whether a source outside it has been asked since it was made. Some of its own may then be spare.
-pub fn Choice.was_departed_from(self, asked: Set<Text>) -> Bool {
-  asked.size > @asked_before + @sources.count(name => asked.has(name))
 }
 
 // A wanted field that could be had, but not for what's left of the budget.
@@ -126,7 +119,6 @@ pub fn choose(
     relies_on: fields_used(catalog, wanted, sources),
     sources,
     is_cheapest: solution.is_cheapest,
-    asked_before: spent.size,
   }
 }
 
@@ -200,7 +192,6 @@ pub fn select(
       relies_on: fields_used(catalog, taken, sources),
       sources,
       is_cheapest: picks.is_cheapest,
-      asked_before: spent.size,
     },
     taken: Set.of(taken),
     prices: Map.of(prices, price => (price.field, price)),

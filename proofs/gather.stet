@@ -284,7 +284,7 @@ proof fn answering_keeps_plans<V: Owned + Copy>(
     lacking.has(field) == (before.is_bringing(source, field) and not values.has(field))
   }
 
-  claim if before.choice is some(choice)
+  claim if before.plans.unbudgeted?.choice is some(choice)
       and every field in lacking { not choice.relies_on.has(field) } {
     every field in before.wanted {
       if reach.could_supply(catalog, values.keys(), endings.keys(), field) {
@@ -293,18 +293,18 @@ proof fn answering_keeps_plans<V: Owned + Copy>(
     }
   } by {
     lost_stays_lost(before, source, values, endings)
-    if before.choice is some(kept) {
-      answering_keeps_coming(before, source, values, endings, kept.sources)
+    if before.plans.unbudgeted is some(unbudgeted) {
+      answering_keeps_coming(before, source, values, endings, unbudgeted.choice.sources)
     }
   }
 
-  claim if before.course is :in_part(selection)
+  claim if before.plans.selection is some(selection)
       and every field in lacking { not selection.choice.relies_on.has(field) } {
     every field in selection.taken {
       leads_on(catalog, values.keys(), endings.keys(), asked + selection.choice.sources, field)
     }
   } by {
-    if before.course is :in_part(kept) {
+    if before.plans.selection is some(kept) {
       answering_keeps_coming(before, source, values, endings, kept.choice.sources)
       prove every field in kept.taken { not lacking.has(field) }
     }
