@@ -164,11 +164,11 @@ fn Picker.finish(edit self, goals: [Int], is_exact: Bool) -> Picks {
   claim not result.taken.is_empty() and result.quotes.is_empty()
 
   supply = copy (@baskets.min_by(basket => basket.cost) else never).supply
-  prove supply.allowed.sum(offer => @problem.price(offer)) <= @budget
+  prove supply.allowed.sum(offer => @problem.cost(offer)) <= @budget
   @problem.aim_at(supply.among(goals))
   prove @problem.goals.has(@taken[0])
   first = @problem.solution_in(supply)
-  proof part_costs_less(first, supply.allowed, offer => @problem.price(offer))
+  proof part_costs_less(first, supply.allowed, offer => @problem.cost(offer))
   finding = @search(@problem.cost_of(first) - 1, enough: -1, limit: @steps_left)
   chosen = finding.chosen else first
   taken = @problem.supplied_among(chosen, goals)
@@ -189,7 +189,7 @@ fn Picker.search(edit self, ceiling: Int, enough: Int, limit: Size) -> Finding {
 // Whether the chosen offers fit the budget, and lead to the goals that are taken.
 pub spec fn Picks.is_within(self, problem: Problem, goals: [Int], budget: Int) -> Bool {
   are_positions(@chosen, problem.offers.size)
-    and @chosen.sum(offer => problem.price(offer)) <= budget
+    and @chosen.sum(offer => problem.cost(offer)) <= budget
     and problem.leads_to(@chosen, @taken)
     and every goal in @taken { goals.has(goal) }
 }

@@ -17,7 +17,7 @@ pub type Basket {
 
 pub fn Basket.new(problem: Problem, take routes: Supply, chosen: [Int], budget: Int) -> Basket {
   proved require routes.is_complete(problem) and are_positions(chosen, problem.offers.size)
-  proved require chosen.sum(offer => problem.price(offer)) <= budget
+  proved require chosen.sum(offer => problem.cost(offer)) <= budget
   claim result.is_sound(problem) and result.budget == budget and result.supply.allowed == chosen
   claim identical(result.routes, old routes)
 
@@ -102,7 +102,7 @@ pub spec fn Basket.is_sound(self, problem: Problem) -> Bool {
     and @supply.is_complete(problem)
     and are_positions(@supply.allowed, problem.offers.size)
     and (every offer: Int { @chosen.has(offer) == @supply.allowed.has(offer) })
-    and @cost == @supply.allowed.sum(offer => problem.price(offer))
+    and @cost == @supply.allowed.sum(offer => problem.cost(offer))
 }
 
 spec fn Basket.is_had_by(self, way: Set<Int>, key: Int) -> Bool {

@@ -8,7 +8,7 @@ pub data Source {
   // It can be asked once all of these fields are known.
   needs: List<Text> = [],
   gives: List<Text>,
-  // The price of one lookup, in any unit that all of the sources share.
+  // What one lookup costs, in any unit that all of the sources share.
   cost: Int = 1,
   // Whether it charges only for a lookup that's answered as found.
   is_paid_per_match: Bool = false,
@@ -123,24 +123,24 @@ internal spec fn Catalog.has_each_once(self, names: [Text]) -> Bool {
   has_no_repeats(names) and every name in names { @sources.has(name) }
 }
 
-internal spec fn Catalog.price(self, name: Text) -> Int { @sources.get(name)?.cost else 0 }
+internal spec fn Catalog.cost(self, name: Text) -> Int { @sources.get(name)?.cost else 0 }
 
 internal spec fn Catalog.pays_per_match(self, name: Text) -> Bool {
   @sources.get(name) is some(source) and source.is_paid_per_match
 }
 
-internal spec fn Catalog.price_to_ask(self, name: Text) -> Int {
-  if @pays_per_match(name) { 0 } else { @price(name) }
+internal spec fn Catalog.cost_to_ask(self, name: Text) -> Int {
+  if @pays_per_match(name) { 0 } else { @cost(name) }
 }
 
-internal proof fn prices_fit(catalog: Catalog, names: [Text]) {
+internal proof fn costs_fit(catalog: Catalog, names: [Text]) {
   require catalog.has_each_once(names)
-  claim names.sum(name => catalog.price(name)) <= Int.max_value()
+  claim names.sum(name => catalog.cost(name)) <= Int.max_value()
 
-  prove catalog.sources.keys().map(name => catalog.price(name))
+  prove catalog.sources.keys().map(name => catalog.cost(name))
     == catalog.sources.values().map(source => source.cost)
 
-  part_costs_less(names, catalog.sources.keys(), name => catalog.price(name))
+  part_costs_less(names, catalog.sources.keys(), name => catalog.cost(name))
 }
 
 fn listed(index: Index, field: Str) -> [Text] {

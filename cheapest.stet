@@ -148,7 +148,7 @@ fn Search.explore(edit self, problem: Problem, take decisions: List<Decision>, l
 fn Search.most(self, problem: Problem) -> Int {
   proved require @is_sound(problem)
   claim result
-    == if @best is some(best) { best.sum(offer => problem.price(offer)) - 1 } else { @ceiling }
+    == if @best is some(best) { best.sum(offer => problem.cost(offer)) - 1 } else { @ceiling }
 
   if @best is some(best) { problem.cost_of(best) - 1 } else { @ceiling }
 }
@@ -197,7 +197,7 @@ fn first_bound(problem: Problem, decisions: [Decision]) -> Bound {
 
   var cost = 0, unpaid = problem.offers.map(offer => offer.cost), paid_for = List<Int>()
   for offer, decision in decisions {
-    invariant cost == range_list(0, offer).sum(each => taken_price(problem, decisions, each))
+    invariant cost == range_list(0, offer).sum(each => taken_cost(problem, decisions, each))
     invariant cost >= 0 and cost + unpaid.sum() <= Int.max_value()
     invariant are_positions(paid_for, offer)
 
@@ -231,7 +231,7 @@ fn is_sooner(a: (Int, Int), b: (Int, Int)) -> Bool { a < b }
 // none. It returns none if that would take more than `room`.
 //
 // As in Dijkstra's algorithm, each offer is queued just once. So the work doesn't grow with the
-// number of payments, which is far higher when prices are finer.
+// number of payments, which is far higher when costs are finer.
 fn Bound.sweep_from(
   self,
   goal: Int,

@@ -82,8 +82,8 @@ fn Gathering.decide(self, expected: Set<Text>) -> Course {
   }
 
   budget = @budget else return Course { unbudgeted }
-  left = left_of(budget, @committed)
-  if unbudgeted.choice.cost_left(@catalog, @asked) <= left { return Course { unbudgeted } }
+  left = subtract(budget, @committed)
+  if unbudgeted.choice.cost_of_rest(@catalog, @asked) <= left { return Course { unbudgeted } }
   if @plans.selection is some(selection) and not @has_used_up(selection.value) {
     return Course { unbudgeted, selection }
   }
@@ -104,13 +104,13 @@ fn Gathering.is_worth_keeping(self, unbudgeted: Unbudgeted, expected: Set<Text>)
 
   // They may have bought just its bargains, and left a rest that costs more than its fields do.
   choice.is_cheapest
-    or choice.cost_left(@catalog, @asked)
+    or choice.cost_of_rest(@catalog, @asked)
       <= planning.separate_cost(@catalog, @wanted, expected, @asked)
 }
 
 fn Gathering.choose(self, expected: Set<Text>) -> Unbudgeted {
   proved require @is_expected(expected)
-  claim @is_whole(result.choice.value)
+  claim @leads_to_all(result.choice.value)
 
   choice = planning.choose(@catalog, @wanted, expected, @asked, @search_limit)
   proof counting_on_is_safe(self, expected, choice.sources)
@@ -147,10 +147,10 @@ spec fn Gathering.keeps_the_cheapest(self) -> Bool {
 // Whether a course's unbudgeted plan leads to every wanted field that can still be had, and the
 // plan that it follows fits the budget.
 spec fn Gathering.can_take(self, course: Course) -> Bool {
-  @is_whole(course.unbudgeted.choice.value)
+  @leads_to_all(course.unbudgeted.choice.value)
     and if course.selection is some(selection) {
       @can_follow(selection.value) and not @has_used_up(selection.value)
     } else {
-      @can_afford(unpaid(@catalog, course.unbudgeted.choice.sources, @asked))
+      @can_afford(cost_of_rest(@catalog, course.unbudgeted.choice.sources, @asked))
     }
 }

@@ -13,7 +13,7 @@ must terminate
 
 import ./catalog as catalogs
 import ./gaps { Ending }
-import ./planning { Choice, Reached, Selection, unpaid }
+import ./planning { Choice, Reached, Selection, cost_of_rest }
 import ./proofs/lists { has_no_repeats, keys_of_map, keys_of_set }
 import ./reach
 
@@ -114,9 +114,9 @@ pub type Gathering<V: Owned + Copy> {
   claim 0 <= @total_spent <= @committed and @can_afford(0)
   // The plan with no budget leads to every wanted field that can still be had, and is followed only
   // if it fits.
-  claim if @plans.unbudgeted is some(unbudgeted) { @is_whole(unbudgeted.choice.value) }
+  claim if @plans.unbudgeted is some(unbudgeted) { @leads_to_all(unbudgeted.choice.value) }
   claim if @is_decided() and @plans.selection is none and @plans.unbudgeted is some(unbudgeted) {
-    @can_afford(unpaid(@catalog, unbudgeted.choice.sources, @asked))
+    @can_afford(cost_of_rest(@catalog, unbudgeted.choice.sources, @asked))
   }
   claim if @plans.selection is some(selection) { @can_follow(selection.value) }
   // A lookup is never forgotten, a value is never replaced, and the request never changes.
@@ -172,7 +172,7 @@ pub fn Gathering.spent(self) -> Int {
 pub fn Gathering.held(self) -> Int {
   claim result == @asked.keys().sum(name => hold(@catalog, @endings, name))
 
-  left_of(@committed, @total_spent)
+  subtract(@committed, @total_spent)
 }
 
 // Returns the lookups that are still to be requested, if every source from now on answers in full.
@@ -250,9 +250,9 @@ pub fn Gathering.next_round(edit self) -> List<Lookup<V>>? {
   }
 
   // All that's handed out counts against the budget, and is spent unless it's paid per match.
-  claim @committed == old @committed + (result else []).sum(lookup => @catalog.price(lookup.source))
+  claim @committed == old @committed + (result else []).sum(lookup => @catalog.cost(lookup.source))
   claim @total_spent
-    == old @total_spent + (result else []).sum(lookup => @catalog.price_to_ask(lookup.source))
+    == old @total_spent + (result else []).sum(lookup => @catalog.cost_to_ask(lookup.source))
 
   claim identical(@values, old @values) and identical(@endings, old @endings)
   claim @budget == old @budget
@@ -270,12 +270,12 @@ pub fn Gathering.next_round(edit self) -> List<Lookup<V>>? {
 
     invariant @total_spent == @asked.keys().sum(each => charge(@catalog, @endings, each))
     invariant @committed == @total_spent + @asked.keys().sum(each => hold(@catalog, @endings, each))
-    invariant @committed == before.committed + lookups.sum(lookup => @catalog.price(lookup.source))
+    invariant @committed == before.committed + lookups.sum(lookup => @catalog.cost(lookup.source))
     invariant @total_spent
-      == before.total_spent + lookups.sum(lookup => @catalog.price_to_ask(lookup.source))
+      == before.total_spent + lookups.sum(lookup => @catalog.cost_to_ask(lookup.source))
     invariant 0 <= @total_spent <= @committed and @committed >= before.committed
-    invariant @committed + unpaid(@catalog, planned, @asked)
-      == before.committed + unpaid(@catalog, planned, before.asked)
+    invariant @committed + cost_of_rest(@catalog, planned, @asked)
+      == before.committed + cost_of_rest(@catalog, planned, before.asked)
 
     if @asked.has(name) { continue }
     source = @catalog.source(name)
@@ -293,7 +293,7 @@ pub fn Gathering.next_round(edit self) -> List<Lookup<V>>? {
   proof asking_keeps_coming(before, @asked, course.unbudgeted.choice.sources)
   proof nothing_more_is_coming(before, planned)
   proof only_lookups_out_hold(@catalog, @endings, @asked)
-  prove unpaid(@catalog, planned, @asked) >= 0
+  prove cost_of_rest(@catalog, planned, @asked) >= 0
   if not lookups.is_empty() and not course.followed().is_cheapest { @were_cheapest = false }
   @plans = course.after_round(@asked.size)
   if lookups.is_empty() { return none }
@@ -324,7 +324,7 @@ pub fn Gathering.answer(edit self, source: Str, take answer: Answer<V>) fails An
   claim @total_spent
     == old @total_spent
       + if succeeds and @catalog.pays_per_match(source) and old answer is :found(_) {
-        @catalog.price(source)
+        @catalog.cost(source)
       } else {
         0
       }
@@ -354,7 +354,7 @@ pub fn Gathering.answer(edit self, source: Str, take answer: Answer<V>) fails An
   is_match = answer is :found(_)
   frees_money = declared.is_paid_per_match and not is_match and declared.cost > 0
   if declared.is_paid_per_match and is_match { add_cost(edit @total_spent, declared.cost) }
-  if frees_money { @committed = left_of(@committed, declared.cost) }
+  if frees_money { @committed = subtract(@committed, declared.cost) }
 
   promised = declared.gives
   @endings[source] = match take answer {
@@ -485,10 +485,10 @@ fn add_cost(edit total: Int, cost: Int) {
   total += cost
 }
 
-fn left_of(budget: Int, spent: Int) -> Int {
-  proved require 0 <= spent <= budget
+fn subtract(total: Int, part: Int) -> Int {
+  proved require 0 <= part <= total
 
-  budget - spent
+  total - part
 }
 
 fn add_new<V: Owned + Copy>(
@@ -551,12 +551,12 @@ spec fn Gathering.can_afford(self, cost: Int) -> Bool {
 // What a source that's been asked has charged so far.
 spec fn charge(catalog: Catalog, endings: Map<Text, Ending>, name: Text) -> Int {
   is_due = not catalog.pays_per_match(name) or endings.get(name) is some(:found)
-  if is_due { catalog.price(name) } else { 0 }
+  if is_due { catalog.cost(name) } else { 0 }
 }
 
 // What it may still charge.
 spec fn hold(catalog: Catalog, endings: Map<Text, Ending>, name: Text) -> Int {
-  if catalog.pays_per_match(name) and not endings.has(name) { catalog.price(name) } else { 0 }
+  if catalog.pays_per_match(name) and not endings.has(name) { catalog.cost(name) } else { 0 }
 }
 
 internal spec fn Gathering.can_finish(self) -> Bool {

@@ -1,7 +1,9 @@
 // Plans the lookups that would fill some fields, if every source answered in full.
+//
+// A plan starts from the expected fields, which are those that are known or on their way.
 
 import ./affordable
-import ./catalog { Catalog, Source, prices_fit }
+import ./catalog { Catalog, Source, costs_fit }
 import ./cheapest
 import ./problem { Fields, Offer, Problem }
 import ./proofs/lists { are_positions, has_no_repeats, keys_of_set }
@@ -37,16 +39,15 @@ pub fn Choice.relies_on_any(self, fields: [Text]) -> Bool {
 }
 
 // The cost of its sources that haven't been asked yet.
-pub fn Choice.cost_left(self, catalog: Catalog, asked: Set<Text>) -> Int {
+pub fn Choice.cost_of_rest(self, catalog: Catalog, asked: Set<Text>) -> Int {
   proved require catalog.has_each_once(@sources)
-  claim result == unpaid(catalog, @sources, asked)
+  claim result == cost_of_rest(catalog, @sources, asked)
 
-  proof prices_fit(catalog, @sources)
+  proof costs_fit(catalog, @sources)
   var cost = 0
   for at, name in @sources {
-    invariant cost == unpaid(catalog, @sources[..at], asked)
-    invariant 0 <= cost
-      and cost + @sources[at..].sum(each => catalog.price(each)) <= Int.max_value()
+    invariant cost == cost_of_rest(catalog, @sources[..at], asked)
+    invariant 0 <= cost and cost + @sources[at..].sum(each => catalog.cost(each)) <= Int.max_value()
 
     if not asked.has(name) { cost += catalog.source(name).cost }
   }
@@ -83,38 +84,38 @@ pub fn Selection.relies_on_any(self, fields: [Text]) -> Bool {
   if @taken.is_empty() { not fields.is_empty() } else { @choice.relies_on_any(fields) }
 }
 
-// Chooses sources for each wanted field that isn't known and that can be reached without a spent
-// source.
+// Chooses sources for each wanted field that isn't expected, and that can be reached without asking
+// a source again.
 pub fn choose(
   catalog: Catalog,
   wanted: [Text],
-  known: Set<Text>,
-  spent: Set<Text>,
+  expected: Set<Text>,
+  asked: Set<Text>,
   search_limit: Size,
 ) -> Choice {
   claim catalog.has_each_once(result.sources)
-    and every name in result.sources { not spent.has(name) }
+    and every name in result.sources { not asked.has(name) }
   claim every field in wanted {
-    if could_supply(catalog, known.keys(), spent.keys(), field) {
-      leads_to(catalog, known.keys(), result.sources, field)
+    if could_supply(catalog, expected.keys(), asked.keys(), field) {
+      leads_to(catalog, expected.keys(), result.sources, field)
     }
   }
 
   claim result.lists_what_it_uses(catalog, wanted)
 
-  posed = pose(catalog, wanted, known, spent)
+  posed = pose(catalog, wanted, expected, asked)
   solution = cheapest.solve(posed.problem, search_limit)
   sources = posed.useful.names_of(solution.chosen)
   proof leads_to_by_name(
     catalog,
-    known.keys(),
+    expected.keys(),
     posed,
     solution.chosen,
     sources,
     posed.problem.goals,
   )
-  proof keys_of_set(known)
-  prove every goal in posed.goals { leads_to(catalog, known.keys(), sources, goal) }
+  proof keys_of_set(expected)
+  prove every goal in posed.goals { leads_to(catalog, expected.keys(), sources, goal) }
   Choice {
     relies_on: fields_used(catalog, wanted, sources),
     sources,
@@ -122,42 +123,47 @@ pub fn choose(
   }
 }
 
-// What it would cost to buy each of those fields separately.
-pub fn separate_cost(catalog: Catalog, wanted: [Text], known: Set<Text>, spent: Set<Text>) -> Int {
-  routes.separate_cost(pose(catalog, wanted, known, spent).problem)
+// Adds up the separate costs of the wanted fields that can be reached. A field's separate cost pays
+// for all of its own keys, even those that another field needs too.
+pub fn separate_cost(
+  catalog: Catalog,
+  wanted: [Text],
+  expected: Set<Text>,
+  asked: Set<Text>,
+) -> Int {
+  routes.separate_cost(pose(catalog, wanted, expected, asked).problem)
 }
 
 // Takes each missing field in turn if it fits in what's left, along with those already taken. One
-// that's among the expected fields is on its way, and costs nothing. `whole` is the choice with no
-// budget.
+// that's expected is on its way, and costs nothing.
 pub fn select(
   catalog: Catalog,
   missing: [Text],
   expected: Set<Text>,
-  spent: Set<Text>,
-  whole: Choice,
+  asked: Set<Text>,
+  unbudgeted: Choice,
   left: Int,
   search_limit: Size,
 ) -> Selection {
   proved require left >= 0
-  claim result.is_within(catalog, spent, left)
+  claim result.is_within(catalog, asked, left)
   claim every field in result.taken {
     missing.has(field) and leads_to(catalog, expected.keys(), result.choice.sources, field)
   }
 
-  claim every name in result.choice.sources { not spent.has(name) }
+  claim every name in result.choice.sources { not asked.has(name) }
   claim if result.taken.is_empty() {
     every field in missing {
       not expected.has(field)
         and (result.prices.has(field)
-          or not could_supply(catalog, expected.keys(), spent.keys(), field))
+          or not could_supply(catalog, expected.keys(), asked.keys(), field))
     }
   }
 
-  posed = pose(catalog, missing, expected, spent)
+  posed = pose(catalog, missing, expected, asked)
   spec as_posed = posed
   fields = posed.useful.fields
-  preferred = Set.of(whole.sources)
+  preferred = Set.of(unbudgeted.sources)
   guide = List
     .filled_by(posed.useful.sources.size, offer => offer)
     .filter(offer => preferred.has(posed.useful.sources[offer]))
@@ -169,7 +175,7 @@ pub fn select(
   proof keys_of_set(fields)
   proof leads_to_by_name(catalog, expected.keys(), as_posed, picks.chosen, sources, picks.taken)
   proof costs_by_name(catalog, as_posed, picks.chosen, sources)
-  prove unpaid(catalog, sources, spent) == sources.sum(name => catalog.price(name))
+  prove cost_of_rest(catalog, sources, asked) == sources.sum(name => catalog.cost(name))
   taken =
     missing.filter(field => expected.has(field)) + picks.taken.map(goal => copy fields.key_at(goal))
 
@@ -184,7 +190,7 @@ pub fn select(
   }
 
   prove if picks.taken.is_empty() {
-    every field in as_posed.goals { prices.any(price => price.field == field) }
+    every field in as_posed.goals { prices.any(quote => quote.field == field) }
   }
 
   Selection {
@@ -194,42 +200,42 @@ pub fn select(
       is_cheapest: picks.is_cheapest,
     },
     taken: Set.of(taken),
-    prices: Map.of(prices, price => (price.field, price)),
+    prices: Map.of(prices, quote => (quote.field, quote)),
   }
 }
 
-// The wanted fields that aren't known and can be reached, as a problem on numbers.
+// The wanted fields that aren't expected and can be reached, as a problem on numbers.
 data Posed { goals: List<Text>, useful: Useful, problem: Problem }
 
-fn pose(catalog: Catalog, wanted: [Text], known: Set<Text>, spent: Set<Text>) -> Posed {
+fn pose(catalog: Catalog, wanted: [Text], expected: Set<Text>, asked: Set<Text>) -> Posed {
   claim every field: Text {
     result.goals.has(field)
       == (wanted.has(field)
-        and not known.has(field)
-        and could_supply(catalog, known.keys(), spent.keys(), field))
+        and not expected.has(field)
+        and could_supply(catalog, expected.keys(), asked.keys(), field))
   }
 
   claim catalog.has_each_once(result.useful.sources)
-    and result.useful.has_keys(catalog, known.keys())
-  claim every name in result.useful.sources { not spent.has(name) }
+    and result.useful.has_keys(catalog, expected.keys())
+  claim every name in result.useful.sources { not asked.has(name) }
   claim every goal in result.goals { result.useful.fields.has(goal) }
   claim result.useful.is_posed_as(catalog, result.goals, result.problem)
   claim result.problem.is_solution(range_list(0, result.problem.offers.size))
 
-  reachable = reach.reachable(catalog, known, spent)
-  proof keys_of_set(known)
-  proof keys_of_set(spent)
+  reachable = reach.reachable(catalog, expected, asked)
+  proof keys_of_set(expected)
+  proof keys_of_set(asked)
   proof keys_of_set(reachable)
-  goals = wanted.filter(field => reachable.has(field) and not known.has(field))
-  useful = find_useful(catalog, goals, known, source => {
-    not spent.has(source.name) and source.needs.all(key => reachable.has(key))
+  goals = wanted.filter(field => reachable.has(field) and not expected.has(field))
+  useful = find_useful(catalog, goals, expected, source => {
+    not asked.has(source.name) and source.needs.all(key => reachable.has(key))
   })
 
   problem = problem_of(catalog, useful, goals)
   proof has_a_solution(
     catalog,
-    known.keys(),
-    spent.keys(),
+    expected.keys(),
+    asked.keys(),
     reachable.keys(),
     useful,
     goals,
@@ -259,13 +265,15 @@ fn fields_used(catalog: Catalog, wanted: [Text], sources: [Text]) -> Set<Text> {
   fields
 }
 
-// Splits the chosen sources that aren't spent into rounds, starting from the known fields.
-pub fn schedule(catalog: Catalog, choice: Choice, known: Set<Text>, spent: Set<Text>) -> Plan {
+// Splits the chosen sources that haven't been asked into rounds, starting from the expected fields.
+pub fn schedule(catalog: Catalog, choice: Choice, expected: Set<Text>, asked: Set<Text>) -> Plan {
   proved require catalog.has_each_once(choice.sources)
 
-  sources = choice.sources.filter(name => not spent.has(name))
+  sources = choice.sources.filter(name => not asked.has(name))
   var fields = Set<Text>()
-  for name in sources { add_unknown(edit fields, catalog.sources[name].needs, known) }
+  for name in sources {
+    add_unless_expected(edit fields, catalog.sources[name].needs, expected)
+  }
 
   problem = problem_of(catalog, Useful { fields, sources }, [])
   offers = List.filled_by(sources.size, offer => offer)
@@ -276,20 +284,20 @@ pub fn schedule(catalog: Catalog, choice: Choice, known: Set<Text>, spent: Set<T
   }
 }
 
-// The unknown fields and the sources that could play a part in a plan. The sources are in the order
-// that they were declared, which each round of a plan keeps.
+// The fields and the sources that could play a part in a plan, leaving out the expected fields. The
+// sources are in the order that they were declared, which each round of a plan keeps.
 data Useful { fields: Set<Text>, sources: List<Text> }
 
 fn find_useful(
   catalog: Catalog,
   goals: [Text],
-  known: Set<Text>,
+  expected: Set<Text>,
   can_ask: fn(Source) -> Bool,
 ) -> Useful {
-  proved require every goal in goals { not known.has(goal) }
-  claim catalog.has_each_once(result.sources) and result.has_keys(catalog, known.keys())
+  proved require every goal in goals { not expected.has(goal) }
+  claim catalog.has_each_once(result.sources) and result.has_keys(catalog, expected.keys())
   claim every goal in goals { result.fields.has(goal) }
-  claim every field in result.fields { not known.has(field) }
+  claim every field in result.fields { not expected.has(field) }
   claim every name in result.sources { can_ask(catalog.sources[name]) }
   claim every name, source in catalog.sources.value {
     if can_ask(source) and any field in source.gives { result.fields.has(field) } {
@@ -300,7 +308,7 @@ fn find_useful(
   var fields = Set.of(goals), sources = Set<Text>(), next = 0
   while next < fields.size {
     invariant 0 <= next <= fields.size and every goal in goals { fields.has(goal) }
-    invariant is_growing(catalog, goals, known, fields, sources)
+    invariant is_growing(catalog, goals, expected, fields, sources)
     invariant every name in sources { can_ask(catalog.sources[name]) }
     invariant every field in fields.keys()[..next] {
       every name in catalog.givers(field) {
@@ -315,7 +323,7 @@ fn find_useful(
     givers = catalog.givers(copy fields.key_at(next))
     for at, name in givers {
       invariant fields_before.is_prefix_of(fields.keys()) and sources.has_all(sources_before)
-      invariant is_growing(catalog, goals, known, fields, sources)
+      invariant is_growing(catalog, goals, expected, fields, sources)
       invariant every each in sources { can_ask(catalog.sources[each]) }
       invariant every each in givers[..at] {
         sources.has(each) or not can_ask(catalog.sources[each])
@@ -324,7 +332,7 @@ fn find_useful(
       source = catalog.sources[name]
       if sources.has(name) or not can_ask(source) { continue }
       sources.add(name)
-      add_unknown(edit fields, source.needs, known)
+      add_unless_expected(edit fields, source.needs, expected)
     }
 
     next += 1
@@ -342,14 +350,14 @@ fn find_useful(
   Useful { fields, sources: sources.into_list().sorted_by(name => catalog.position(name)) }
 }
 
-fn add_unknown(edit fields: Set<Text>, keys: [Text], known: Set<Text>) {
+fn add_unless_expected(edit fields: Set<Text>, keys: [Text], expected: Set<Text>) {
   claim (old fields).keys().is_prefix_of(fields.keys())
   claim every field: Text {
-    fields.has(field) == ((old fields).has(field) or (keys.has(field) and not known.has(field)))
+    fields.has(field) == ((old fields).has(field) or (keys.has(field) and not expected.has(field)))
   }
 
   for key in keys {
-    if not known.has(key) { fields.add(key) }
+    if not expected.has(key) { fields.add(key) }
   }
 }
 
@@ -359,8 +367,8 @@ fn problem_of(catalog: Catalog, useful: Useful, goals: [Text]) -> Problem {
   claim useful.is_posed_as(catalog, goals, result)
 
   offers = useful.sources.map(name => offer_of(catalog.sources[name], useful.fields))
-  proof prices_fit(catalog, useful.sources)
-  prove offers.map(offer => offer.cost) == useful.sources.map(name => catalog.price(name))
+  proof costs_fit(catalog, useful.sources)
+  prove offers.map(offer => offer.cost) == useful.sources.map(name => catalog.cost(name))
   Problem.new(useful.fields.size, offers, numbers_of(goals, useful.fields))
 }
 
@@ -393,15 +401,15 @@ pub spec fn Choice.lists_what_it_uses(self, catalog: Catalog, wanted: [Text]) ->
 }
 
 // The cost of those of these sources that haven't been asked.
-pub spec fn unpaid(catalog: Catalog, names: [Text], asked: Set<Text>) -> Int {
-  names.sum(name => if asked.has(name) { 0 } else { catalog.price(name) })
+pub spec fn cost_of_rest(catalog: Catalog, names: [Text], asked: Set<Text>) -> Int {
+  names.sum(name => if asked.has(name) { 0 } else { catalog.cost(name) })
 }
 
 // Whether its plan fits in what's left, and none of its prices does.
 pub spec fn Selection.is_within(self, catalog: Catalog, asked: Set<Text>, left: Int) -> Bool {
   catalog.has_each_once(@choice.sources)
     and @choice.lists_what_it_uses(catalog, @taken.keys())
-    and unpaid(catalog, @choice.sources, asked) <= left
+    and cost_of_rest(catalog, @choice.sources, asked) <= left
     and every field, quote in @prices { quote.field == field and quote.price > left }
 }
 

@@ -1,14 +1,15 @@
 import ./helpers { names, shown, source }
 
-fn plan_for(sources: [Source], wanted: Str, known: Str = "id", spent: Str = "") -> Plan {
+fn plan_for(sources: [Source], wanted: Str, expected: Str = "id", asked: Str = "") -> Plan {
   catalog = Catalog.new(sources)
-  fields = Set.of(names(known))
-  asked = Set.of(names(spent))
-  schedule(catalog, choose(catalog, names(wanted), fields, asked, 1_000_000), fields, asked)
+  fields = Set.of(names(expected))
+  asked_sources = Set.of(names(asked))
+  choice = choose(catalog, names(wanted), fields, asked_sources, 1_000_000)
+  schedule(catalog, choice, fields, asked_sources)
 }
 
-fn rounds_for(sources: [Source], wanted: Str, known: Str = "id", spent: Str = "") -> Text {
-  shown(plan_for(sources, wanted, known, spent).rounds)
+fn rounds_for(sources: [Source], wanted: Str, expected: Str = "id", asked: Str = "") -> Text {
+  shown(plan_for(sources, wanted, expected, asked).rounds)
 }
 
 test "a plan fetches keys that nobody asked for, and asks each source as early as it can" {
@@ -22,7 +23,7 @@ test "a plan fetches keys that nobody asked for, and asks each source as early a
 
   expect rounds_for(sources, "tier name") == "geo crm, members, loyalty"
   expect plan_for(sources, "tier name").cost == 8
-  expect rounds_for(sources, "tier", known: "member region") == "loyalty"
+  expect rounds_for(sources, "tier", expected: "member region") == "loyalty"
 }
 
 test "nothing is planned for a field that's known or can't be reached" {
@@ -31,10 +32,10 @@ test "nothing is planned for a field that's known or can't be reached" {
   expect rounds_for(sources, "") == "" and rounds_for([], "email") == ""
 }
 
-test "a plan goes around a spent source" {
+test "a plan goes around a source that's been asked" {
   sources = [source("crm", "id", "email"), source("billing", "id", "email")]
   expect rounds_for(sources, "email") == "crm"
-  expect rounds_for(sources, "email", spent: "crm") == "billing"
+  expect rounds_for(sources, "email", asked: "crm") == "billing"
 }
 
 test "a source is left out if others cover for it, even if it's free" {
@@ -84,8 +85,8 @@ fn selection_for(missing: Str, expected: Str, left: Int) -> Selection {
   ])
 
   fields = Set.of(names(expected))
-  whole = choose(catalog, names(missing), fields, Set(), 1_000_000)
-  select(catalog, names(missing), fields, Set(), whole, left, 1_000_000)
+  unbudgeted = choose(catalog, names(missing), fields, Set(), 1_000_000)
+  select(catalog, names(missing), fields, Set(), unbudgeted, left, 1_000_000)
 }
 
 test "a selection takes the fields that fit and those on their way, and relies on no others" {

@@ -1,4 +1,4 @@
-// The choice of sources as a problem on numbers, with the known fields left out.
+// The choice of sources as a problem on numbers, with the expected fields left out.
 
 import ./proofs/lists { are_positions, has_no_repeats, some_positions_cost_less }
 
@@ -83,11 +83,11 @@ pub fn Problem.aim_at(edit self, take goals: List<Int>) {
 
 pub fn Problem.cost_of(self, chosen: [Int]) -> Int {
   proved require are_positions(chosen, @offers.size)
-  claim result == chosen.sum(offer => @price(offer)) and result >= 0
+  claim result == chosen.sum(offer => @cost(offer)) and result >= 0
 
   proof cost_fits(self, chosen)
-  proof some_positions_cost_less(chosen, @offers.size, offer => @price(offer))
-  proof prices_add_up(self, @offers.size)
+  proof some_positions_cost_less(chosen, @offers.size, offer => @cost(offer))
+  proof costs_add_up(self, @offers.size)
   chosen.sum(offer => @offers[offer].cost)
 }
 
@@ -295,7 +295,7 @@ fn Supply.end_waits(edit self, offers: [Int]) {
 
 // The claims above are written in these terms.
 
-pub spec fn Problem.price(self, offer: Int) -> Int { @offers.get(offer)?.cost else 0 }
+pub spec fn Problem.cost(self, offer: Int) -> Int { @offers.get(offer)?.cost else 0 }
 
 pub spec data Fields { numbers: List<Int> }
 
@@ -322,7 +322,7 @@ pub spec fn Problem.is_solution(self, offers: [Int]) -> Bool { @leads_to(offers,
 pub spec fn Problem.is_solution_within(self, offers: [Int], ceiling: Int) -> Bool {
   are_positions(offers, @offers.size)
     and @is_solution(offers)
-    and offers.sum(offer => @price(offer)) <= ceiling
+    and offers.sum(offer => @cost(offer)) <= ceiling
 }
 
 pub spec fn Supply.gave(self, field: Int) -> Bool { @suppliers.get(field) is some(some(_)) }

@@ -42,29 +42,28 @@ pub fn paid_with_budget(
   search_limit: Size,
   calls: [Call],
 ) -> Account {
-  claim result.spent == result.invoices.sum(source => catalog.price(source))
+  claim result.spent == result.invoices.sum(source => catalog.cost(source))
   claim if result.budget is some(budget) {
-    result.invoices.sum(source => catalog.price(source)) <= budget
+    result.invoices.sum(source => catalog.cost(source)) <= budget
   }
 
   var gathering = Gathering.new(catalog, wanted, known, search_limit)
   var invoices = List<Text>(), accepted: Int? = none
   for call in calls {
     invariant gathering.is_under(catalog, accepted)
-    invariant gathering.spent() == invoices.sum(source => catalog.price(source))
+    invariant gathering.spent() == invoices.sum(source => catalog.cost(source))
 
     match call {
       :next_round => if gathering.next_round() is some(round) {
         asked = round.map(lookup => lookup.source)
         proof only_the_rest_charge(catalog, asked)
         due = asked.filter(source => not is_per_match(catalog, source))
-        prove asked.sum(source => catalog.price_to_ask(source))
-          == round.sum(lookup => catalog.price_to_ask(lookup.source))
-        prove due.sum(source => catalog.price(source))
-          == asked.sum(source => catalog.price_to_ask(source))
+        prove asked.sum(source => catalog.cost_to_ask(source))
+          == round.sum(lookup => catalog.cost_to_ask(lookup.source))
+        prove due.sum(source => catalog.cost(source))
+          == asked.sum(source => catalog.cost_to_ask(source))
         prove gathering.spent()
-          == invoices.sum(source => catalog.price(source))
-            + due.sum(source => catalog.price(source))
+          == invoices.sum(source => catalog.cost(source)) + due.sum(source => catalog.cost(source))
         invoices.append(due)
       }
       :answer(source, answer) => {
@@ -86,10 +85,8 @@ fn is_per_match(catalog: Catalog, name: Str) -> Bool {
 }
 
 proof fn only_the_rest_charge(catalog: Catalog, asked: [Text]) {
-  claim asked.sum(source => catalog.price_to_ask(source))
-    == asked
-      .filter(source => not is_per_match(catalog, source))
-      .sum(source => catalog.price(source))
+  claim asked.sum(source => catalog.cost_to_ask(source))
+    == asked.filter(source => not is_per_match(catalog, source)).sum(source => catalog.cost(source))
 
   if asked.size > 0 { only_the_rest_charge(catalog, asked[..asked.size - 1]) }
 }

@@ -1,4 +1,7 @@
 // Finds the fields that some chain of sources could still supply.
+//
+// A chain may not use an excluded source. A gathering excludes those that have answered, and a plan
+// excludes all that have been asked.
 
 import ./catalog { Catalog, Source }
 import ./proofs/lists { keys_of_set }
@@ -8,13 +11,13 @@ part proofs/reach
 // The names of some sources, in the order that they would be asked.
 pub spec data Chain { names: List<Text> }
 
-// Whether a chain could be followed to its end: none of its sources is spent, and each one's keys
+// Whether these sources could be asked in this order: none of them is excluded, and each one's keys
 // are known or are given by an earlier one.
-pub spec fn can_follow(catalog: Catalog, known: [Text], spent: [Text], names: [Text]) -> Bool {
+pub spec fn is_chain(catalog: Catalog, known: [Text], excluded: [Text], names: [Text]) -> Bool {
   last = names.last() else return true
   earlier = names[..names.size - 1]
-  can_follow(catalog, known, spent, earlier)
-    and not spent.has(last)
+  is_chain(catalog, known, excluded, earlier)
+    and not excluded.has(last)
     and catalog.sources.get(last) is some(source)
     and every key in source.needs { known.has(key) or supplies(catalog, earlier, key) }
 }
@@ -25,25 +28,25 @@ pub spec fn supplies(catalog: Catalog, names: [Text], field: Str) -> Bool {
   }
 }
 
-pub spec fn could_supply(catalog: Catalog, known: [Text], spent: [Text], field: Str) -> Bool {
+pub spec fn could_supply(catalog: Catalog, known: [Text], excluded: [Text], field: Str) -> Bool {
   any chain: Chain {
-    can_follow(catalog, known, spent, chain.names) and supplies(catalog, chain.names, field)
+    is_chain(catalog, known, excluded, chain.names) and supplies(catalog, chain.names, field)
   }
 }
 
-// Returns the known fields, and all that could be had from them without asking a spent source.
-pub fn reachable(catalog: Catalog, known: Set<Text>, spent: Set<Text>) -> Set<Text> {
+// Returns the known fields, and all that could be had from them without asking an excluded source.
+pub fn reachable(catalog: Catalog, known: Set<Text>, excluded: Set<Text>) -> Set<Text> {
   claim every field: Text {
     result.has(field)
-      == (known.has(field) or could_supply(catalog, known.keys(), spent.keys(), field))
+      == (known.has(field) or could_supply(catalog, known.keys(), excluded.keys(), field))
   }
 
   claim every name, source in catalog.sources.value {
-    spent.has(name) or is_exhausted(source, result.keys())
+    excluded.has(name) or is_exhausted(source, result.keys())
   }
 
   proof keys_of_set(known)
-  proof keys_of_set(spent)
+  proof keys_of_set(excluded)
 
   // `to_check` is a set, so that a source whose keys arrive together is checked once for them all.
   var reached = copy known, to_check = Set.of(catalog.sources.keys())
@@ -53,14 +56,14 @@ pub fn reachable(catalog: Catalog, known: Set<Text>, spent: Set<Text>) -> Set<Te
     invariant every other in to_check { catalog.sources.has(other) }
     invariant reached.has_all(known)
     invariant every other, source in catalog.sources.value {
-      spent.has(other) or to_check.has(other) or is_exhausted(source, reached.keys())
+      excluded.has(other) or to_check.has(other) or is_exhausted(source, reached.keys())
     }
 
-    invariant can_follow(catalog, known.keys(), spent.keys(), chain.names)
+    invariant is_chain(catalog, known.keys(), excluded.keys(), chain.names)
     invariant every field in reached { known.has(field) or supplies(catalog, chain.names, field) }
 
     source = catalog.sources[name]
-    if spent.has(name) or not source.needs.all(key => reached.has(key)) { continue }
+    if excluded.has(name) or not source.needs.all(key => reached.has(key)) { continue }
     spec before = reached
     proof keys_of_set(reached)
     add_fields(catalog, source.gives, edit reached, edit to_check)
@@ -76,9 +79,9 @@ pub fn reachable(catalog: Catalog, known: Set<Text>, spent: Set<Text>) -> Set<Te
 
   proof keys_of_set(reached)
   prove every field: Text {
-    if could_supply(catalog, known.keys(), spent.keys(), field) { reached.has(field) }
+    if could_supply(catalog, known.keys(), excluded.keys(), field) { reached.has(field) }
   } by {
-    nothing_escapes(catalog, known.keys(), spent.keys(), reached.keys(), field)
+    nothing_escapes(catalog, known.keys(), excluded.keys(), reached.keys(), field)
   }
 
   reached

@@ -1,12 +1,12 @@
 import ./catalog { Source }
 
 // Returns the reachable fields in alphabetical order. Each name here is one letter.
-fn reached(sources: [(Str, Str, Str)], known: Str, spent: Str = "") -> Text {
+fn reached(sources: [(Str, Str, Str)], known: Str, excluded: Str = "") -> Text {
   catalog = Catalog.new(sources.map(((name, needs, gives)) => {
     Source { name, needs: letters(needs), gives: letters(gives) }
   }))
 
-  reachable(catalog, Set.of(letters(known)), Set.of(letters(spent))).keys().sorted().join("")
+  reachable(catalog, Set.of(letters(known)), Set.of(letters(excluded))).keys().sorted().join("")
 }
 
 fn letters(text: Str) -> List<Text> { text.char_list().map(letter => "{letter}") }
@@ -27,8 +27,8 @@ test "sources that need each other supply nothing until one of their keys is kno
   expect reached(cycle, "b") == "ab"
 }
 
-test "a spent source breaks only the chains that go through it" {
+test "an excluded source breaks only the chains that go through it" {
   sources = [("P", "a", "bx"), ("Q", "a", "b"), ("R", "b", "c")]
-  expect reached(sources, "a", spent: "P") == "abc"
-  expect reached(sources, "a", spent: "PQ") == "a"
+  expect reached(sources, "a", excluded: "P") == "abc"
+  expect reached(sources, "a", excluded: "PQ") == "a"
 }

@@ -7,8 +7,8 @@ spec fn Search.is_sound(self, problem: Problem) -> Bool {
     and if @best is some(best) { problem.is_solution_within(best, @ceiling) }
 }
 
-spec fn taken_price(problem: Problem, decisions: [Decision], offer: Int) -> Int {
-  if decisions.get(offer) == :taken { problem.price(offer) } else { 0 }
+spec fn taken_cost(problem: Problem, decisions: [Decision], offer: Int) -> Int {
+  if decisions.get(offer) == :taken { problem.cost(offer) } else { 0 }
 }
 
 // Whether the cost covers the taken offers, and the supply is from just those that are paid for.
@@ -19,7 +19,7 @@ spec fn Bound.is_sound(self, problem: Problem, decisions: [Decision]) -> Bool {
     and (every offer, amount in @unpaid {
       amount >= 0 and @supply.allowed.has(offer) == (decisions[offer] != :refused and amount == 0)
     })
-    and @cost >= range_list(0, decisions.size).sum(offer => taken_price(problem, decisions, offer))
+    and @cost >= range_list(0, decisions.size).sum(offer => taken_cost(problem, decisions, offer))
     and @cost >= 0
 }
 
@@ -76,8 +76,8 @@ spec fn Sweep.is_payable(self, problem: Problem, decisions: [Decision], unpaid: 
 proof fn some_is_not_taken(problem: Problem, decisions: [Decision], chosen: [Int]) {
   require decisions.size == problem.offers.size, are_positions(chosen, decisions.size)
   claim (any offer in chosen { decisions[offer] != :taken })
-    or chosen.sum(offer => problem.price(offer))
-      <= range_list(0, decisions.size).sum(offer => taken_price(problem, decisions, offer))
+    or chosen.sum(offer => problem.cost(offer))
+      <= range_list(0, decisions.size).sum(offer => taken_cost(problem, decisions, offer))
 
-  some_positions_cost_less(chosen, decisions.size, offer => taken_price(problem, decisions, offer))
+  some_positions_cost_less(chosen, decisions.size, offer => taken_cost(problem, decisions, offer))
 }

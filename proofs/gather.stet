@@ -18,7 +18,7 @@ spec fn Gathering.is_coming(self, planned: [Text], field: Text) -> Bool {
 }
 
 // Whether a choice leads to every wanted field that any chain could supply.
-spec fn Gathering.is_whole(self, choice: Choice) -> Bool {
+spec fn Gathering.leads_to_all(self, choice: Choice) -> Bool {
   @catalog.has_each_once(choice.sources)
     and choice.lists_what_it_uses(@catalog, @wanted)
     and every field in @wanted {
@@ -104,8 +104,9 @@ proof fn asking_pays(
 ) {
   require catalog.has_each_once(planned), not before.has(name)
   require every each: Text { after.has(each) == (before.has(each) or each == name) }
-  claim unpaid(catalog, planned, after)
-    == unpaid(catalog, planned, before) - if planned.has(name) { catalog.price(name) } else { 0 }
+  claim cost_of_rest(catalog, planned, after)
+    == cost_of_rest(catalog, planned, before)
+      - if planned.has(name) { catalog.cost(name) } else { 0 }
 
   if planned.size > 0 {
     asking_pays(catalog, planned[..planned.size - 1], before, after, name)
@@ -119,10 +120,10 @@ proof fn totals_fit(catalog: Catalog, endings: Map<Text, Ending>, asked: [Text])
       + asked.sum(name => hold(catalog, endings, name))
     <= Int.max_value()
 
-  catalogs.prices_fit(catalog, asked)
+  catalogs.costs_fit(catalog, asked)
   prove asked.sum(name => charge(catalog, endings, name))
       + asked.sum(name => hold(catalog, endings, name))
-    <= asked.sum(name => catalog.price(name))
+    <= asked.sum(name => catalog.cost(name))
 }
 
 // There's enough held to pay for any one match, or to free for a miss.
@@ -304,9 +305,9 @@ proof fn answering_keeps_plans<V: Owned + Copy>(
       leads_on(catalog, values.keys(), endings.keys(), asked + selection.choice.sources, field)
     }
   } by {
-    if before.plans.selection is some(kept) {
-      answering_keeps_coming(before, source, values, endings, kept.choice.sources)
-      prove every field in kept.taken { not lacking.has(field) }
+    if before.plans.selection is some(selection) {
+      answering_keeps_coming(before, source, values, endings, selection.choice.sources)
+      prove every field in selection.taken { not lacking.has(field) }
     }
   }
 }

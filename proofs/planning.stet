@@ -6,24 +6,24 @@ part of planning
 spec fn is_growing(
   catalog: Catalog,
   goals: [Text],
-  known: Set<Text>,
+  expected: Set<Text>,
   fields: Set<Text>,
   sources: Set<Text>,
 ) -> Bool {
   (every field in fields {
-    not known.has(field) and (goals.has(field) or catalog.fields().has(field))
+    not expected.has(field) and (goals.has(field) or catalog.fields().has(field))
   })
     and every name in sources {
       catalog.sources.get(name) is some(source)
-        and every key in source.needs { known.has(key) or fields.has(key) }
+        and every key in source.needs { expected.has(key) or fields.has(key) }
     }
 }
 
-// Whether each key of a useful source is known or useful.
-spec fn Useful.has_keys(self, catalog: Catalog, known: [Text]) -> Bool {
+// Whether each key of a useful source is expected or useful.
+spec fn Useful.has_keys(self, catalog: Catalog, expected: [Text]) -> Bool {
   every name in @sources {
     catalog.sources.get(name) is some(source)
-      and every key in source.needs { known.has(key) or @fields.has(key) }
+      and every key in source.needs { expected.has(key) or @fields.has(key) }
   }
 }
 
@@ -52,22 +52,22 @@ spec fn Useful.is_posed_as(self, catalog: Catalog, goals: [Text], problem: Probl
 // no chain could supply it.
 proof fn has_a_solution(
   catalog: Catalog,
-  known: [Text],
-  spent: [Text],
+  expected: [Text],
+  asked: [Text],
   reachable: [Text],
   useful: Useful,
   goals: [Text],
   problem: Problem,
 ) {
   require useful.is_posed_as(catalog, goals, problem)
-  require every goal in goals { could_supply(catalog, known, spent, goal) }
-  require every field in known { reachable.has(field) and not useful.fields.has(field) }
+  require every goal in goals { could_supply(catalog, expected, asked, goal) }
+  require every field in expected { reachable.has(field) and not useful.fields.has(field) }
   require every name, source in catalog.sources.value {
-    spent.has(name) or is_exhausted(source, reachable)
+    asked.has(name) or is_exhausted(source, reachable)
   }
 
   require every name, source in catalog.sources.value {
-    if not spent.has(name)
+    if not asked.has(name)
         and (every key in source.needs { reachable.has(key) })
         and any field in source.gives { useful.fields.has(field) } {
       useful.sources.has(name)
@@ -89,18 +89,18 @@ proof fn has_a_solution(
     spec reached = reachable.filter(field => had.has(field) or not fields.has(field))
     prove are_same_fields(fields, had, stuck)
     prove every at, name in useful.sources {
-      is_exhausted(catalog.sources[name], reached) or spent.has(name)
+      is_exhausted(catalog.sources[name], reached) or asked.has(name)
     } by {
       has_all_alike(catalog.sources[name].needs, problem.offers[at].needs, fields, had, stuck)
       has_all_alike(catalog.sources[name].gives, problem.offers[at].gives, fields, had, stuck)
     }
 
     prove every name, source in catalog.sources.value {
-      spent.has(name) or is_exhausted(source, reached)
+      asked.has(name) or is_exhausted(source, reached)
     }
 
     prove every goal in goals { reached.has(goal) } by {
-      reach.nothing_escapes(catalog, known, spent, reached, goal)
+      reach.nothing_escapes(catalog, expected, asked, reached, goal)
     }
 
     has_all_alike(goals, problem.goals, fields, had, stuck)
@@ -110,7 +110,7 @@ proof fn has_a_solution(
 // Wherever the sources get stuck, their offers are stuck on the same fields' numbers.
 proof fn leads_to_by_name(
   catalog: Catalog,
-  known: [Text],
+  expected: [Text],
   posed: Posed,
   chosen: [Int],
   names: [Text],
@@ -119,18 +119,18 @@ proof fn leads_to_by_name(
   spec useful = posed.useful
   spec problem = posed.problem
 
-  require useful.is_posed_as(catalog, posed.goals, problem), useful.has_keys(catalog, known)
+  require useful.is_posed_as(catalog, posed.goals, problem), useful.has_keys(catalog, expected)
   require problem.leads_to(chosen, goals), useful.are_names_of(chosen, names)
 
   claim every number, field in useful.fields.keys() {
-    if goals.has(number) { leads_to(catalog, known, names, field) }
+    if goals.has(number) { leads_to(catalog, expected, names, field) }
   }
 
   keys_of_set(useful.fields)
   spec fields = useful.fields.keys()
   spec all = range_list(0, fields.size)
   prove every reached: Reached {
-    if is_stuck(catalog, known, names, reached) {
+    if is_stuck(catalog, expected, names, reached) {
       every number, field in fields { reached.fields.has(field) or not goals.has(number) }
     }
   } by {
@@ -163,10 +163,10 @@ spec fn Useful.are_names_of(self, offers: [Int], names: [Text]) -> Bool {
 proof fn costs_by_name(catalog: Catalog, posed: Posed, chosen: [Int], names: [Text]) {
   require posed.useful.is_posed_as(catalog, posed.goals, posed.problem)
   require are_positions(chosen, posed.problem.offers.size), posed.useful.are_names_of(chosen, names)
-  claim names.sum(name => catalog.price(name)) == chosen.sum(offer => posed.problem.price(offer))
+  claim names.sum(name => catalog.cost(name)) == chosen.sum(offer => posed.problem.cost(offer))
 
   spec unsorted = chosen.map(offer => posed.useful.sources.get(offer) else "")
-  prove unsorted.map(name => catalog.price(name)) == chosen.map(offer => posed.problem.price(offer))
+  prove unsorted.map(name => catalog.cost(name)) == chosen.map(offer => posed.problem.cost(offer))
 }
 
 spec fn are_same_fields(fields: [Text], by_name: [Text], by_number: Fields) -> Bool {

@@ -4,18 +4,18 @@ part of problem
 
 pub proof fn cost_fits(problem: Problem, chosen: [Int]) {
   require are_positions(chosen, problem.offers.size)
-  claim 0 <= chosen.sum(offer => problem.price(offer)) <= Int.max_value()
+  claim 0 <= chosen.sum(offer => problem.cost(offer)) <= Int.max_value()
 
-  some_positions_cost_less(chosen, problem.offers.size, offer => problem.price(offer))
-  prices_add_up(problem, problem.offers.size)
+  some_positions_cost_less(chosen, problem.offers.size, offer => problem.cost(offer))
+  costs_add_up(problem, problem.offers.size)
 }
 
-proof fn prices_add_up(problem: Problem, count: Int) {
+proof fn costs_add_up(problem: Problem, count: Int) {
   require 0 <= count <= problem.offers.size
-  claim range_list(0, count).sum(offer => problem.price(offer))
+  claim range_list(0, count).sum(offer => problem.cost(offer))
     == problem.offers[..count].sum(offer => offer.cost)
 
-  if count > 0 { prices_add_up(problem, count - 1) }
+  if count > 0 { costs_add_up(problem, count - 1) }
 }
 
 spec fn lacking(keys: [Int], suppliers: [Int?]) -> Int {

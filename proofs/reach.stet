@@ -2,110 +2,110 @@
 
 part of reach
 
-// Once every source is spent or exhausted, no chain leads outside the fields reached.
+// Once every source is excluded or exhausted, no chain leads outside the fields reached.
 pub proof fn nothing_escapes(
   catalog: Catalog,
   known: [Text],
-  spent: [Text],
+  excluded: [Text],
   reached: [Text],
   field: Text,
 ) {
   require every each in known { reached.has(each) }
   require every name, source in catalog.sources.value {
-    spent.has(name) or is_exhausted(source, reached)
+    excluded.has(name) or is_exhausted(source, reached)
   }
 
-  claim if could_supply(catalog, known, spent, field) { reached.has(field) }
+  claim if could_supply(catalog, known, excluded, field) { reached.has(field) }
 
   prove every chain: Chain {
-    if can_follow(catalog, known, spent, chain.names) and supplies(catalog, chain.names, field) {
+    if is_chain(catalog, known, excluded, chain.names) and supplies(catalog, chain.names, field) {
       reached.has(field)
     }
   } by {
-    no_chain_escapes(catalog, known, spent, reached, chain.names)
+    no_chain_escapes(catalog, known, excluded, reached, chain.names)
   }
 }
 
 proof fn no_chain_escapes(
   catalog: Catalog,
   known: [Text],
-  spent: [Text],
+  excluded: [Text],
   reached: [Text],
   names: [Text],
 ) {
   require every field in known { reached.has(field) }
   require every name, source in catalog.sources.value {
-    spent.has(name) or is_exhausted(source, reached)
+    excluded.has(name) or is_exhausted(source, reached)
   }
 
-  claim if can_follow(catalog, known, spent, names) {
+  claim if is_chain(catalog, known, excluded, names) {
     every field: Text {
       if supplies(catalog, names, field) { reached.has(field) }
     }
   }
 
   if names.size > 0 {
-    no_chain_escapes(catalog, known, spent, reached, names[..names.size - 1])
+    no_chain_escapes(catalog, known, excluded, reached, names[..names.size - 1])
   }
 }
 
-// Spending sources loses no field, if all that they give is counted as known.
+// Excluding sources loses no field, if all that they give is counted as known.
 pub proof fn counting_on_loses_nothing(
   catalog: Catalog,
   known: [Text],
-  spent: [Text],
+  excluded: [Text],
   more_known: [Text],
-  more_spent: [Text],
+  more_excluded: [Text],
   field: Text,
 ) {
-  require is_counted_on(catalog, known, spent, more_known, more_spent)
-  claim if could_supply(catalog, known, spent, field) {
-    more_known.has(field) or could_supply(catalog, more_known, more_spent, field)
+  require is_counted_on(catalog, known, excluded, more_known, more_excluded)
+  claim if could_supply(catalog, known, excluded, field) {
+    more_known.has(field) or could_supply(catalog, more_known, more_excluded, field)
   }
 
   prove every chain: Chain {
-    if can_follow(catalog, known, spent, chain.names) and supplies(catalog, chain.names, field) {
-      more_known.has(field) or could_supply(catalog, more_known, more_spent, field)
+    if is_chain(catalog, known, excluded, chain.names) and supplies(catalog, chain.names, field) {
+      more_known.has(field) or could_supply(catalog, more_known, more_excluded, field)
     }
   } by {
-    rest_can_be_followed(catalog, known, spent, more_known, more_spent, chain.names)
+    rest_is_a_chain(catalog, known, excluded, more_known, more_excluded, chain.names)
   }
 }
 
 pub spec fn is_counted_on(
   catalog: Catalog,
   known: [Text],
-  spent: [Text],
+  excluded: [Text],
   more_known: [Text],
-  more_spent: [Text],
+  more_excluded: [Text],
 ) -> Bool {
-  (every field in known { more_known.has(field) }) and every name in more_spent {
-    spent.has(name)
+  (every field in known { more_known.has(field) }) and every name in more_excluded {
+    excluded.has(name)
       or if catalog.sources.get(name) is some(source) {
         every field in source.gives { more_known.has(field) }
       }
   }
 }
 
-proof fn rest_can_be_followed(
+proof fn rest_is_a_chain(
   catalog: Catalog,
   known: [Text],
-  spent: [Text],
+  excluded: [Text],
   more_known: [Text],
-  more_spent: [Text],
+  more_excluded: [Text],
   names: [Text],
 ) {
-  require is_counted_on(catalog, known, spent, more_known, more_spent)
-  require can_follow(catalog, known, spent, names)
+  require is_counted_on(catalog, known, excluded, more_known, more_excluded)
+  require is_chain(catalog, known, excluded, names)
 
-  spec rest = names.filter(name => not more_spent.has(name))
-  claim can_follow(catalog, more_known, more_spent, rest)
+  spec rest = names.filter(name => not more_excluded.has(name))
+  claim is_chain(catalog, more_known, more_excluded, rest)
   claim every field: Text {
     if supplies(catalog, names, field) { more_known.has(field) or supplies(catalog, rest, field) }
   }
 
   if names.size > 0 {
-    rest_can_be_followed(catalog, known, spent, more_known, more_spent, names[..names.size - 1])
+    rest_is_a_chain(catalog, known, excluded, more_known, more_excluded, names[..names.size - 1])
   }
 }
 
@@ -113,31 +113,31 @@ proof fn rest_can_be_followed(
 pub proof fn answer_opens_nothing(
   catalog: Catalog,
   known: [Text],
-  spent: [Text],
+  excluded: [Text],
   first: Text,
   more_known: [Text],
-  more_spent: [Text],
+  more_excluded: [Text],
   field: Text,
 ) {
-  require is_after(catalog, known, spent, first, more_known, more_spent)
+  require is_after(catalog, known, excluded, first, more_known, more_excluded)
   claim if more_known.has(field) {
-    known.has(field) or could_supply(catalog, known, spent, field)
+    known.has(field) or could_supply(catalog, known, excluded, field)
   }
 
-  claim if could_supply(catalog, more_known, more_spent, field) {
-    could_supply(catalog, known, spent, field)
+  claim if could_supply(catalog, more_known, more_excluded, field) {
+    could_supply(catalog, known, excluded, field)
   }
 
-  prove can_follow(catalog, known, spent, Chain { names: [first] }.names)
+  prove is_chain(catalog, known, excluded, Chain { names: [first] }.names)
   prove every chain: Chain {
-    if can_follow(catalog, more_known, more_spent, chain.names)
+    if is_chain(catalog, more_known, more_excluded, chain.names)
         and supplies(catalog, chain.names, field) {
-      could_supply(catalog, known, spent, field)
+      could_supply(catalog, known, excluded, field)
     }
   } by {
     spec whole = Chain { names: [first] + chain.names }
-    whole_can_be_followed(catalog, known, spent, first, more_known, more_spent, chain.names)
-    prove can_follow(catalog, known, spent, whole.names) and supplies(catalog, whole.names, field)
+    whole_is_a_chain(catalog, known, excluded, first, more_known, more_excluded, chain.names)
+    prove is_chain(catalog, known, excluded, whole.names) and supplies(catalog, whole.names, field)
   }
 }
 
@@ -145,33 +145,33 @@ pub proof fn answer_opens_nothing(
 pub spec fn is_after(
   catalog: Catalog,
   known: [Text],
-  spent: [Text],
+  excluded: [Text],
   first: Text,
   more_known: [Text],
-  more_spent: [Text],
+  more_excluded: [Text],
 ) -> Bool {
   catalog.sources.get(first) is some(source)
-    and not spent.has(first)
+    and not excluded.has(first)
     and (every key in source.needs { known.has(key) })
     and (every field in more_known { known.has(field) or source.gives.has(field) })
-    and every name in spent { more_spent.has(name) }
+    and every name in excluded { more_excluded.has(name) }
 }
 
-proof fn whole_can_be_followed(
+proof fn whole_is_a_chain(
   catalog: Catalog,
   known: [Text],
-  spent: [Text],
+  excluded: [Text],
   first: Text,
   more_known: [Text],
-  more_spent: [Text],
+  more_excluded: [Text],
   names: [Text],
 ) {
-  require is_after(catalog, known, spent, first, more_known, more_spent)
-  require can_follow(catalog, more_known, more_spent, names)
-  claim can_follow(catalog, known, spent, [first] + names)
+  require is_after(catalog, known, excluded, first, more_known, more_excluded)
+  require is_chain(catalog, more_known, more_excluded, names)
+  claim is_chain(catalog, known, excluded, [first] + names)
 
   if names.size > 0 {
     spec earlier = names[..names.size - 1]
-    whole_can_be_followed(catalog, known, spent, first, more_known, more_spent, earlier)
+    whole_is_a_chain(catalog, known, excluded, first, more_known, more_excluded, earlier)
   }
 }
