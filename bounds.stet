@@ -2,15 +2,9 @@
 
 import ./problem { Problem, Supply }
 import ./proofs/lists { are_positions }
+import ./steps { Steps }
 
 part proofs/bounds
-
-// Looking at an offer takes a step, and one more for every so many of its fields. That keeps the
-// time of a step about the same, however wide the sources are.
-pub const fields_per_step = 16
-
-// A sweep takes this many more steps for each offer that it has to keep track of.
-const steps_per_entry = 4
 
 // What one branch of the search has decided about an offer.
 pub type Decision = open | taken | refused
@@ -31,7 +25,7 @@ pub fn lower_bound(
   decisions: [Decision],
   most: Int,
   limit: Int,
-  edit steps: Int,
+  edit steps: Steps,
 ) -> Bound? {
   proved require decisions.size == problem.offers.size
   claim if result is some(bound) { bound.is_sound(problem, decisions) and bound.cost <= most }
@@ -40,10 +34,10 @@ pub fn lower_bound(
   if bound.cost > most { return none }
   for goal in problem.goals {
     while not bound.supply.has(goal) {
-      decreases Int.max_value() - steps
+      decreases Int.max_value() - steps.total
 
-      if steps >= limit { return bound }
-      steps += 1
+      if steps.total >= limit { return bound }
+      steps.count(:start_sweep)
       sweep = try bound.sweep_from(goal, problem, decisions, most - bound.cost, edit steps)
       bound.pay(problem, proof_only(decisions), sweep)
     }
@@ -100,10 +94,10 @@ fn Bound.sweep_from(
   problem: Problem,
   decisions: [Decision],
   room: Int,
-  edit steps: Int,
+  edit steps: Steps,
 ) -> Sweep? {
   proved require @is_sound(problem, decisions) and problem.goals.has(goal) and room >= 0
-  claim steps >= old steps
+  claim steps.total >= old steps.total
   claim if result is some(sweep) {
     sweep.is_payable(problem, decisions, @unpaid) and sweep.total <= room
   }
@@ -112,7 +106,7 @@ fn Bound.sweep_from(
   sweep.add_to_zone(goal, problem, decisions, @unpaid, edit steps)
   for _ in problem.offers {
     invariant sweep.is_sound(problem, decisions, @unpaid) and sweep.room == room
-    invariant sweep.has_lost_none(problem, @unpaid) and steps >= old steps
+    invariant sweep.has_lost_none(problem, @unpaid) and steps.total >= old steps.total
 
     (total, offer) = sweep.queue.pop(is_sooner) else break
     needs = problem.offers[offer].needs
@@ -131,7 +125,7 @@ fn Sweep.add_to_zone(
   problem: Problem,
   decisions: [Decision],
   unpaid: [Int],
-  edit steps: Int,
+  edit steps: Steps,
 ) {
   proved require @is_sound(problem, decisions, unpaid)
   proved require 0 <= field < problem.givers.size and not @zone.has(field)
@@ -141,18 +135,17 @@ fn Sweep.add_to_zone(
   }
 
   claim @is_sound(problem, decisions, unpaid) and @has_lost_none(problem, unpaid)
-  claim @room == old @room and steps >= old steps
+  claim @room == old @room and steps.total >= old steps.total
 
   @zone[field] = @total
-  steps = steps.saturating_add(problem.givers[field].size)
+  steps.count(:add_field(problem.givers[field].size))
   for offer in problem.givers[field] {
     invariant @is_sound(problem, decisions, unpaid) and @has_lost_none(problem, unpaid)
-    invariant @room == old @room and steps >= old steps
+    invariant @room == old @room and steps.total >= old steps.total
 
     if decisions[offer] == :refused or @entries.has(offer) { continue }
     @entries[offer] = @total
-    key_steps = problem.offers[offer].needs.size / fields_per_step
-    steps = steps.saturating_add(steps_per_entry + key_steps)
+    steps.count(:track_offer(problem.offers[offer].needs.size))
     if unpaid[offer] <= @room - @total { @queue.push((@total + unpaid[offer], offer), is_sooner) }
   }
 }

@@ -3,10 +3,11 @@
 // Picking the cheapest route to each field by itself would miss a source that serves several. The
 // whole problem includes set cover, so it's NP-hard, and the search has a limit.
 
-import ./bounds { Decision, fields_per_step, lower_bound, taken_cost }
+import ./bounds { Decision, lower_bound, taken_cost }
 import ./problem { Problem, cost_fits, solution_is_supplied }
 import ./proofs/lists { are_positions, some_positions_cost_less }
 import ./routes
+import ./steps { Steps }
 
 part proofs/cheapest
 
@@ -26,8 +27,8 @@ pub fn solve(problem: Problem, limit: Size) -> Solution {
   proof solution_is_supplied(problem, cheap_routes, range_list(0, problem.offers.size))
   separate = problem.trace_back(cheap_routes)
   proof cost_fits(problem, separate)
-  var search = Search { branches: [], best: separate, steps_per_pass: steps_per_pass(problem) }
-  first_limit = search.steps_per_pass.saturating_mul(first_passes + separate.size)
+  var search = Search { branches: [], best: separate, steps: Steps.new(problem) }
+  first_limit = search.steps.per_pass.saturating_mul(first_passes + separate.size)
   search.explore(problem, List.filled(problem.offers.size, Decision.open), first_limit)
 
   // The routes may have offers to spare. Finding those is slow, so it's done only if they've won.
@@ -51,22 +52,12 @@ pub fn solve_within(problem: Problem, ceiling: Int, enough: Int, limit: Size) ->
 
   var search = Search {
     branches: [List.filled(problem.offers.size, Decision.open)],
-    steps_per_pass: steps_per_pass(problem),
+    steps: Steps.new(problem),
     ceiling,
   }
 
   search.run(problem, enough, limit)
-  Finding { is_final: search.branches.is_empty(), chosen: search.best, steps: search.steps }
-}
-
-// The steps that it takes to look at every offer.
-fn steps_per_pass(problem: Problem) -> Int {
-  var steps = problem.offers.size
-  for offer in problem.offers {
-    steps = steps.saturating_add((offer.needs.size + offer.gives.size) / fields_per_step)
-  }
-
-  steps
+  Finding { is_final: search.branches.is_empty(), chosen: search.best, steps: search.steps.total }
 }
 
 type Search {
@@ -75,9 +66,7 @@ type Search {
   best: List<Int>? = none,
   // A solution that costs more than this is of no use.
   ceiling: Int = Int.max_value(),
-  // The work done so far. It's only compared with a limit, so it may stop at the largest Int.
-  steps: Int = 0,
-  steps_per_pass: Int,
+  steps: Steps,
 }
 
 // Explores branches until the steps reach `limit`, or the best solution costs `enough` or less.
@@ -88,7 +77,7 @@ fn Search.run(edit self, problem: Problem, enough: Int, limit: Size) {
 
   // Each branch takes at least a step.
   for _ in 0..limit {
-    if @steps >= limit or (@best is some(best) and problem.cost_of(best) <= enough) { break }
+    if @steps.total >= limit or (@best is some(best) and problem.cost_of(best) <= enough) { break }
     decisions = @branches.pop() else break
     @explore(problem, decisions, limit)
   }
@@ -101,15 +90,16 @@ fn Search.explore(edit self, problem: Problem, take decisions: List<Decision>, l
   claim @is_sound(problem) and @ceiling == old @ceiling
   claim if old @best is not none { @best is not none }
 
-  @steps = @steps.saturating_add(@steps_per_pass)
+  @steps.count(:passes(1))
   bound = lower_bound(problem, decisions, @most(problem), limit, edit @steps) else return
   if not problem.goals.all(goal => bound.supply.has(goal)) {
     @branches.push(decisions)
     return
   }
 
+  // Leaving out a solution's spare offers takes about a pass for each that it has.
   chosen = problem.solution_in(bound.supply)
-  @steps = @steps.saturating_add(chosen.size.saturating_mul(@steps_per_pass))
+  @steps.count(:passes(chosen.size))
   if problem.cost_of(chosen) <= @most(problem) { @best = chosen }
   if bound.cost > @most(problem) { return }
 

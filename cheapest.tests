@@ -151,7 +151,7 @@ test "a search runs over its limit by just a pass, a reading of the offers and o
 
         // Tidying a solution takes a pass for each of its offers, and none here has 40.
         tidying = if finding.chosen is none { 0 } else { 40 }
-        expect finding.steps <= limit + reading + (1 + tidying) * steps_per_pass(problem)
+        expect finding.steps <= limit + reading + (1 + tidying) * Steps.new(problem).per_pass
       }
     }
   }
