@@ -144,7 +144,7 @@ fn Picker.try_adding(edit self, goals: ProofOnly<[Int]>, goal: Int, aim: Aim) ->
 
   // One hard goal mustn't use up the steps that easy ones after it need.
   @problem.aim_at(@taken + [goal])
-  finding = @search(ceiling, enough: @budget, limit: @steps_left.ceil_div(2))
+  finding = @search(ceiling, @steps_left.ceil_div(2), enough: @budget)
   if finding.chosen is some(chosen) {
     price = @problem.cost_of(chosen)
     if price <= @budget {
@@ -169,17 +169,17 @@ fn Picker.finish(edit self, goals: [Int], is_exact: Bool) -> Picks {
   prove @problem.goals.has(@taken[0])
   first = @problem.solution_in(supply)
   proof part_costs_less(first, supply.allowed, offer => @problem.cost(offer))
-  finding = @search(@problem.cost_of(first) - 1, enough: -1, limit: @steps_left)
+  finding = @search(@problem.cost_of(first) - 1, @steps_left)
   chosen = finding.chosen else first
   taken = @problem.supplied_among(chosen, goals)
   Picks { taken, chosen, is_cheapest: is_exact and finding.is_final, quotes: [] }
 }
 
-fn Picker.search(edit self, ceiling: Int, enough: Int, limit: Size) -> Finding {
+fn Picker.search(edit self, ceiling: Int, limit: Size, enough: Int? = none) -> Finding {
   claim identical(self, Picker { ..old self, steps_left: @steps_left })
   claim if result.chosen is some(chosen) { @problem.is_solution_within(chosen, ceiling) }
 
-  finding = cheapest.solve_within(@problem, ceiling, enough, limit)
+  finding = cheapest.solve_within(@problem, ceiling, limit, enough)
   @steps_left -= finding.steps.clamp(0, @steps_left)
   finding
 }

@@ -5,7 +5,8 @@ const no_limit = 1 << 56
 
 fn pick_from(offers: [Offer], goals: [Int], budget: Int, limit: Size) -> Picks {
   problem = Problem.new(8, offers, goals)
-  pick(problem, goals, Set.of(cheapest.solve(problem, no_limit).chosen), budget, limit)
+  guide = cheapest.solve(problem, no_limit).chosen else panic("there's always a solution")
+  pick(problem, goals, Set.of(guide), budget, limit)
 }
 
 // Fields 0 and 1 cost 2 each or 3 together, and field 2 costs 9.

@@ -18,16 +18,16 @@ fn triangle() -> Problem {
 
 test "a search that's cut short still has a solution, and doesn't call it the cheapest" {
   hurried = solve(triangle(), 0)
-  expect hurried.chosen.size == 2 and not hurried.is_cheapest
+  expect hurried.chosen?.size == 2 and not hurried.is_final
   patient = solve(triangle(), no_limit)
-  expect patient.chosen.size == 2 and patient.is_cheapest
+  expect patient.chosen?.size == 2 and patient.is_final
 }
 
 test "the largest costs don't overflow" {
   third = Int.max_value() / 3
   problem =
     Problem.new(3, triangle().offers.map(offer => Offer { ..offer, cost: third }), [0, 1, 2])
-  expect problem.cost_of(solve(problem, no_limit).chosen) == 2 * third
+  expect solve(problem, no_limit).chosen is some(chosen) and problem.cost_of(chosen) == 2 * third
 }
 
 // The model: asks any chosen offer that it can, over and over.
@@ -80,13 +80,14 @@ test "the search agrees with trying every subset, at any limit" {
     lowest = lowest_cost_of_any_subset(problem)
     var with_less = Int.max_value()
     for limit in [0, 100, no_limit] {
-      Solution { chosen, is_cheapest } = solve(problem, limit)
+      finding = solve(problem, limit)
+      chosen = finding.chosen else panic("there's always a solution")
       expect problem.cost_of(chosen) <= replace(edit with_less, problem.cost_of(chosen))
       expect is_solution(problem, chosen)
       expect not chosen.any(spare => is_solution(problem, chosen.filter(at => at != spare)))
-      expect is_cheapest or limit != no_limit
+      expect finding.is_final or limit != no_limit
       if problem.cost_of(chosen) != lowest {
-        expect not is_cheapest
+        expect not finding.is_final
         improved += 1
       }
     }
@@ -104,7 +105,7 @@ test "a search under a ceiling finds a solution just when one fits, or else isn'
     lowest = lowest_cost_of_any_subset(problem)
     for ceiling in [lowest - 1, lowest, lowest + 3, Int.max_value()] {
       for limit in [0, 1, no_limit] {
-        Finding { chosen, is_final, .. } = solve_within(problem, ceiling, -1, limit)
+        Finding { chosen, is_final, .. } = solve_within(problem, ceiling, limit)
         expect is_final or limit != no_limit
         if chosen is some(found) {
           expect is_solution(problem, found) and problem.cost_of(found) <= ceiling
@@ -122,9 +123,9 @@ test "a search under a ceiling finds a solution just when one fits, or else isn'
 }
 
 test "a search stops at a solution that's cheap enough" {
-  settled = solve_within(triangle(), 9, 4, no_limit)
+  settled = solve_within(triangle(), 9, no_limit, enough: 4)
   expect settled.chosen?.size == 2 and not settled.is_final
-  expect solve_within(triangle(), 9, 3, no_limit).steps > settled.steps
+  expect solve_within(triangle(), 9, no_limit, enough: 3).steps > settled.steps
 }
 
 // Only one dear offer needs no key, so a bound has to pay its way through most of the others.
@@ -147,7 +148,7 @@ test "a search runs over its limit by just a pass, a reading of the offers and o
       problem = deep_problem(u64(seed), top)
       reading = problem.offers.sum(offer => offer.gives.size)
       for limit in [1, 5000, 50_000] {
-        finding = solve_within(problem, Int.max_value(), -1, limit)
+        finding = solve_within(problem, Int.max_value(), limit)
 
         // Tidying a solution takes a pass for each of its offers, and none here has 40.
         tidying = if finding.chosen is none { 0 } else { 40 }

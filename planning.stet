@@ -104,22 +104,16 @@ pub fn choose(
   claim result.lists_what_it_uses(catalog, wanted)
 
   posed = pose(catalog, wanted, expected, asked)
-  solution = cheapest.solve(posed.problem, search_limit)
-  sources = posed.useful.names_of(solution.chosen)
-  proof leads_to_by_name(
-    catalog,
-    expected.keys(),
-    posed,
-    solution.chosen,
-    sources,
-    posed.problem.goals,
-  )
+  finding = cheapest.solve(posed.problem, search_limit)
+  chosen = finding.chosen else never
+  sources = posed.useful.names_of(chosen)
+  proof leads_to_by_name(catalog, expected.keys(), posed, chosen, sources, posed.problem.goals)
   proof keys_of_set(expected)
   prove every goal in posed.goals { leads_to(catalog, expected.keys(), sources, goal) }
   Choice {
     relies_on: fields_used(catalog, wanted, sources),
     sources,
-    is_cheapest: solution.is_cheapest,
+    is_cheapest: finding.is_final,
   }
 }
 

@@ -4,7 +4,16 @@ part of cheapest
 
 spec fn Search.is_sound(self, problem: Problem) -> Bool {
   (every decisions in @branches { decisions.size == problem.offers.size })
-    and if @best is some(best) { problem.is_solution_within(best, @ceiling) }
+    and if @best is some(best) { problem.is_solution_within(best, @ceiling + 1) }
+}
+
+// Whether it has lost no solution that it had earlier, and found none above the earlier ceiling.
+spec fn Search.is_no_worse_than(self, earlier: Search) -> Bool {
+  if earlier.best is none and @best is not none {
+    @ceiling < earlier.ceiling
+  } else {
+    @ceiling <= earlier.ceiling and (@best is none) == (earlier.best is none)
+  }
 }
 
 // Offers that cost more than the taken ones do in all can't all be taken.
