@@ -6,11 +6,11 @@
 import ./problem { Problem, Supply }
 import ./proofs/lists { are_positions }
 
-// Returns routes that are usually cheap. They're chosen as if no two keys shared a lookup.
+// Returns the routes with the lowest separate costs, which are usually cheap.
 pub fn cheap(problem: Problem) -> Supply {
   claim result.allows_all(problem)
 
-  in_order_of(problem, estimate(problem, (a, b) => a.saturating_add(b)).offers)
+  in_order_of(problem, separate_costs(problem).offers)
 }
 
 // Returns routes that keep to the preferred offers wherever those lead.
@@ -20,10 +20,9 @@ pub fn through(problem: Problem, preferred: Set<Int>) -> Supply {
   in_order_of(problem, List.filled_by(problem.offers.size, offer => Int(not preferred.has(offer))))
 }
 
-// Returns what the goals cost if each pays for all of its own keys. That may stop at the largest
-// Int, which no solution is above.
+// Adds up the goals' separate costs. That may stop at the largest Int, which no solution is above.
 pub fn separate_cost(problem: Problem) -> Int {
-  costs = estimate(problem, (a, b) => a.saturating_add(b)).fields
+  costs = separate_costs(problem).fields
   var total = 0
   for goal in problem.goals { total = total.saturating_add(costs[goal]) }
   total
@@ -34,6 +33,11 @@ pub fn floors(problem: Problem) -> List<Int> {
   claim result.size == problem.givers.size
 
   estimate(problem, (a, b) => max(a, b)).fields
+}
+
+// Each offer and each field pays for all of its own keys, as if no two keys shared a lookup.
+fn separate_costs(problem: Problem) -> Estimates {
+  estimate(problem, (a, b) => a.saturating_add(b))
 }
 
 fn in_order_of(problem: Problem, ranks: [Int]) -> Supply {
@@ -65,14 +69,14 @@ fn estimate(problem: Problem, combine: fn(Int, Int) -> Int) -> Estimates {
   for at, offer in problem.offers {
     invariant every entry in ready.items() { 0 <= entry.1 < problem.offers.size }
 
-    if offer.needs.is_empty() { ready.push((offer.cost, at), (a, b) => a < b) }
+    if offer.needs.is_empty() { ready.push((offer.cost, at), is_cheaper) }
   }
 
   // Each offer becomes ready just once.
   for _ in problem.offers {
     invariant every entry in ready.items() { 0 <= entry.1 < problem.offers.size }
 
-    (cost, offer) = ready.pop((a, b) => a < b) else break
+    (cost, offer) = ready.pop(is_cheaper) else break
     offers[offer] = cost
     for field in problem.offers[offer].gives {
       invariant every entry in ready.items() { 0 <= entry.1 < problem.offers.size }
@@ -87,7 +91,7 @@ fn estimate(problem: Problem, combine: fn(Int, Int) -> Int) -> Estimates {
         } else {
           var keys_cost = 0
           for key in problem.offers[user].needs { keys_cost = combine(keys_cost, fields[key]) }
-          ready.push((keys_cost.saturating_add(problem.offers[user].cost), user), (a, b) => a < b)
+          ready.push((keys_cost.saturating_add(problem.offers[user].cost), user), is_cheaper)
         }
       }
     }
@@ -95,3 +99,6 @@ fn estimate(problem: Problem, combine: fn(Int, Int) -> Int) -> Estimates {
 
   Estimates { offers, fields }
 }
+
+// Orders the offers that are ready. Each is a cost with its keys, and then the offer's number.
+fn is_cheaper(a: (Int, Int), b: (Int, Int)) -> Bool { a < b }
