@@ -75,11 +75,11 @@ fn Search.finding(take self) -> Finding {
 }
 
 // Makes a solution the one to beat.
-fn Search.keep(edit self, problem: Problem, chosen: [Int]) {
+fn Search.keep(edit self, problem: Problem, take chosen: List<Int>) {
   proved require are_positions(chosen, problem.offers.size)
 
   @ceiling = problem.cost_of(chosen) - 1
-  @best = copy chosen
+  @best = chosen
 }
 
 // Explores branches until the steps reach `limit`, or the best solution costs `enough` or less.

@@ -448,6 +448,9 @@ pub fn Gathering.finish(self) -> Outcome<V> fails Unfinished {
   unreachable = @unreachable()
   lost = Set.of(unreachable.map(gap => gap.field))
   open = @missing().filter(field => not lost.has(field))
+
+  // These two steps keep the proof that each field is in just one place quick.
+  prove every field: Text { open.has(field) == @is_open(field) }
   var over_budget = List<OverBudget>(), is_sure = @were_cheapest
   if not open.is_empty() {
     // Without a selection, every field that can be reached is taken.
@@ -457,6 +460,10 @@ pub fn Gathering.finish(self) -> Outcome<V> fails Unfinished {
     }
 
     over_budget = open.filter_map(field => selection.prices.get(field))
+    prove every field: Text {
+      over_budget.any(quote => quote.field == field) == open.has(field)
+    }
+
     is_sure = is_sure and selection.choice.is_cheapest
   }
 
