@@ -1,6 +1,7 @@
 // Times one gathering for a customer that no source knows. Run it under `time -v` for its memory.
 
-import gather { Catalog, Gathering, Source, default_search_limit }
+import gather { Catalog, Gathering, default_search_limit }
+import ./drawing { billed }
 import ./workloads { tangle }
 
 const usage = "usage: unknown SOURCES none|BUDGET per-lookup|per-match default|SEARCH_LIMIT"
@@ -16,8 +17,8 @@ fn size_from(word: Str) -> Size { Size.of(word.to_int() else fail Usage {}) else
 fn main() {
   [size, budget, billing, limit] = Env.args().map(arg => "{arg}") else fail Usage {}
   workload = tangle(size_from(size))
-  is_paid_per_match = billing == "per-match"
-  catalog = Catalog.new(workload.sources.map(source => Source { ..source, is_paid_per_match }))
+  sources = billed(workload.sources, if billing == "per-match" { :per_match } else { :per_lookup })
+  catalog = Catalog.new(sources)
   search_limit = if limit == "default" { default_search_limit } else { size_from(limit) }
   var gathering = Gathering<Int>.new(catalog, workload.wanted, Map(), search_limit), lookups = 0
   if budget != "none" { gathering.set_budget(size_from(budget)) }

@@ -2,13 +2,13 @@
 
 import gather { Source }
 import random
+import ./drawing { billed, overlapping }
 
 pub data Workload { title: Text, sources: List<Source>, wanted: List<Text> }
 
 // The same catalog, with every second source paid per match.
 pub fn Workload.partly_per_match(self) -> Workload {
-  var sources = copy @sources
-  for at, edit source in sources { source.is_paid_per_match = at % 2 == 0 }
+  sources = billed(@sources, :mixed)
   Workload { title: "{@title}, partly paid per match,", sources, wanted: @wanted }
 }
 
@@ -46,16 +46,10 @@ pub fn wide(size: Size) -> Workload {
   Workload { title: "wide", sources, wanted: List.filled_by(size / 2, at => "f{at}") }
 }
 
-// Sources overlap at random, which is what makes the cheapest plan hard to find.
+// The sources overlap at random, and two in five of their fields are wanted.
 pub fn tangle(size: Size) -> Workload {
   var rng = random.new(1)
-  sources = List.filled_by(size, at => Source {
-    name: "s{at}",
-    needs: List.filled_by(rng.below(3), _ => "f{rng.below(size / 2)}"),
-    gives: List.filled_by(1 + rng.below(5), _ => "f{rng.below(size / 2)}"),
-    cost: 1 + rng.below(20),
-  })
-
+  sources = overlapping(edit rng, size, size / 2)
   Workload { title: "tangle", sources, wanted: List.filled_by(size / 5, at => "f{at}") }
 }
 

@@ -6,6 +6,7 @@ import gather {
 }
 import random { Rng }
 import tasks
+import /bench/drawing { Billing, billed, market, overlapping, some_fields }
 import ./run { refusal_of }
 
 type Status = unasked | out | found | not_found | failed
@@ -329,10 +330,6 @@ fn Model.has_use_for(self, field: Str) -> Bool {
     or (@following is some(rest) and rest.any(name => @sources[@at(name)].needs.has(field)))
 }
 
-fn some_fields(edit rng: Rng, field_count: Size, least: Size, most: Size) -> List<Text> {
-  List.filled_by(least + rng.below(most - least + 1), _ => "f{rng.below(field_count)}")
-}
-
 fn model_of(take sources: List<Source>, wanted: [Text], take known: Map<Text, Int>) -> Model {
   Model {
     statuses: sources.map(_ => Status.unasked),
@@ -360,17 +357,6 @@ fn Model.run(edit self, edit gathering: Gathering<Int>, edit rng: Rng, most_left
   // With nothing left to ask, every wanted field is accounted for.
   outcome = gathering.finish()
   expect outcome.record.size + outcome.unreachable.size + outcome.over_budget.size == @wanted.size
-}
-
-// Which of a catalog's sources are paid per match.
-type Billing = per_lookup | mixed | per_match
-
-fn billed(take sources: List<Source>, billing: Billing) -> List<Source> {
-  for at, edit source in sources {
-    source.is_paid_per_match = billing == :per_match or (billing == :mixed and at % 2 == 0)
-  }
-
-  sources
 }
 
 fn run_small_world(seed: u64, search_limit: Size, billing: Billing) {
@@ -401,16 +387,6 @@ test "gatherings agree with the model, whatever is answered and in whatever orde
   }
 }
 
-// Sources that overlap at random, which makes the cheapest plan hard to find.
-fn tangle(edit rng: Rng, size: Size, field_count: Size) -> List<Source> {
-  List.filled_by(size, at => Source {
-    name: "s{at}",
-    needs: some_fields(edit rng, field_count, 0, 2),
-    gives: some_fields(edit rng, field_count, 1, 5),
-    cost: 1 + rng.below(20),
-  })
-}
-
 // Each run is taken to its end three times, with a new budget for each.
 fn run_with_budgets(
   seed: u64,
@@ -421,7 +397,7 @@ fn run_with_budgets(
   billing: Billing,
 ) -> Model {
   var rng = random.new(seed)
-  sources = billed(tangle(edit rng, size, field_count), billing)
+  sources = billed(overlapping(edit rng, size, field_count), billing)
     .map(source => { Source { ..source, cost: source.cost / 3 } })
 
   wanted = some_fields(edit rng, field_count, field_count / 3, field_count)
@@ -472,25 +448,6 @@ test "larger gatherings keep within a changing budget when their searches stop e
   }
 }
 
-// Each field can be bought directly, or for less with a key that it shares with others. A key may
-// or may not be worth its price, and may need an earlier one.
-fn market(edit rng: Rng, field_count: Size, key_count: Size) -> List<Source> {
-  var sources = List.filled_by(key_count, at => Source {
-    name: "k{at}",
-    needs: if at > 0 and rng.below(4) == 0 { ["k{rng.below(at)}"] } else { [] },
-    gives: ["k{at}"],
-    cost: rng.below(80),
-  })
-
-  for at in 0..field_count {
-    direct = Source { name: "direct{at}", gives: ["f{at}"], cost: 5 + rng.below(10) }
-    key = "k{at * key_count / field_count}"
-    sources += [direct, Source { ..direct, name: "keyed{at}", needs: [key], cost: rng.below(3) }]
-  }
-
-  sources
-}
-
 test "no plan that's chosen costs more than its fields do separately, whatever its keys cost" {
   set_time_limit(120s)
   for seed in 0..200 {
@@ -510,7 +467,7 @@ test "no plan that's chosen costs more than its fields do separately, whatever i
 test "a search that stops at the default limit is followed through failures to the end" {
   set_time_limit(120s)
   var rng = random.new(1)
-  sources = tangle(edit rng, 400, 200)
+  sources = overlapping(edit rng, 400, 200)
   wanted = List.filled_by(80, at => "f{at}")
   catalog = Catalog.new(sources)
   var gathering = Gathering<Int>.new(catalog, wanted, Map())
@@ -531,7 +488,7 @@ test "a plan that's called the cheapest isn't beaten when the sources are declar
   var improved = 0
   for seed in 0..40 {
     var rng = random.new(u64(seed))
-    var sources = tangle(edit rng, 60, 30)
+    var sources = overlapping(edit rng, 60, 30)
     wanted = List.filled_by(15, at => "f{at}")
     cheapest = Gathering<Int>.new(Catalog.new(sources), wanted, Map()).plan()
     expect cheapest.is_cheapest
@@ -588,7 +545,7 @@ test "a plan that's called the cheapest of up to 100 sources is, whatever the si
     size = 20 + rng.below(81)
     dearest = [2, 20, 10_000, Int.max_value() / size][seed % 4]
     least = if rng.below(2) == 0 { 0 } else { dearest / 2 }
-    sources = tangle(edit rng, size, 10).map(source => {
+    sources = overlapping(edit rng, size, 10).map(source => {
       Source { ..source, cost: least + rng.below(dearest - least + 1) }
     })
 
@@ -611,7 +568,7 @@ test "the fields taken from up to 100 sources, and the prices of the rest, are t
   set_time_limit(120s)
   for seed in 0..60 {
     var rng = random.new(u64(seed))
-    sources = tangle(edit rng, 20 + rng.below(81), 10)
+    sources = overlapping(edit rng, 20 + rng.below(81), 10)
       .map(source => { Source { ..source, cost: 500 + rng.below(1000) } })
 
     wanted = without_repeats(some_fields(edit rng, 10, 4, 20))
@@ -641,7 +598,7 @@ test "large catalogs with few ways to each field agree with the model as their c
   var most_causes = 0
   for seed in 0..10 {
     var rng = random.new(u64(seed))
-    sources = tangle(edit rng, 200, 250)
+    sources = overlapping(edit rng, 200, 250)
     wanted = some_fields(edit rng, 250, 30, 60)
     var gathering = Gathering<Int>.new(Catalog.new(sources), wanted, Map(), search_limit: 20_000)
     var model = model_of(sources, wanted, Map())
@@ -672,7 +629,7 @@ fn rounds_asked(sources: [Source], wanted: [Text]) -> List<List<Text>> {
 test "a field that nobody wants or needs changes no lookup by being declared and left out" {
   for seed in 0..200 {
     var rng = random.new(u64(seed))
-    sources = tangle(edit rng, 30, 15)
+    sources = overlapping(edit rng, 30, 15)
     wanted = some_fields(edit rng, 15, 3, 8)
     with_notes = sources.map(source => Source { ..source, gives: source.gives + ["note"] })
     expect rounds_asked(with_notes, wanted) == rounds_asked(sources, wanted)
@@ -685,7 +642,7 @@ test "the plan with no budget is followed whenever it fits, however short the se
   set_time_limit(120s)
   for seed in 0..300 {
     var rng = random.new(u64(seed))
-    catalog = Catalog.new(tangle(edit rng, 60, 30))
+    catalog = Catalog.new(overlapping(edit rng, 60, 30))
     wanted = some_fields(edit rng, 30, 8, 20)
     var free = Gathering<Int>.new(catalog, wanted, Map(), search_limit: [0, 1000][seed % 2])
     var capped = copy free
@@ -718,7 +675,7 @@ test "paying per match changes no plan or lookup, so long as the plan fits" {
   set_time_limit(120s)
   for seed in 0..200 {
     var rng = random.new(u64(seed))
-    sources = tangle(edit rng, 60, 30)
+    sources = overlapping(edit rng, 60, 30)
     catalog = Catalog.new(billed(sources, :mixed))
     wanted = some_fields(edit rng, 30, 8, 20)
     limit = [0, 1000][seed % 2]
@@ -760,7 +717,7 @@ test "losing the key to a field that's passed over changes the plan only if one 
   var kept = 0, replaced = 0
   for seed in 0..300 {
     var rng = random.new(u64(seed))
-    sources = tangle(edit rng, 100, 50)
+    sources = overlapping(edit rng, 100, 50)
     wanted = some_fields(edit rng, 50, 15, 30) + ["score"]
     plain = Gathering<Int>.new(Catalog.new(sources), wanted, Map(), search_limit: 0).plan()
     first = plain.rounds[0][0]
@@ -791,7 +748,7 @@ test "losing the key to a field that's passed over changes the plan only if one 
 
 test "a field that's hard to price leaves steps for an easy one after it" {
   var rng = random.new(1)
-  sources = tangle(edit rng, 400, 200) + [
+  sources = overlapping(edit rng, 400, 200) + [
     Source { name: "hard", needs: List.filled_by(80, at => "f{at}"), gives: ["score"] },
     Source { name: "a", gives: ["a"], cost: 2 },
     Source { name: "b", gives: ["b"], cost: 2 },
