@@ -16,12 +16,12 @@ const fields_per_step = 16
 
 const steps_to_track_offer = 4
 
+// This has a `where`, and not a claim, so that `stet add` can see that a bound's loop ends.
 pub type Steps {
   // It's only compared with a limit, so it may stop at the largest Int.
   pub readonly total: Int = 0,
   pub readonly per_pass: Int,
-}
-  claim @total >= 0 and @per_pass >= 0
+} where per_pass >= 0
 
 pub fn Steps.new(problem: Problem) -> Steps {
   var per_pass = problem.offers.size
