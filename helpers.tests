@@ -14,3 +14,9 @@ pub fn per_match(name: Str, needs: Str, gives: Str, cost: Int) -> Source {
 
 // Writes rounds as in "a b, c".
 pub fn shown(rounds: [List<Text>]) -> Text { rounds.map(round => round.join(" ")).join(", ") }
+
+pub fn without_repeats(names: [Text]) -> List<Text> {
+  var kept = List<Text>()
+  for name in names { kept.push_unique(name) }
+  kept
+}

@@ -1,6 +1,8 @@
 // Examples of gatherings with a budget, through the public interface.
 
-import gather { BudgetTooLow, OverBudget, Plan, Source, Unfinished }
+import gather { BudgetTooLow, Catalog, Gathering, OverBudget, Plan, Source, Unfinished }
+import random
+import /bench/drawing { overlapping }
 import /helpers { shown, source }
 import ./run { Run }
 
@@ -158,4 +160,21 @@ test "each price is for its field alone, so two that share a key cost less than 
 
   run.gathering.set_budget(153)
   expect run.rounds() == "crm, loyalty bureau" and run.outcome() == "tier score for 153"
+}
+
+test "a field that's hard to price leaves steps for an easy one after it" {
+  var rng = random.new(1)
+  sources = overlapping(edit rng, 400, 200) + [
+    Source { name: "hard", needs: List.filled_by(80, at => "f{at}"), gives: ["score"] },
+    Source { name: "a", gives: ["a"], cost: 2 },
+    Source { name: "b", gives: ["b"], cost: 2 },
+    Source { name: "both", gives: ["a", "b"], cost: 3 },
+    Source { name: "easy", needs: ["a", "b"], gives: ["tier"] },
+  ]
+
+  known = Map.of(List.filled_by(5, at => "f{at}"), field => (field, 0))
+  var gathering = Gathering<Int>.new(Catalog.new(sources), ["score", "tier"], known, 200_000)
+  gathering.set_budget(0)
+  [score, tier] = gathering.finish().over_budget else panic("both are over budget")
+  expect not score.is_lowest and tier == OverBudget { field: "tier", price: 4, is_lowest: true }
 }

@@ -1,6 +1,7 @@
 // Examples of gatherings with no budget, through the public interface.
 
-import gather { AnswerError, Plan }
+import gather { Answer, AnswerError, Catalog, Gathering, Lookup, Plan, Source }
+import tasks
 import /helpers { source }
 import ./run { Run }
 
@@ -72,4 +73,31 @@ test "a source that found nothing isn't tried again with another version of its 
   expect run.ask() == "" and run.gathering.record()["email"] == old_email
   expect run.outcome()
     == "name balance email for 8\ntier is unreachable: loyalty found nothing for tier"
+}
+
+test "gatherings that share a catalog don't affect each other" {
+  catalog = Catalog.new([
+    Source { name: "cache", needs: ["id"], gives: ["score"] },
+    Source { name: "database", needs: ["id"], gives: ["score"], cost: 9 },
+  ])
+
+  scores = tasks.map([1, 2, 3, 4], id => {
+    var gathering = Gathering<Int>.new(catalog, ["score"], Map.of_pairs([("id", id)]))
+    while gathering.next_round() is some(round) {
+      answers = tasks.map(round, lookup => ask_slowly(lookup))
+      for at, lookup in round { gathering.answer(lookup.source, answers[at]) }
+    }
+
+    gathering.finish().record["score"]
+  })
+
+  expect scores == [100, 2, 300, 4]
+}
+
+// The cache has only the even ids.
+fn ask_slowly(lookup: Lookup<Int>) -> Answer<Int> {
+  id = lookup.keys["id"]
+  _ = tasks.sleep(10ms * id)
+  if lookup.source == "database" { return :found(Map.of_pairs([("score", id * 100)])) }
+  if id % 2 == 0 { :found(Map.of_pairs([("score", id)])) } else { :not_found }
 }

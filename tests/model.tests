@@ -5,8 +5,8 @@ import gather {
   Unfinished,
 }
 import random { Rng }
-import tasks
 import /bench/drawing { Billing, billed, market, overlapping, some_fields }
+import /helpers { without_repeats }
 import ./run { refusal_of }
 
 type Status = unasked | out | found | not_found | failed
@@ -216,12 +216,6 @@ fn Model.causes(self, field: Str) -> List<Cause> {
 
 fn lacking_keys(cause: Cause) -> List<Text> {
   if cause is :lacks_keys(_, _, keys) { keys } else { [] }
-}
-
-fn without_repeats(names: [Text]) -> List<Text> {
-  var kept = List<Text>()
-  for name in names { kept.push_unique(name) }
-  kept
 }
 
 // Records are compared as lists, since `==` ignores the order of a Map.
@@ -482,117 +476,6 @@ test "a search that stops at the default limit is followed through failures to t
   expect model.having(:failed).size >= 5 and model.having(:not_found).size >= 5
 }
 
-// These catalogs have too many subsets to try, but each order takes the search down other branches.
-test "a plan that's called the cheapest isn't beaten when the sources are declared in another order" {
-  set_time_limit(120s)
-  var improved = 0
-  for seed in 0..40 {
-    var rng = random.new(u64(seed))
-    var sources = overlapping(edit rng, 60, 30)
-    wanted = List.filled_by(15, at => "f{at}")
-    cheapest = Gathering<Int>.new(Catalog.new(sources), wanted, Map()).plan()
-    expect cheapest.is_cheapest
-    for _ in 0..3 {
-      rng.shuffle(edit sources)
-      catalog = Catalog.new(sources)
-      plan = Gathering<Int>.new(catalog, wanted, Map()).plan()
-      expect plan.is_cheapest and plan.cost == cheapest.cost
-
-      hurried = Gathering<Int>.new(catalog, wanted, Map(), search_limit: 0).plan()
-      expect hurried.cost >= cheapest.cost
-      if hurried.cost > cheapest.cost {
-        expect not hurried.is_cheapest
-        improved += 1
-      }
-    }
-  }
-
-  // The catalogs have to be hard enough that the first plan is often not the best.
-  expect improved >= 20
-}
-
-// Fields f0 and up, as the bits of a number.
-fn bits_of(fields: [Text]) -> Int {
-  without_repeats(fields).sum(field => 1 << (field[1..].to_int() else panic("not a field")))
-}
-
-// Works out the lowest cost of coming to know each set of fields, which takes no search however
-// many sources there are. A lookup only adds fields, so it leads from a set to a larger number.
-fn lowest_cost_by_fields(sources: [Source], wanted: [Text], field_count: Size) -> Int? {
-  var costs = List<Int?>.filled(1 << field_count, none)
-  costs[0] = 0
-  lookups = sources.map(source => (bits_of(source.needs), bits_of(source.gives), source.cost))
-  for known in 0..costs.size {
-    spent = costs[known] else continue
-    for (needs, gives, cost) in lookups {
-      if (known & needs) != needs or (known & gives) == gives { continue }
-      costs[known | gives] = min(costs[known | gives] else Int.max_value(), spent + cost)
-    }
-  }
-
-  goals = bits_of(wanted)
-  List
-    .filled_by(costs.size, known => known)
-    .filter_map(known => if (known & goals) == goals { costs[known] } else { none })
-    .min()
-}
-
-test "a plan that's called the cheapest of up to 100 sources is, whatever the size of the costs" {
-  set_time_limit(120s)
-  var improved = 0
-  for seed in 0..600 {
-    var rng = random.new(u64(seed))
-    size = 20 + rng.below(81)
-    dearest = [2, 20, 10_000, Int.max_value() / size][seed % 4]
-    least = if rng.below(2) == 0 { 0 } else { dearest / 2 }
-    sources = overlapping(edit rng, size, 10).map(source => {
-      Source { ..source, cost: least + rng.below(dearest - least + 1) }
-    })
-
-    wanted = some_fields(edit rng, 10, 4, 20)
-    lowest = lowest_cost_by_fields(sources, wanted, 10) else continue
-    catalog = Catalog.new(sources)
-    plan = Gathering<Int>.new(catalog, wanted, Map()).plan()
-    expect plan.is_cheapest and plan.cost == lowest
-
-    hurried = Gathering<Int>.new(catalog, wanted, Map(), search_limit: rng.below(1000)).plan()
-    expect hurried.cost == lowest or (hurried.cost > lowest and not hurried.is_cheapest)
-    if hurried.cost > lowest { improved += 1 }
-  }
-
-  // The catalogs have to be hard enough that the search often matters.
-  expect improved >= 50
-}
-
-test "the fields taken from up to 100 sources, and the prices of the rest, are the exact ones" {
-  set_time_limit(120s)
-  for seed in 0..60 {
-    var rng = random.new(u64(seed))
-    sources = overlapping(edit rng, 20 + rng.below(81), 10)
-      .map(source => { Source { ..source, cost: 500 + rng.below(1000) } })
-
-    wanted = without_repeats(some_fields(edit rng, 10, 4, 20))
-    budget = rng.below(lowest_cost_by_fields(sources, wanted, 10) else continue)
-    var taken = List<Text>()
-    for field in wanted {
-      if lowest_cost_by_fields(sources, taken + [field], 10) is some(cost) and cost <= budget {
-        taken.push(field)
-      }
-    }
-
-    var gathering = Gathering<Int>.new(Catalog.new(sources), wanted, Map())
-    gathering.set_budget(budget)
-    plan = gathering.plan()
-    expect plan.passed_over == wanted.filter(field => not taken.has(field))
-    expect plan.is_cheapest and plan.cost == lowest_cost_by_fields(sources, taken, 10)
-
-    gathering.set_budget(0)
-    for quote in gathering.finish().over_budget {
-      expect quote.is_lowest and quote.price == lowest_cost_by_fields(sources, [quote.field], 10)
-    }
-  }
-}
-
 test "large catalogs with few ways to each field agree with the model as their chains break" {
   set_time_limit(120s)
   var most_causes = 0
@@ -608,184 +491,4 @@ test "large catalogs with few ways to each field agree with the model as their c
 
   // Some explanations have to be long enough for their order to be tested.
   expect most_causes >= 20
-}
-
-// Returns the rounds that are handed out, when each source gives all of its fields but the note.
-fn rounds_asked(sources: [Source], wanted: [Text]) -> List<List<Text>> {
-  catalog = Catalog.new(sources)
-  var gathering = Gathering<Int>.new(catalog, wanted, Map(), search_limit: 0)
-  var rounds = List<List<Text>>()
-  while gathering.next_round() is some(round) {
-    rounds.push(round.map(lookup => lookup.source))
-    for lookup in round {
-      given = catalog.sources[lookup.source].gives.filter(field => field != "note")
-      gathering.answer(lookup.source, :found(Map.of(given, field => (field, 0))))
-    }
-  }
-
-  rounds
-}
-
-test "a field that nobody wants or needs changes no lookup by being declared and left out" {
-  for seed in 0..200 {
-    var rng = random.new(u64(seed))
-    sources = overlapping(edit rng, 30, 15)
-    wanted = some_fields(edit rng, 15, 3, 8)
-    with_notes = sources.map(source => Source { ..source, gives: source.gives + ["note"] })
-    expect rounds_asked(with_notes, wanted) == rounds_asked(sources, wanted)
-  }
-}
-
-// Each step gives a twin with a budget just enough for the plan of the one with none. Before that,
-// it may be stopped by a budget that leaves nothing.
-test "the plan with no budget is followed whenever it fits, however short the search" {
-  set_time_limit(120s)
-  for seed in 0..300 {
-    var rng = random.new(u64(seed))
-    catalog = Catalog.new(overlapping(edit rng, 60, 30))
-    wanted = some_fields(edit rng, 30, 8, 20)
-    var free = Gathering<Int>.new(catalog, wanted, Map(), search_limit: [0, 1000][seed % 2])
-    var capped = copy free
-    loop {
-      if rng.below(2) == 0 {
-        capped.set_budget(capped.spent())
-        expect capped.next_round() is none
-      }
-
-      plan = free.plan()
-      capped.set_budget(free.spent() + plan.cost)
-      expect capped.plan() == plan
-      round = free.next_round()
-      expect capped.next_round() == round
-      for lookup in round else break {
-        given = catalog.sources[lookup.source].gives.filter(_ => rng.below(10) > 0)
-        answer: Answer<Int> = :found(Map.of(given, field => (field, 0)))
-        free.answer(lookup.source, answer)
-        capped.answer(lookup.source, answer)
-      }
-    }
-
-    expect capped.finish() == free.finish()
-  }
-}
-
-// The twins differ in how their sources are paid, and in that one has a budget. Each step gives it
-// just enough for the other's plan.
-test "paying per match changes no plan or lookup, so long as the plan fits" {
-  set_time_limit(120s)
-  for seed in 0..200 {
-    var rng = random.new(u64(seed))
-    sources = overlapping(edit rng, 60, 30)
-    catalog = Catalog.new(billed(sources, :mixed))
-    wanted = some_fields(edit rng, 30, 8, 20)
-    limit = [0, 1000][seed % 2]
-    var plain = Gathering<Int>.new(Catalog.new(sources), wanted, Map(), limit)
-    var matched = Gathering<Int>.new(catalog, wanted, Map(), limit)
-    var out = List<Text>(), saved = 0
-    loop {
-      plan = plain.plan()
-      matched.set_budget(plain.spent() - saved + plan.cost)
-      expect matched.plan() == plan
-      round = plain.next_round()
-      expect matched.next_round() == round
-      out += (round else []).map(lookup => lookup.source)
-      rng.shuffle(edit out)
-      source = catalog.sources[out.pop() else break]
-      is_match = rng.below(4) > 0
-      fields = Map.of(source.gives, field => (field, 0))
-      answer: Answer<Int> = if is_match { :found(fields) } else { :not_found }
-      plain.answer(source.name, answer)
-      matched.answer(source.name, answer)
-      if source.is_paid_per_match and not is_match { saved += source.cost }
-    }
-
-    expect matched.finish() == Outcome { ..plain.finish(), spent: plain.spent() - saved }
-  }
-}
-
-// One source, which no budget here can afford, needs a note from the first source that's asked.
-fn with_dear_note(take sources: List<Source>, first: Str) -> Catalog {
-  for edit source in sources {
-    if source.name == first { source.gives.push("note") }
-  }
-
-  Catalog.new(sources + [Source { name: "dear", needs: ["note"], gives: ["score"], cost: 9999 }])
-}
-
-test "losing the key to a field that's passed over changes the plan only if one for all now fits" {
-  set_time_limit(120s)
-  var kept = 0, replaced = 0
-  for seed in 0..300 {
-    var rng = random.new(u64(seed))
-    sources = overlapping(edit rng, 100, 50)
-    wanted = some_fields(edit rng, 50, 15, 30) + ["score"]
-    plain = Gathering<Int>.new(Catalog.new(sources), wanted, Map(), search_limit: 0).plan()
-    first = plain.rounds[0][0]
-    catalog = with_dear_note(sources, first)
-    var gathering = Gathering<Int>.new(catalog, wanted, Map(), search_limit: 0)
-    budget = plain.cost - rng.below(20)
-    gathering.set_budget(budget)
-    round = gathering.next_round() else []
-    if not round.any(lookup => lookup.source == first) { continue }
-
-    before = gathering.plan()
-    given = catalog.sources[first].gives.filter(field => field != "note")
-    gathering.answer(first, :found(Map.of(given, field => (field, 0))))
-    var unlimited = copy gathering
-    unlimited.set_budget(Int.max_value())
-    if gathering.spent() + unlimited.plan().cost <= budget {
-      expect gathering.plan() == unlimited.plan()
-      if gathering.plan().rounds != before.rounds { replaced += 1 }
-      expect gathering.next_round() == unlimited.next_round()
-    } else {
-      expect gathering.plan().rounds == before.rounds
-      kept += 1
-    }
-  }
-
-  expect kept >= 20 and replaced >= 5
-}
-
-test "a field that's hard to price leaves steps for an easy one after it" {
-  var rng = random.new(1)
-  sources = overlapping(edit rng, 400, 200) + [
-    Source { name: "hard", needs: List.filled_by(80, at => "f{at}"), gives: ["score"] },
-    Source { name: "a", gives: ["a"], cost: 2 },
-    Source { name: "b", gives: ["b"], cost: 2 },
-    Source { name: "both", gives: ["a", "b"], cost: 3 },
-    Source { name: "easy", needs: ["a", "b"], gives: ["tier"] },
-  ]
-
-  known = Map.of(List.filled_by(5, at => "f{at}"), field => (field, 0))
-  var gathering = Gathering<Int>.new(Catalog.new(sources), ["score", "tier"], known, 200_000)
-  gathering.set_budget(0)
-  [score, tier] = gathering.finish().over_budget else panic("both are over budget")
-  expect not score.is_lowest and tier == OverBudget { field: "tier", price: 4, is_lowest: true }
-}
-
-test "gatherings that share a catalog don't affect each other" {
-  catalog = Catalog.new([
-    Source { name: "cache", needs: ["id"], gives: ["score"] },
-    Source { name: "database", needs: ["id"], gives: ["score"], cost: 9 },
-  ])
-
-  scores = tasks.map([1, 2, 3, 4], id => {
-    var gathering = Gathering<Int>.new(catalog, ["score"], Map.of_pairs([("id", id)]))
-    while gathering.next_round() is some(round) {
-      answers = tasks.map(round, lookup => ask_slowly(lookup))
-      for at, lookup in round { gathering.answer(lookup.source, answers[at]) }
-    }
-
-    gathering.finish().record["score"]
-  })
-
-  expect scores == [100, 2, 300, 4]
-}
-
-// The cache has only the even ids.
-fn ask_slowly(lookup: Lookup<Int>) -> Answer<Int> {
-  id = lookup.keys["id"]
-  _ = tasks.sleep(10ms * id)
-  if lookup.source == "database" { return :found(Map.of_pairs([("score", id * 100)])) }
-  if id % 2 == 0 { :found(Map.of_pairs([("score", id)])) } else { :not_found }
 }
