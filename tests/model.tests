@@ -12,22 +12,28 @@ pub type Status = unasked | out | found | not_found | failed
 // Only a catalog this small can have every subset of its sources tried.
 pub const small = 9
 
+// The plan as the last call of `next_round` left it, which the gathering has to keep to.
+data KeptPlan {
+  // The sources that are still to be asked.
+  rest: Set<Text>,
+  passed_over: List<Text>,
+  // Whether an answer has lacked any field since then, even one that has no use.
+  has_lacked_a_field: Bool = false,
+}
+
 pub type Model {
   sources: List<Source>,
   statuses: List<Status>,
   wanted: List<Text>,
   values: Map<Text, Int>,
-  // The rest of the plan that's being followed, until an answer lacks a field that has a use.
-  following: Set<Text>? = none,
-  // The rest of the last plan that a lookup was handed out from, whatever has happened since.
-  begun: Set<Text> = Set(),
+  // This is none once the gathering is free to choose a plan again.
+  kept: KeptPlan? = none,
+  // The rest of the last plan that a lookup was handed out from, whatever has happened since. To go
+  // on with that isn't to choose a plan, so it may cost more than its fields do separately.
+  rest_of_last_plan: Set<Text> = Set(),
   // Whether every lookup was handed out from a plan that was called the cheapest.
   was_cheapest: Bool = true,
   budget: Int? = none,
-  // The fields that the plan being followed passed over, and whether an answer has lacked any field
-  // since the last round.
-  left_out: List<Text> = [],
-  was_short: Bool = false,
   // Whether the search limit is so high that every plan and price has to be the lowest.
   pub is_exact: Bool = false,
 }
@@ -160,7 +166,7 @@ fn Model.check_plan(self, plan: Plan) {
   expect plan.passed_over.is_empty() or @budget is not none
   expect chosen.all(spare => @missing_after(chosen.filter(at => at != spare)) != missing)
   expect plan.cost == chosen.sum(at => @sources[at].cost) and @fits(plan.cost)
-  if Set.of(planned) != @begun {
+  if Set.of(planned) != @rest_of_last_plan {
     costs = @separate_costs()
     expect plan.cost <= open.filter(field => not missing.has(field)).sum(field => costs[field])
   }
@@ -171,15 +177,15 @@ fn Model.check_plan(self, plan: Plan) {
     expect plan.cost == @costs_of(open.filter(field => not missing.has(field))).min()
   }
 
-  if @following is some(rest) and not @may_choose_again(plan) { expect Set.of(planned) == rest }
+  if @kept is some(kept) and not @may_give_way(kept, plan) { expect Set.of(planned) == kept.rest }
 }
 
 // A plan that passes fields over gives way once its own have all come, or if one for all now fits.
-fn Model.may_choose_again(self, plan: Plan) -> Bool {
+fn Model.may_give_way(self, kept: KeptPlan, plan: Plan) -> Bool {
   @budget is not none
-    and not @left_out.is_empty()
-    and (@open_fields().all(field => @left_out.has(field))
-      or (@was_short and plan.passed_over.is_empty()))
+    and not kept.passed_over.is_empty()
+    and (@open_fields().all(field => kept.passed_over.has(field))
+      or (kept.has_lacked_a_field and plan.passed_over.is_empty()))
 }
 
 fn Model.check_price(self, quote: OverBudget) {
@@ -269,14 +275,12 @@ fn Model.take_round(edit self, edit gathering: Gathering<Int>) {
     @statuses[at] = :out
   }
 
-  @following = Set.of(planned).difference(Set.of(ready))
+  rest = Set.of(planned).difference(Set.of(ready))
+  @kept = KeptPlan { rest, passed_over: plan.passed_over }
   if not ready.is_empty() {
-    @begun = Set.of(planned).difference(Set.of(ready))
+    @rest_of_last_plan = rest
     @was_cheapest = @was_cheapest and plan.is_cheapest
   }
-
-  @left_out = plan.passed_over
-  @was_short = false
 }
 
 // Sets a budget that leaves up to `most`, or now and then one that's refused.
@@ -287,7 +291,7 @@ pub fn Model.change_budget(edit self, edit gathering: Gathering<Int>, edit rng: 
   } else {
     gathering.set_budget(budget)
     @budget = budget
-    @following = none
+    @kept = none
   }
 }
 
@@ -315,20 +319,25 @@ fn Model.answer_one(edit self, edit gathering: Gathering<Int>, edit rng: Rng) {
     }
   }
 
-  // Money that's freed changes nothing if the plan is known to be the cheapest for every field.
-  is_freed = source.is_paid_per_match and source.cost > 0 and @statuses[at] != :found
-  if is_freed and @budget is not none and not (@is_exact and @left_out.is_empty()) {
-    @following = none
-  }
-
-  if source.gives.any(field => not @values.has(field)) { @was_short = true }
-  if source.gives.any(field => not @values.has(field) and @has_use_for(field)) { @following = none }
+  @kept = @kept_after_answer(at)
 }
 
-// Whether a field is wanted, or is a key of a lookup that's still to be made.
-fn Model.has_use_for(self, field: Str) -> Bool {
-  @wanted.has(field)
-    or (@following is some(rest) and rest.any(name => @sources[@at(name)].needs.has(field)))
+// The plan no longer has to be kept after an answer that lacks a field that's wanted, or a key of a
+// lookup that's still to be made, or that frees money.
+fn Model.kept_after_answer(self, at: Int) -> KeptPlan? {
+  kept = try @kept
+  source = @sources[at]
+  lacking = source.gives.filter(field => not @values.has(field))
+  keys = kept.rest.keys().flat_map(name => @sources[@at(name)].needs)
+  if lacking.any(field => @wanted.has(field) or keys.has(field)) { return none }
+
+  // Money that's freed changes nothing if the plan is known to be the cheapest for every field.
+  frees_money = source.is_paid_per_match and source.cost > 0 and @statuses[at] != :found
+  if frees_money and @budget is not none and not (@is_exact and kept.passed_over.is_empty()) {
+    return none
+  }
+
+  KeptPlan { ..kept, has_lacked_a_field: kept.has_lacked_a_field or not lacking.is_empty() }
 }
 
 // Some lookups stay out while later rounds are taken. With `most_left`, the budget changes too.
