@@ -1,37 +1,26 @@
 // Times whole gatherings on catalogs of several shapes and sizes.
 
 import gather { Catalog, Gathering }
+import ./answering { answer_rounds, unless_down }
 import ./workloads { Workload, chain, tangle, wide }
 
 // One lookup in `failing` fails, or none if that's 0. A budget is a percentage of the plan's cost.
 fn measure(workload: Workload, failing: Size, budget_percent: Int? = none) {
   catalog = Catalog.new(workload.sources)
-  var gathering = Gathering<Int>.new(catalog, workload.wanted, Map()), rounds = 0, lookups = 0
+  var gathering = Gathering<Int>.new(catalog, workload.wanted, Map())
   if budget_percent is some(percent) { gathering.set_budget(gathering.plan().cost * percent / 100) }
   plan = gathering.plan()
 
   started = Clock.monotonic()
-  while gathering.next_round() is some(round) {
-    rounds += 1
-    for lookup in round {
-      lookups += 1
-      gathering.answer(
-        lookup.source,
-        if failing > 0 and lookups % failing == 0 {
-          :failed("down")
-        } else {
-          :found(Map.of(catalog.sources[lookup.source].gives, field => (field, 0)))
-        },
-      )
-    }
-  }
-
+  rounds =
+    answer_rounds(edit gathering, catalog, (source, number) => unless_down(source, number, failing))
   outcome = gathering.finish()
   took = Clock.monotonic() - started
+  lookups = rounds.sum(round => round.size)
   quality = if plan.is_cheapest { "cheapest" } else { "best found" }
   Console.print(
     "{workload.title} of {workload.sources.size}: planned cost {plan.cost} ({quality}), "
-      + "{lookups} lookups in {rounds} rounds, {outcome.unreachable.size} unreachable, "
+      + "{lookups} lookups in {rounds.size} rounds, {outcome.unreachable.size} unreachable, "
       + "{outcome.over_budget.size} over budget "
       + "({outcome.over_budget.count(quote => quote.is_lowest)} at the lowest price), {took}"
   )

@@ -1,6 +1,7 @@
 // Times one gathering for a customer that no source knows. Run it under `time -v` for its memory.
 
 import gather { Catalog, Gathering, default_search_limit }
+import ./answering { answer_rounds }
 import ./drawing { billed }
 import ./workloads { tangle }
 
@@ -20,16 +21,13 @@ fn main() {
   sources = billed(workload.sources, if billing == "per-match" { :per_match } else { :per_lookup })
   catalog = Catalog.new(sources)
   search_limit = if limit == "default" { default_search_limit } else { size_from(limit) }
-  var gathering = Gathering<Int>.new(catalog, workload.wanted, Map(), search_limit), lookups = 0
+  var gathering = Gathering<Int>.new(catalog, workload.wanted, Map(), search_limit)
   if budget != "none" { gathering.set_budget(size_from(budget)) }
 
   started = Clock.monotonic()
-  while gathering.next_round() is some(round) {
-    lookups += round.size
-    for lookup in round { gathering.answer(lookup.source, :not_found) }
-  }
-
+  rounds = answer_rounds(edit gathering, catalog, (_, _) => :not_found)
   outcome = gathering.finish()
+  lookups = rounds.sum(round => round.size)
   causes = outcome.unreachable.sum(gap => gap.causes.size)
   Console.print("{lookups} lookups, {causes} causes, {Clock.monotonic() - started}")
 }

@@ -1,35 +1,30 @@
-// Takes the benchmark's large catalogs through budgets, with the default search limit and with
-// none.
+// Takes the benchmark's large catalogs through budgets, at the default search limit and at a
+// limit of 0.
 
 import gather { Catalog, Gathering, Outcome, default_search_limit }
+import /bench/answering { answer_rounds, is_down, sources_of, unless_down }
 import /bench/workloads { Workload, broad, ladder, tangle, wide }
 
 fn ensure(holds: Bool, rule: Str) {
   if not holds { panic("broken: {rule}") }
 }
 
-data Run { rounds: List<List<Text>>, outcome: Outcome<Int> }
+data Gathered { rounds: List<List<Text>>, outcome: Outcome<Int> }
 
 // One lookup in `failing` fails, or none if that's 0.
-fn run(workload: Workload, search_limit: Size, budget: Int?, failing: Size = 0) -> Run {
+fn run(workload: Workload, search_limit: Size, budget: Int?, failing: Size = 0) -> Gathered {
   catalog = Catalog.new(workload.sources)
   var gathering = Gathering<Int>.new(catalog, workload.wanted, Map(), search_limit)
   if budget is some(amount) { gathering.set_budget(amount) }
 
-  var rounds = List<List<Text>>(), lookups = 0, paid = 0
-  while gathering.next_round() is some(round) {
-    rounds.push(round.map(lookup => lookup.source))
-    for lookup in round {
-      source = catalog.sources[lookup.source]
-      lookups += 1
-      is_down = failing > 0 and lookups % failing == 0
-      if not (is_down and source.is_paid_per_match) { paid += source.cost }
-      if is_down {
-        gathering.answer(source.name, :failed("down"))
-      } else {
-        gathering.answer(source.name, :found(Map.of(source.gives, field => (field, 0))))
-      }
-    }
+  rounds = sources_of(answer_rounds(edit gathering, catalog, (source, number) => {
+    unless_down(source, number, failing)
+  }))
+
+  var paid = 0
+  for at, name in rounds.flat_map(round => round) {
+    source = catalog.sources[name]
+    if not (is_down(at + 1, failing) and source.is_paid_per_match) { paid += source.cost }
   }
 
   outcome = gathering.finish()
@@ -41,7 +36,7 @@ fn run(workload: Workload, search_limit: Size, budget: Int?, failing: Size = 0) 
     + outcome.unreachable.map(gap => gap.field)
     + outcome.over_budget.map(quote => quote.field)
   ensure(placed.sorted() == workload.wanted.sorted(), "each field is in just one place")
-  Run { rounds, outcome }
+  Gathered { rounds, outcome }
 }
 
 // Returns the time of a gathering with half of the budget that it needs.

@@ -1,6 +1,7 @@
 // Takes the benchmark's largest catalogs through failures, and checks the spec's rules on the way.
 
 import gather { Catalog, Gathering, Source }
+import /bench/answering { answer_rounds, is_down, unless_down }
 import /bench/workloads { Workload, chain, tangle, wide }
 
 fn ensure(holds: Bool, rule: Str) {
@@ -22,11 +23,14 @@ fn known_after(sources: [Source], take known: Set<Text>) -> Set<Text> {
 data Counts { lookups: Int, unreachable: Int }
 
 // One lookup in `failing` fails. Each value is the number of the lookup that first gave it.
-fn run(workload: Workload, failing: Int) -> Counts {
+fn run(workload: Workload, failing: Size) -> Counts {
   catalog = Catalog.new(workload.sources)
   var gathering = Gathering<Int>.new(catalog, workload.wanted, Map())
+  rounds =
+    answer_rounds(edit gathering, catalog, (source, number) => unless_down(source, number, failing))
+
   var values = Map<Text, Int>(), asked = Set<Text>()
-  while gathering.next_round() is some(round) {
+  for round in rounds {
     for lookup in round {
       needs = catalog.sources[lookup.source].needs
       ensure(needs.all(key => values.has(key)), "a lookup's keys are known")
@@ -35,14 +39,10 @@ fn run(workload: Workload, failing: Int) -> Counts {
 
     for lookup in round {
       ensure(asked.add(lookup.source), "no source is asked twice")
-      if asked.size % failing == 0 {
-        gathering.answer(lookup.source, :failed("down"))
-        continue
+      if is_down(asked.size, failing) { continue }
+      for field in catalog.sources[lookup.source].gives {
+        _ = values.get_or_insert(field, asked.size)
       }
-
-      gives = catalog.sources[lookup.source].gives
-      for field in gives { _ = values.get_or_insert(field, asked.size) }
-      gathering.answer(lookup.source, :found(Map.of(gives, field => (field, asked.size))))
     }
   }
 

@@ -1,6 +1,7 @@
 // Checks that a whole gathering takes about as long however finely its prices are written.
 
 import gather { Catalog, Gathering }
+import /bench/answering { answer_rounds, in_full }
 import /bench/workloads { gated }
 
 // Four of the five ways in find nothing. The budget is in tenths of the highest price.
@@ -11,16 +12,9 @@ fn time_to_gather(width: Size, top: Size, budget_tenths: Int?) -> Duration {
   if budget_tenths is some(tenths) { gathering.set_budget(top * tenths / 10) }
 
   started = Clock.monotonic()
-  while gathering.next_round() is some(round) {
-    for lookup in round {
-      if ["crm0", "crm1", "crm2", "crm3"].has(lookup.source) {
-        gathering.answer(lookup.source, :not_found)
-      } else {
-        fields = Map.of(catalog.sources[lookup.source].gives, field => (field, 0))
-        gathering.answer(lookup.source, :found(fields))
-      }
-    }
-  }
+  _ = answer_rounds(edit gathering, catalog, (source, _) => {
+    if ["crm0", "crm1", "crm2", "crm3"].has(source.name) { :not_found } else { in_full(source) }
+  })
 
   outcome = gathering.finish()
   took = Clock.monotonic() - started

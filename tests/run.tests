@@ -1,6 +1,7 @@
 // Takes a gathering through an example, in which id is known at the start.
 
 import gather { Catalog, Gathering, Source, default_search_limit }
+import /bench/answering { answer_rounds, in_full, sources_of }
 import /helpers { names, shown }
 
 // A gathering, and the sources that answer it.
@@ -24,19 +25,12 @@ pub fn Run.ask(edit self) -> Text {
 }
 
 pub fn Run.answer(edit self, source: Str, without: Str = "") {
-  fields = @catalog.sources[source].gives.filter(field => field != without)
-  @gathering.answer(source, :found(Map.of(fields, field => (field, 0))))
+  @gathering.answer(source, in_full(@catalog.sources[source], without: without))
 }
 
 // Answers every round in full, and returns them as in "a b, c".
 pub fn Run.rounds(edit self) -> Text {
-  var rounds = List<List<Text>>()
-  while @gathering.next_round() is some(round) {
-    rounds.push(round.map(lookup => lookup.source))
-    for lookup in round { @answer(lookup.source) }
-  }
-
-  shown(rounds)
+  shown(sources_of(answer_rounds(edit @gathering, @catalog, (source, _) => in_full(source))))
 }
 
 // Writes an outcome as its record, what was spent, and a line for each other field.

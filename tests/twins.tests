@@ -2,6 +2,7 @@
 
 import gather { Answer, Catalog, Gathering, Outcome, Source }
 import random
+import /bench/answering { answer_rounds, in_full, sources_of }
 import /bench/drawing { billed, overlapping, some_fields }
 
 // These catalogs have too many subsets to try, but each order takes the search down other branches.
@@ -37,16 +38,9 @@ test "a plan that's called the cheapest isn't beaten when the sources are declar
 fn rounds_asked(sources: [Source], wanted: [Text]) -> List<List<Text>> {
   catalog = Catalog.new(sources)
   var gathering = Gathering<Int>.new(catalog, wanted, Map(), search_limit: 0)
-  var rounds = List<List<Text>>()
-  while gathering.next_round() is some(round) {
-    rounds.push(round.map(lookup => lookup.source))
-    for lookup in round {
-      given = catalog.sources[lookup.source].gives.filter(field => field != "note")
-      gathering.answer(lookup.source, :found(Map.of(given, field => (field, 0))))
-    }
-  }
-
-  rounds
+  sources_of(
+    answer_rounds(edit gathering, catalog, (source, _) => in_full(source, without: "note"))
+  )
 }
 
 test "a field that nobody wants or needs changes no lookup by being declared and left out" {
@@ -115,8 +109,7 @@ test "paying per match changes no plan or lookup, so long as the plan fits" {
       rng.shuffle(edit out)
       source = catalog.sources[out.pop() else break]
       is_match = rng.below(4) > 0
-      fields = Map.of(source.gives, field => (field, 0))
-      answer: Answer<Int> = if is_match { :found(fields) } else { :not_found }
+      answer = if is_match { in_full(source) } else { :not_found }
       plain.answer(source.name, answer)
       matched.answer(source.name, answer)
       if source.is_paid_per_match and not is_match { saved += source.cost }
@@ -152,8 +145,7 @@ test "losing the key to a field that's passed over changes the plan only if one 
     if not round.any(lookup => lookup.source == first) { continue }
 
     before = gathering.plan()
-    given = catalog.sources[first].gives.filter(field => field != "note")
-    gathering.answer(first, :found(Map.of(given, field => (field, 0))))
+    gathering.answer(first, in_full(catalog.sources[first], without: "note"))
     var unlimited = copy gathering
     unlimited.set_budget(Int.max_value())
     if gathering.spent() + unlimited.plan().cost <= budget {
