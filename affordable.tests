@@ -1,7 +1,6 @@
 import ./cheapest
+import ./helpers { no_limit }
 import ./problem { Offer }
-
-const no_limit = 1 << 56
 
 fn pick_from(offers: [Offer], goals: [Int], budget: Int, limit: Size) -> Picks {
   problem = Problem.new(8, offers, goals)

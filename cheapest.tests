@@ -1,7 +1,6 @@
 import random
+import ./helpers { no_limit }
 import ./problem { Offer }
-
-const no_limit = 1 << 56
 
 // Each offer gives two of three goals, so the first bound is below what any solution costs.
 fn triangle() -> Problem {

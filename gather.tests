@@ -1,4 +1,4 @@
-import ./helpers { names, shown, source }
+import ./helpers { ask, names, shown, source }
 
 fn customers() -> Catalog {
   Catalog.new([
@@ -14,10 +14,6 @@ fn start(wanted: Str) -> Gathering<Int> {
   Gathering.new(customers(), names(wanted), Map.of_pairs([("id", 7)]))
 }
 
-fn Gathering.ask(edit self) -> Text {
-  (@next_round() else []).map(lookup => lookup.source).join(" ")
-}
-
 fn found(take pairs: List<(Text, Int)>) -> Answer<Int> { :found(Map.of_pairs(pairs)) }
 
 test "each round gets its keys from the one before, and the record leaves them out" {
@@ -29,7 +25,7 @@ test "each round gets its keys from the one before, and the record leaves them o
   expect gathering.next_round()
     == [Lookup { source: "members", keys: Map.of_pairs([("email", 2)]) }]
   gathering.answer("members", found([("member", 3)]))
-  expect gathering.ask() == "loyalty"
+  expect ask(edit gathering) == "loyalty"
   gathering.answer("loyalty", found([("tier", 4)]))
   expect gathering.next_round() is none
   expect gathering.record().into_list() == [("tier", 4), ("name", 1)]
@@ -37,10 +33,10 @@ test "each round gets its keys from the one before, and the record leaves them o
 
 test "it plans around a source that fails, finds nothing or leaves out a key" {
   var gathering = start("tier")
-  expect gathering.ask() == "crm"
+  expect ask(edit gathering) == "crm"
   gathering.answer("crm", each(:failed("timeout"), :not_found, found([("name", 1)])))
   expect shown(gathering.plan().rounds) == "billing, members, loyalty"
-  expect gathering.ask() == "billing"
+  expect ask(edit gathering) == "billing"
 }
 
 test "a plan is kept when a source leaves out a field that nobody needs" {
@@ -58,19 +54,19 @@ test "a plan is kept when a source leaves out a field that nobody needs" {
 
   var gathering = Gathering<Int>.new(catalog, wanted, Map(), search_limit: 0)
   expect shown(gathering.plan().rounds) == "crm, members, loyalty"
-  expect gathering.ask() == "crm"
+  expect ask(edit gathering) == "crm"
   gathering.answer("crm", :found(known))
   expect shown(gathering.plan().rounds) == "members, loyalty" and gathering.plan().cost == 5
 }
 
 test "a slow lookup holds up only what depends on it, and isn't duplicated" {
   var gathering = start("region member")
-  expect gathering.ask() == "crm geo"
-  expect gathering.ask() == ""
+  expect ask(edit gathering) == "crm geo"
+  expect ask(edit gathering) == ""
   gathering.answer("geo", :not_found)
-  expect gathering.ask() == ""
+  expect ask(edit gathering) == ""
   gathering.answer("crm", found([("email", 2)]))
-  expect gathering.ask() == "members"
+  expect ask(edit gathering) == "members"
 }
 
 test "the plan moves a lookup forward when its keys come before those of the rest of its round" {
@@ -84,13 +80,13 @@ test "the plan moves a lookup forward when its keys come before those of the res
   ])
 
   var gathering = Gathering<Int>.new(catalog, names("aaa bbb"), Map())
-  expect gathering.ask() == "a1 b1"
+  expect ask(edit gathering) == "a1 b1"
   gathering.answer("a1", found([("a", 1)]))
-  expect gathering.ask() == "a2"
+  expect ask(edit gathering) == "a2"
   gathering.answer("a2", found([("aa", 2)]))
   expect shown(gathering.plan().rounds) == "a3 b2, b3"
   gathering.answer("b1", found([("b", 3)]))
-  expect gathering.ask() == "a3 b2"
+  expect ask(edit gathering) == "a3 b2"
 }
 
 test "a wanted field that the caller already has needs no lookup" {
@@ -101,7 +97,7 @@ test "a wanted field that the caller already has needs no lookup" {
 
 test "an answer can't replace a value, or add a field that its source wasn't declared to give" {
   var gathering = start("name balance email tier id")
-  expect gathering.ask() == "crm billing"
+  expect ask(edit gathering) == "crm billing"
   gathering.answer("billing", found([("email", 1), ("tier", 2), ("id", 3)]))
   gathering.answer("crm", found([("email", 4)]))
   expect gathering.record().into_list() == [("email", 1), ("id", 7)]
@@ -111,7 +107,7 @@ test "only a lookup that's out can be answered" {
   var gathering = start("email")
   expect gathering.answer("crm", found([("email", 1)])) fails :not_asked("crm")
   expect gathering.answer("nobody", :not_found) fails :not_asked("nobody")
-  expect gathering.ask() == "crm"
+  expect ask(edit gathering) == "crm"
   gathering.answer("crm", :failed("timeout"))
   expect gathering.answer("crm", found([("email", 1)])) fails :already_answered("crm")
   expect gathering.record().is_empty()
@@ -121,9 +117,9 @@ fn Gathering.explanations(self) -> Text { @unreachable().map(gap => "{gap}").joi
 
 test "a field is unreachable only once its last chain is broken, and is traced to the breaks" {
   var gathering = start("name tier")
-  expect gathering.ask() == "crm"
+  expect ask(edit gathering) == "crm"
   gathering.answer("crm", found([("name", 1)]))
-  expect gathering.ask() == "billing"
+  expect ask(edit gathering) == "billing"
   expect gathering.unreachable().is_empty()
   expect gathering.finish() fails Unfinished { fields: ["tier"], waiting_for: [] }
 
@@ -152,7 +148,7 @@ test "a field is unreachable only once its last chain is broken, and is traced t
 test "a field that no source gives is explained from the start, and doesn't hold up the rest" {
   var gathering = start("shoe_size region")
   expect gathering.explanations() == "shoe_size is unreachable: no source gives shoe_size"
-  expect gathering.ask() == "geo"
+  expect ask(edit gathering) == "geo"
   gathering.answer("geo", :not_found)
   expect "{gathering.finish().unreachable[1]}"
     == "region is unreachable: geo found nothing for region"
@@ -170,10 +166,10 @@ test "an explanation goes around a cycle once, and blames only the keys that can
 test "a lookup's cost is spent when it's handed out, whatever it answers" {
   var gathering = start("email")
   expect gathering.plan().cost == 1 and gathering.spent() == 0
-  expect gathering.ask() == "crm" and gathering.spent() == 1
+  expect ask(edit gathering) == "crm" and gathering.spent() == 1
   gathering.answer("crm", each(:failed("timeout"), :not_found, found([("name", 1)])))
   expect gathering.spent() == 1
-  expect gathering.ask() == "billing" and gathering.spent() == 6
+  expect ask(edit gathering) == "billing" and gathering.spent() == 6
   gathering.answer("billing", found([("email", 2)]))
   expect gathering.finish().spent == 6
 }

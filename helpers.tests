@@ -1,6 +1,10 @@
 // Shorthand for tests, in which a list of names is written as words.
 
 import ./catalog { Source }
+import ./gather { Gathering }
+
+// A search limit that no test reaches.
+pub const no_limit = 1 << 56
 
 pub fn names(words: Str) -> List<Text> { words.words().map(word => "{word}") }
 
@@ -14,6 +18,11 @@ pub fn per_match(name: Str, needs: Str, gives: Str, cost: Int) -> Source {
 
 // Writes rounds as in "a b, c".
 pub fn shown(rounds: [List<Text>]) -> Text { rounds.map(round => round.join(" ")).join(", ") }
+
+// Takes the next round, and returns its sources as in "a b".
+pub fn ask(edit gathering: Gathering<Int>) -> Text {
+  (gathering.next_round() else []).map(lookup => lookup.source).join(" ")
+}
 
 pub fn without_repeats(names: [Text]) -> List<Text> {
   var kept = List<Text>()

@@ -4,10 +4,7 @@
 import gather { Catalog, Gathering, Outcome, default_search_limit }
 import /bench/answering { answer_rounds, is_down, sources_of, unless_down }
 import /bench/workloads { Workload, broad, ladder, tangle, wide }
-
-fn ensure(holds: Bool, rule: Str) {
-  if not holds { panic("broken: {rule}") }
-}
+import ./checks { ensure }
 
 data Gathered { rounds: List<List<Text>>, outcome: Outcome<Int> }
 

@@ -3,10 +3,7 @@
 import gather { Catalog, Gathering, Source }
 import /bench/answering { answer_rounds, is_down, unless_down }
 import /bench/workloads { Workload, chain, tangle, wide }
-
-fn ensure(holds: Bool, rule: Str) {
-  if not holds { panic("broken: {rule}") }
-}
+import ./checks { ensure }
 
 // The fields that would be known if all of these sources answered whenever they could be asked.
 fn known_after(sources: [Source], take known: Set<Text>) -> Set<Text> {

@@ -2,7 +2,7 @@
 
 import gather { Catalog, Gathering, Source, default_search_limit }
 import /bench/answering { answer_rounds, in_full, sources_of }
-import /helpers { names, shown }
+import /helpers { ask, names, shown }
 
 // A gathering, and the sources that answer it.
 pub data Run { catalog: Catalog, gathering: Gathering<Int> }
@@ -20,9 +20,7 @@ pub fn Run.new(
   Run { catalog, gathering }
 }
 
-pub fn Run.ask(edit self) -> Text {
-  (@gathering.next_round() else []).map(lookup => lookup.source).join(" ")
-}
+pub fn Run.ask(edit self) -> Text { ask(edit @gathering) }
 
 pub fn Run.answer(edit self, source: Str, without: Str = "") {
   @gathering.answer(source, in_full(@catalog.sources[source], without: without))
