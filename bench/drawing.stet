@@ -19,7 +19,7 @@ pub fn overlapping(edit rng: Rng, size: Size, field_count: Size) -> List<Source>
 }
 
 // Each field can be bought directly, or for less with a key that it shares with others. A key may
-// or may not be worth its price, and may need an earlier one.
+// or may not be worth its cost, and may need an earlier one.
 pub fn market(edit rng: Rng, field_count: Size, key_count: Size) -> List<Source> {
   var sources = List.filled_by(key_count, at => Source {
     name: "k{at}",

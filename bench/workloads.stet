@@ -12,11 +12,11 @@ pub fn Workload.partly_per_match(self) -> Workload {
   Workload { title: "{@title}, partly paid per match,", sources, wanted: @wanted }
 }
 
-// The same catalog, with its prices written in millionths, so that hardly any two are equal.
-pub fn Workload.finely_priced(self) -> Workload {
+// The same catalog, with its costs written in millionths, so that hardly any two are equal.
+pub fn Workload.with_fine_costs(self) -> Workload {
   var rng = random.new(2), sources = copy @sources
   for edit source in sources { source.cost = source.cost * 1_000_000 - rng.below(1_000_000) }
-  Workload { title: "{@title}, finely priced,", sources, wanted: @wanted }
+  Workload { title: "{@title}, with fine costs,", sources, wanted: @wanted }
 }
 
 // Each source needs the field that the one after it gives, so a plan has a round for each.
@@ -87,8 +87,8 @@ pub fn hub(size: Size) -> Workload {
 }
 
 // Every field comes through one of five dear lookups, and then through sources that each need one
-// field and give up to `width`. `top` is their highest price, and only sets how finely the same
-// prices are written.
+// field and give up to `width`. `top` is their highest cost, and only sets how finely the same
+// costs are written.
 pub fn gated(size: Size, width: Size, top: Size) -> Workload {
   var rng = random.new(1)
   vendors = List.filled_by(size, at => Source {
@@ -106,7 +106,7 @@ pub fn gated(size: Size, width: Size, top: Size) -> Workload {
   })
 
   Workload {
-    title: "gated (up to {width} fields, prices up to {top})",
+    title: "gated (up to {width} fields, costs up to {top})",
     sources: vendors + entries,
     wanted: ["f0", "f1", "f2"],
   }
