@@ -124,6 +124,17 @@ fn Gathering.select(self, expected: Set<Text>, unbudgeted: Choice, left: Int) ->
   selection =
     planning.select(@catalog, @missing(), expected, @asked, unbudgeted, left, @search_limit)
   proof counting_on_is_safe(self, expected, selection.choice.sources)
+
+  // A user's release has to prove the claim afresh. These steps keep that well within its limit.
+  prove every field in selection.taken {
+    not @values.has(field) and @is_coming(selection.choice.sources, field)
+  }
+
+  prove not @has_used_up(selection)
+  prove if selection.taken.is_empty() {
+    every field in @wanted { selection.prices.has(field) or not @is_open(field) }
+  }
+
   Frozen.of(selection)
 }
 

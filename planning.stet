@@ -173,6 +173,21 @@ pub fn select(
   taken =
     missing.filter(field => expected.has(field)) + picks.taken.map(goal => copy fields.key_at(goal))
 
+  // A user's release has to prove the claims afresh. These steps keep that well within its limit.
+  prove every goal in picks.taken {
+    missing.has(fields.key_at(goal))
+      and leads_to(catalog, expected.keys(), sources, fields.key_at(goal))
+  }
+
+  prove every field in expected { leads_to(catalog, expected.keys(), sources, field) }
+  prove every field in taken {
+    missing.has(field) and leads_to(catalog, expected.keys(), sources, field)
+  }
+
+  prove if taken.is_empty() {
+    picks.taken.is_empty() and every field in missing { not expected.has(field) }
+  }
+
   prices = picks.quotes.map(quote => OverBudget {
     field: fields.key_at(quote.goal),
     price: quote.price,
