@@ -14,16 +14,15 @@
 
 ## Other rules
 - The same catalog and request, with the same calls of `next_round`, `answer` and `set_budget` in the same order, always give the same lookups. Answering a whole round before asking for the next can be cheaper, since one source may then cover for several.
-- The cheapest plan is the one with the lowest total cost, even if it takes more rounds. Which of several equally cheap plans is chosen isn't promised, so give a preferred source a lower cost.
+- Which of several equally cheap plans is chosen isn't promised, so give a preferred source a lower cost.
 - A service that takes either of two keys is declared as two sources.
 - Names are compared exactly, including their case.
 - If two sources disagree about a field, the first value is kept, and the caller's own come first. A source that found nothing isn't tried again with another source's version of the same key.
 - A round, planned or handed out, is in the order that the sources were declared. The record, the gaps and the fields that are passed over or over budget are in the order of the request. A field that's wanted twice counts once, in its first place.
 - A planned lookup is handed out as soon as its keys are known, even if a later failure may make it useless.
-- A lookup that's out is expected to succeed: no backup is asked until it has been answered, and its fields aren't unreachable. A plan's rounds, its cost and a price all count on it, and leave out its cost, even if that's only held.
+- A lookup that's out is expected to succeed: no backup is asked until it has been answered, and its fields aren't unreachable. To give up on one, answer `:failed`. A plan's rounds, its cost and a price all count on it, and leave out its cost, even if that's only held.
 - A wanted field that no source gives isn't an error. It's reported as unreachable, unless the caller already has it.
 - A wanted field that a lookup is bringing, or that a planned one would give anyway, is always taken.
-- Each price is for its field alone, so two fields that share a key cost less than their prices' sum. Whether an outcome is sure says nothing about its prices.
 - The plan with no budget is kept through a change of budget, unless a lookup outside it has been handed out, or the budget has bought part of it and left a rest that costs more than its fields do separately. It's then looked for afresh at the next choice.
 - An answer that lacks only a key for a field that's passed over leaves the plan as it is, unless it frees money or the plan with no budget now fits. If that field has become unreachable, it's no longer named as passed over.
 - A match is charged, and a miss that frees money has the fields chosen again, even if the plan no longer needed that lookup because its fields have come from another source.
