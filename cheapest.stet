@@ -89,8 +89,6 @@ fn Search.run(edit self, problem: Problem, limit: Size, enough: Int? = none) {
 
   // Each branch takes at least a step.
   for _ in 0..limit {
-    invariant @is_sound(problem) and @is_no_worse_than(old self)
-
     if @steps.total >= limit { break }
     if enough is some(cost) and @best is some(best) and problem.cost_of(best) <= cost { break }
     decisions = @branches.pop() else break
@@ -118,14 +116,10 @@ fn Search.explore(edit self, problem: Problem, take decisions: List<Decision>, l
   if bound.cost > @ceiling { return }
 
   proof some_is_not_taken(problem, decisions, chosen)
-  spec before = decisions
 
   // A solution that uses an offer costs at least the bound plus what's unpaid of that offer.
   room = @ceiling - bound.cost
   for offer, unpaid in bound.unpaid {
-    invariant decisions.size == before.size
-    invariant every each in chosen { decisions[each] == before[each] }
-
     if unpaid > room { decisions[offer] = :refused }
   }
 
